@@ -1,0 +1,106 @@
+// Plane geometry, in millimetres. As on a screen, x runs right and y runs down.
+//
+// A ring is a closed polygon, given as its corners. Rings run clockwise, so a ring's area is
+// positive and its inside is to the right of each edge, where `perpendicular` points.
+import vectors { Vec2 }
+
+pub type Point = Vec2<F64>
+pub type Ring = List<Point>
+
+pub fn point(x: F64, y: F64) -> Point { Point { x, y } }
+
+// The unit vector at this angle, which is in radians clockwise from the x axis.
+pub fn heading(angle: F64) -> Point { point(angle.cos(), angle.sin()) }
+
+// The angle through which one direction turns to face another. A turn to the right is positive.
+pub fn turn(from: Point, to: Point) -> F64 { from.cross(to).atan2(from.dot(to)) }
+
+pub fn distance(a: Point, b: Point) -> F64 { (b - a).length() }
+
+// The item at any position of a list that goes round in a circle.
+pub fn around<T: Copy>(items: [T], position: Int) -> T { items[position.floor_mod(items.size)] }
+
+pub data Bounds { left: F64, top: F64, right: F64, bottom: F64 }
+
+pub fn Bounds.of(points: [Point]) -> Bounds {
+  first = points.first() else point(0.0, 0.0)
+  var low = first, high = first
+  for corner in points {
+    low = low.min(corner)
+    high = high.max(corner)
+  }
+
+  Bounds { left: low.x, top: low.y, right: high.x, bottom: high.y }
+}
+
+pub fn Bounds.width(self) -> F64 { @right - @left }
+pub fn Bounds.height(self) -> F64 { @bottom - @top }
+pub fn Bounds.middle(self) -> Point { point(@left + @right, @top + @bottom) / 2.0 }
+
+pub fn Bounds.corners(self) -> Ring {
+  [point(@left, @top), point(@right, @top), point(@right, @bottom), point(@left, @bottom)]
+}
+
+pub fn Bounds.grown(self, margin: F64) -> Bounds {
+  Bounds {
+    left: @left - margin,
+    top: @top - margin,
+    right: @right + margin,
+    bottom: @bottom + margin,
+  }
+}
+
+// A point on the boundary doesn't count.
+pub fn Bounds.surrounds(self, spot: Point) -> Bool {
+  @left < spot.x < @right and @top < spot.y < @bottom
+}
+
+// Where something lies: its own origin, and the unit vector along its own x axis. A pose can slide
+// and turn a shape, but can't stretch it or flip it over.
+pub data Pose { origin: Point, along: Point }
+
+pub fn Pose.to_outer(self, inner: Point) -> Point { @origin + inner.rotate(@along) }
+
+pub fn Pose.to_inner(self, outer: Point) -> Point {
+  offset = outer - @origin
+  point(offset.dot(@along), @along.cross(offset))
+}
+
+pub fn area(ring: [Point]) -> F64 {
+  var doubled = 0.0
+  for i, corner in ring { doubled += corner.cross(around(ring, i + 1)) }
+  doubled / 2.0
+}
+
+pub fn perimeter(ring: [Point]) -> F64 {
+  var length = 0.0
+  for i, corner in ring { length += distance(corner, around(ring, i + 1)) }
+  length
+}
+
+// The ring's centre of gravity. It must have some area.
+pub fn centroid(ring: [Point]) -> Point {
+  var moment = point(0.0, 0.0)
+  for i, corner in ring {
+    next = around(ring, i + 1)
+    moment += (corner + next) * corner.cross(next)
+  }
+
+  moment / (6.0 * area(ring))
+}
+
+// A ray from a point that's inside crosses the ring an odd number of times.
+pub fn encloses(ring: [Point], spot: Point) -> Bool {
+  var is_inside = false
+  var from = ring.last() else return false
+  for to in ring {
+    if (from.y > spot.y) != (to.y > spot.y) {
+      crossing = from.x + (to.x - from.x) * (spot.y - from.y) / (to.y - from.y)
+      if crossing > spot.x { is_inside = not is_inside }
+    }
+
+    from = to
+  }
+
+  is_inside
+}

@@ -1,0 +1,93 @@
+// A piece of paving: a whole paver, or the part of one that's left after cutting.
+import ./geometry { Point, Pose, Ring, around, point }
+
+// The gap between neighbouring pieces, in millimetres.
+pub const joint = 3
+
+// A gap that's thinner than this is brushed full of sand, and gets no piece.
+pub const thinnest_piece = 5
+
+pub const longest_paver = 300
+
+pub type Length = Int where 150 <= it <= longest_paver, "A paver is 150 to 300 mm long."
+pub type Width = Int where 50 <= it <= 200, "A paver is 50 to 200 mm wide."
+
+// The size of a paver's face, in millimetres.
+pub data Format { length: Length, width: Width }
+
+pub fn Format.face(self) -> Ring {
+  geometry.Bounds { left: 0, top: 0, right: F64(@length), bottom: F64(@width) }.corners()
+}
+
+// A spot on a paver's face, in whole millimetres along and across it.
+pub data Mark { x: Offset, y: Offset }
+pub type Offset = Int where 0 <= it <= longest_paver
+
+pub fn Mark.point(self) -> Point { point(F64(@x), F64(@y)) }
+
+// A piece's shape is marked out on the paver that it's cut from, and its pose says where that
+// paver would lie in the garden. The plan is drawn from the very marks that the rules check.
+pub type Piece {
+  pub readonly format: Format,
+  pub readonly marks: List<Mark>,
+  pub readonly pose: Pose,
+}
+  // No piece is bigger than its paver.
+  claim every mark in @marks { mark.x <= @format.length and mark.y <= @format.width }
+
+pub fn Piece.whole(format: Format, pose: Pose) -> Piece {
+  (x, y) = (format.length, format.width)
+  marks: List<Mark> = [Mark { x: 0, y: 0 }, Mark { x, y: 0 }, Mark { x, y }, Mark { x: 0, y }]
+  Piece { format, marks, pose }
+}
+
+// The piece with this shape, which is measured on the paver's face. It's none if the shape is too
+// thin to need a piece.
+pub fn Piece.cut(format: Format, pose: Pose, shape: [Point]) -> Piece? {
+  var marks = List<Mark>()
+  for corner in shape {
+    x = corner.x.round().to_int(0, format.length) else panic("a shape runs off its paver's end")
+    y = corner.y.round().to_int(0, format.width) else panic("a shape runs off its paver's side")
+    mark = Mark { x, y }
+    if not marks.has(mark) { marks.push(mark) }
+  }
+
+  piece = Piece { format, marks, pose }
+  if piece.area() < 1.0 or piece.is_thinner_than(thinnest_piece) { return none }
+  if piece.is_whole() { Piece.whole(format, pose) } else { piece }
+}
+
+pub fn Piece.area(self) -> F64 { geometry.area(@marks.map(mark => mark.point())) }
+
+pub fn Piece.is_whole(self) -> Bool { @area() == F64(@format.length * @format.width) }
+
+// The piece's corners in the garden.
+pub fn Piece.ring(self) -> Ring { @marks.map(mark => @pose.to_outer(mark.point())) }
+
+// Whether the piece would pass through a gap that's narrower than the limit.
+pub fn Piece.is_thinner_than(self, limit: Int) -> Bool { @thickness() < F64(limit) }
+
+// The narrowest gap that the piece would pass through. On its way through, two of its corners
+// slide along one side of the gap, so it's enough to try each pair.
+pub fn Piece.thickness(self) -> F64 {
+  var thinnest = F64(min(@format.length, @format.width))
+  for i, from in @marks {
+    for to in @marks[..i] {
+      thinnest = min(thinnest, @breadth_across(from.point(), to.point()))
+    }
+  }
+
+  thinnest
+}
+
+fn Piece.breadth_across(self, from: Point, to: Point) -> F64 {
+  line = to - from
+  var low = 0.0, high = 0.0
+  for mark in @marks {
+    side = line.cross(mark.point() - from)
+    low = min(low, side)
+    high = max(high, side)
+  }
+
+  (high - low) / line.length()
+}
