@@ -1,0 +1,105 @@
+// Which paver each piece comes from.
+import ./piece { Piece }
+import ./saw { Kerf, Profile, Strip, widest_strip }
+
+// A paver off the pallet. Its pieces are given by their positions in the batch.
+pub type Paver = single(Size) | shared(Pair)
+pub data Pair { first: Size, second: Size, strip: Strip }
+
+// How many times this paver gives the piece at a position.
+pub spec fn Paver.yield_of(self, position: Int) -> Int {
+  match self {
+    :single(only) => if only == position { 1 } else { 0 }
+    :shared(pair) =>
+      (if pair.first == position { 1 } else { 0 }) + (if pair.second == position { 1 } else { 0 })
+  }
+}
+
+fn Paver.is_possible(self, pieces: [Piece], kerf: Kerf) -> Bool {
+  match self {
+    :single(only) => only < pieces.size
+    :shared(pair) => pair.first < pieces.size
+      and pair.second < pieces.size
+      and pair.first != pair.second
+      and pair.strip.separates(pieces[pair.first], pieces[pair.second], kerf)
+  }
+}
+
+// Some pieces of one colour, and the pavers that they use up.
+pub type Batch {
+  pub readonly pieces: List<Piece>,
+  pub readonly pavers: List<Paver>,
+  pub readonly kerf: Kerf,
+}
+  // Every piece comes from exactly one paver.
+  claim every position in 0..@pieces.size { @pavers.sum(paver => paver.yield_of(position)) == 1 }
+  // Every paver gives a real piece, and a shared one has room for the saw.
+  claim every paver in @pavers { paver.is_possible(@pieces, @kerf) }
+
+pub fn Batch.new(take pieces: List<Piece>, kerf: Kerf) -> Batch {
+  claim identical(result.pieces, pieces) and result.kerf == kerf
+
+  var pavers = List<Paver>()
+  var is_counted = List.filled(pieces.size, false)
+  for pair in propose_pairs(pieces, kerf) {
+    invariant every i in 0..pieces.size {
+      pavers.sum(paver => paver.yield_of(i)) == if is_counted[i] { 1 } else { 0 }
+    }
+
+    paver = Paver.shared(pair)
+    if paver.is_possible(pieces, kerf)
+        and not is_counted[pair.first]
+        and not is_counted[pair.second] {
+      is_counted[pair.first] = true
+      is_counted[pair.second] = true
+      pavers.push(paver)
+    }
+  }
+
+  for position in 0..pieces.size {
+    invariant every i in 0..pieces.size {
+      pavers.sum(paver => paver.yield_of(i)) == if is_counted[i] or i < position { 1 } else { 0 }
+    }
+
+    if not is_counted[position] { pavers.push(:single(position)) }
+  }
+
+  Batch { pieces, pavers, kerf }
+}
+
+// The pair that the piece at this position belongs to, if its paver is shared.
+pub fn Batch.pair_of(self, position: Size) -> Pair? {
+  for paver in @pavers {
+    if paver is :shared(pair) and (pair.first == position or pair.second == position) {
+      return pair
+    }
+  }
+
+  none
+}
+
+data Candidate { position: Size, area: F64, profile: Profile }
+
+// Gives each cut piece, from the largest down, the largest partner that fits in its offcut. That
+// saves the small pieces for the offcuts that nothing else would fit.
+fn propose_pairs(pieces: [Piece], kerf: Kerf) -> List<Pair> {
+  var waiting = List<Candidate>()
+  for position, piece in pieces {
+    if piece.is_whole() { continue }
+    waiting.push(Candidate { position, area: piece.area(), profile: Profile.of(piece) })
+  }
+
+  waiting.sort_by(candidate => candidate.area)
+  var pairs = List<Pair>()
+  while waiting.pop() is some(first) {
+    format = pieces[first.position].format
+    offcut = F64(format.length * format.width) - first.area
+    for i in reverse 0..waiting.partition_point(candidate => candidate.area < offcut) {
+      strip = widest_strip(first.profile, waiting[i].profile, kerf) else continue
+      pairs.push(Pair { first: first.position, second: waiting.remove(i).position, strip })
+      break
+    }
+  }
+
+  pairs
+}

@@ -1,0 +1,124 @@
+// How two pieces can come out of one paver with room for the blade between them.
+import math { tau }
+import ./geometry { heading }
+import ./piece { Mark, Piece }
+
+// The width of stone that the blade turns to dust, in millimetres.
+pub type Kerf = Int where 1 <= it <= 10, "A saw cut is 1 to 10 mm wide."
+
+// A direction across a paver. It's in whole numbers, so that nothing about a cut is rounded.
+pub data Direction { x: Component, y: Component } where x != 0 or y != 0
+pub type Component = Int where -1000 <= it <= 1000
+
+// How far a mark lies in this direction, in units of which `self` is a millimetre's worth.
+pub fn Direction.level(self, mark: Mark) -> Int { @x * mark.x + @y * mark.y }
+
+// A straight strip across a paver, between two levels. The first piece is on its near side, and
+// the second is on its far side. The second may be turned end for end, which keeps its moulded
+// edges on the paver's edges. It's never flipped, since a paver has only one good face.
+pub data Strip { across: Direction, near: Level, far: Level, turns_second: Bool }
+pub type Level = Int where -600_000 <= it <= 600_000
+
+// Where one of the second piece's marks is on the shared paver.
+pub fn Strip.place(self, second: Piece, mark: Mark) -> Mark {
+  if not @turns_second { return mark }
+  Mark { x: second.format.length - mark.x, y: second.format.width - mark.y }
+}
+
+// Whether the strip is at least as wide as the blade, and lies between the pieces.
+pub fn Strip.separates(self, first: Piece, second: Piece, kerf: Kerf) -> Bool {
+  gap = @far - @near
+  first.format == second.format
+    and gap > 0
+    and gap * gap >= kerf * kerf * (@across.x * @across.x + @across.y * @across.y)
+    and first.marks.all(mark => @across.level(mark) <= @near)
+    and second.marks.all(mark => @across.level(@place(second, mark)) >= @far)
+}
+
+// The harm to rule out is a blade that bites into a piece. This says so by plain distance: on a
+// shared paver, no corner of one piece is within the blade's width of a corner of the other.
+pub proof fn corners_stay_apart(
+  first: Piece,
+  second: Piece,
+  strip: Strip,
+  kerf: Kerf,
+  a: Mark,
+  b: Mark,
+) {
+  require strip.separates(first, second, kerf), first.marks.has(a), second.marks.has(b)
+
+  spec placed = strip.place(second, b)
+  spec dx = placed.x - a.x
+  spec dy = placed.y - a.y
+  claim dx * dx + dy * dy >= kerf * kerf
+
+  spec across = strip.across
+  prove across.x * dx + across.y * dy >= strip.far - strip.near
+  crossing_is_long(across.x, across.y, dx, dy, strip.far - strip.near, kerf)
+}
+
+// Any step that crosses a strip is at least as long as the strip is wide.
+proof fn crossing_is_long(x: Int, y: Int, dx: Int, dy: Int, gap: Int, kerf: Int) {
+  require x != 0 or y != 0, 0 < gap <= x * dx + y * dy, gap * gap >= kerf * kerf * (x * x + y * y)
+  claim dx * dx + dy * dy >= kerf * kerf
+
+  spec along = x * dx + y * dy
+  spec aside = x * dy - y * dx
+  prove (x * x + y * y) * (dx * dx + dy * dy) == along * along + aside * aside
+  prove along * along >= gap * gap
+  prove aside * aside >= 0
+  prove x * x + y * y > 0
+  cancel_factor(x * x + y * y, dx * dx + dy * dy, kerf * kerf)
+}
+
+proof fn cancel_factor(factor: Int, larger: Int, smaller: Int) {
+  require factor > 0, factor * larger >= factor * smaller
+  claim larger >= smaller
+}
+
+// Cuts are tried at every five degrees.
+const direction_count = 72
+
+data Trial { across: Direction, unit: F64 }
+
+const trials: List<Trial> = List.filled_by(direction_count, i => {
+  way = heading(tau * F64(i) / F64(direction_count)) * 1000.0
+  x = way.x.round().to_int_clamped(-1000, 1000)
+  y = way.y.round().to_int_clamped(-1000, 1000)
+  Trial { across: Direction { x, y }, unit: F64(x).hypot(F64(y)) }
+})
+
+// The lowest and highest levels of a piece in each direction that's tried. They're all that the
+// search for a strip needs, and are worked out once for each piece.
+pub type Profile { corner: Mark, spans: List<(Level, Level)> }
+
+pub fn Profile.of(piece: Piece) -> Profile {
+  spans = trials.map(trial => {
+    var low: Level = 600_000, high: Level = -600_000
+    for mark in piece.marks {
+      low = min(low, trial.across.level(mark))
+      high = max(high, trial.across.level(mark))
+    }
+
+    (low, high)
+  })
+
+  Profile { corner: Mark { x: piece.format.length, y: piece.format.width }, spans }
+}
+
+// Looks for the widest strip that leaves room for the blade between two pieces.
+pub fn widest_strip(first: Profile, second: Profile, kerf: Kerf) -> Strip? {
+  var best: Strip? = none, best_width = F64(kerf)
+  for i, trial in trials {
+    near = first.spans[i].1
+    (as_laid, highest) = second.spans[i]
+    turned = trial.across.level(second.corner) - highest
+    far = max(as_laid, turned)
+    if F64(far - near) >= best_width * trial.unit {
+      best = Strip { across: trial.across, near, far, turns_second: turned > as_laid }
+      best_width = F64(far - near) / trial.unit
+    }
+  }
+
+  best
+}
