@@ -50,6 +50,10 @@ pub fn Bounds.grown(self, margin: F64) -> Bounds {
   }
 }
 
+pub fn Bounds.overlaps(self, other: Bounds) -> Bool {
+  @left < other.right and other.left < @right and @top < other.bottom and other.top < @bottom
+}
+
 // A point on the boundary doesn't count.
 pub fn Bounds.surrounds(self, spot: Point) -> Bool {
   @left < spot.x < @right and @top < spot.y < @bottom

@@ -1,0 +1,63 @@
+// The field is the part of the patio that's laid in the pattern.
+import ./clip { Edge }
+import ./geometry { Bounds, Point, Pose, Ring, heading, point }
+import ./pattern { Pattern, Slot }
+import ./piece { Piece }
+
+// The region to fill, turned so that the pattern's rows are level.
+pub type Field { frame: Pose, rings: List<Ring>, edges: List<Edge> }
+
+// The rows run at `angle`, in radians clockwise from the garden's x axis.
+pub fn Field.new(region: [Ring], angle: F64) -> Field {
+  frame = Pose { origin: point(0, 0), along: heading(angle) }
+  rings = region.map(ring => ring.map(corner => frame.to_inner(corner)))
+  Field { frame, edges: rings.flat_map(ring => clip.edges_of(ring)), rings }
+}
+
+// Every piece in the field. Those at its edge come first, in order round it.
+pub fn Field.pieces(self, pattern: Pattern) -> List<Piece> {
+  crossed = @crossed_slots(pattern)
+  var pieces = @clip_slots(pattern, crossed)
+  for slot in pattern.slots_in(Bounds.of(@rings.flat_map(ring => ring))) {
+    middle = pattern.window(slot).middle()
+    if not crossed.has(slot) and @rings.any(ring => geometry.encloses(ring, middle)) {
+      pieces.push(Piece.whole(pattern.format, @in_garden(pattern.pose(slot))))
+    }
+  }
+
+  pieces
+}
+
+// Just the pieces at the field's edge, which is much quicker.
+pub fn Field.edge_pieces(self, pattern: Pattern) -> List<Piece> {
+  @clip_slots(pattern, @crossed_slots(pattern))
+}
+
+// The slots that the field's edge runs through, each with the edges that do.
+fn Field.crossed_slots(self, pattern: Pattern) -> Map<Slot, List<Edge>> {
+  var crossed = Map<Slot, List<Edge>>()
+  for edge in @edges {
+    for slot in pattern.slots_in(Bounds.of([edge.from, edge.to])) {
+      if edge.touches(pattern.window(slot)) { crossed.get_or_insert(slot, []).push(edge) }
+    }
+  }
+
+  crossed
+}
+
+fn Field.clip_slots(self, pattern: Pattern, crossed: Map<Slot, List<Edge>>) -> List<Piece> {
+  var pieces = List<Piece>()
+  for slot, edges in crossed {
+    pose = pattern.pose(slot)
+    for part in clip.parts_in(pattern.window(slot), edges) {
+      shape = part.map(corner => pose.to_inner(corner))
+      if Piece.cut(pattern.format, @in_garden(pose), shape) is some(piece) { pieces.push(piece) }
+    }
+  }
+
+  pieces
+}
+
+fn Field.in_garden(self, pose: Pose) -> Pose {
+  Pose { origin: @frame.to_outer(pose.origin), along: pose.along.rotate(@frame.along) }
+}
