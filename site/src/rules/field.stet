@@ -21,7 +21,7 @@ pub fn Field.pieces(self, pattern: Pattern) -> List<Piece> {
   for slot in pattern.slots_in(Bounds.of(@rings.flat_map(ring => ring))) {
     middle = pattern.window(slot).middle()
     if not crossed.has(slot) and @rings.any(ring => geometry.encloses(ring, middle)) {
-      pieces.push(Piece.whole(pattern.format, @in_garden(pattern.pose(slot))))
+      pieces.push(Piece.whole(pattern.format, @frame.carry(pattern.pose(slot))))
     }
   }
 
@@ -51,13 +51,9 @@ fn Field.clip_slots(self, pattern: Pattern, crossed: Map<Slot, List<Edge>>) -> L
     pose = pattern.pose(slot)
     for part in clip.parts_in(pattern.window(slot), edges) {
       shape = part.map(corner => pose.to_inner(corner))
-      if Piece.cut(pattern.format, @in_garden(pose), shape) is some(piece) { pieces.push(piece) }
+      if Piece.cut(pattern.format, @frame.carry(pose), shape) is some(piece) { pieces.push(piece) }
     }
   }
 
   pieces
-}
-
-fn Field.in_garden(self, pose: Pose) -> Pose {
-  Pose { origin: @frame.to_outer(pose.origin), along: pose.along.rotate(@frame.along) }
 }

@@ -70,6 +70,20 @@ pub fn Pose.to_inner(self, outer: Point) -> Point {
   point(offset.dot(@along), @along.cross(offset))
 }
 
+// Where something lies in the outer frame, if it has this pose in the inner one.
+pub fn Pose.carry(self, inner: Pose) -> Pose {
+  Pose { origin: @to_outer(inner.origin), along: inner.along.rotate(@along) }
+}
+
+// The pose that fills these bounds with a rectangle, whose x axis runs down them if it's upright.
+pub fn Pose.filling(bounds: Bounds, is_upright: Bool) -> Pose {
+  if is_upright {
+    return Pose { origin: point(bounds.right, bounds.top), along: point(0, 1) }
+  }
+
+  Pose { origin: point(bounds.left, bounds.top), along: point(1, 0) }
+}
+
 pub fn area(ring: [Point]) -> F64 {
   var doubled = 0.0
   for i, corner in ring { doubled += corner.cross(around(ring, i + 1)) }

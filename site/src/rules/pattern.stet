@@ -55,14 +55,7 @@ pub fn Pattern.window(self, slot: Slot) -> Bounds {
 }
 
 // How a paver lies in a slot.
-pub fn Pattern.pose(self, slot: Slot) -> Pose {
-  window = @window(slot)
-  if slot.is_upright {
-    return Pose { origin: point(window.right, window.top), along: point(0, 1) }
-  }
-
-  Pose { origin: point(window.left, window.top), along: point(1, 0) }
-}
+pub fn Pattern.pose(self, slot: Slot) -> Pose { Pose.filling(@window(slot), slot.is_upright) }
 
 // Every slot that overlaps these bounds.
 pub fn Pattern.slots_in(self, bounds: Bounds) -> List<Slot> {
