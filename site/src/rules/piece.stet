@@ -1,5 +1,6 @@
 // A piece of paving: a whole paver, or the part of one that's left after cutting.
-import ./geometry { Point, Pose, Ring, around, point }
+import json { Json }
+import ./geometry { Point, Pose, Ring, point }
 
 // The gap between neighbouring pieces, in millimetres.
 pub const joint = 3
@@ -14,6 +15,7 @@ pub type Width = Int where 50 <= it <= 200, "A paver is 50 to 200 mm wide."
 
 // The size of a paver's face, in millimetres.
 pub data Format { length: Length, width: Width }
+pub Format is Json
 
 pub fn Format.face(self) -> Ring {
   geometry.Bounds { left: 0, top: 0, right: F64(@length), bottom: F64(@width) }.corners()

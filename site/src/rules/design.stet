@@ -1,0 +1,30 @@
+// All the choices that decide where the pieces go, and how they're cut.
+import json { Json }
+import ./border { Course }
+import ./outline { Coordinate, Outline }
+import ./pattern { Bond, Pattern, Shift }
+import ./piece { Format }
+import ./saw { Kerf }
+
+// The direction of the pattern's rows, in degrees clockwise.
+pub type Angle = Int where 0 <= it <= 180
+
+pub type SliverLimit = Int where 10 <= it <= 50, "The limit for a sliver is 10 to 50 mm."
+
+pub data Design {
+  outline: Outline,
+  wall: Coordinate? = none,
+  format: Format = Format { length: 200, width: 100 },
+  bond: Bond = :herringbone,
+  angle: Angle = 45,
+  shift: Shift = Shift {},
+  course: Course = :soldier,
+  kerf: Kerf = 3,
+  sliver_limit: SliverLimit = 30,
+}
+
+pub Design is Json
+
+pub fn Design.pattern(self) -> Pattern { Pattern { bond: @bond, format: @format, shift: @shift } }
+
+pub fn Design.radians(self) -> F64 { F64(@angle).to_radians() }

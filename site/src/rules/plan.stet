@@ -1,0 +1,66 @@
+// Turns a design into pieces, and the pavers that they come from.
+import ./batch { Batch }
+import ./border { Border }
+import ./design { Design, SliverLimit }
+import ./field { Field }
+import ./geometry { Bounds, Ring }
+import ./piece { Piece, joint }
+import ./wall
+
+// The part of laying a design that doesn't depend on where its pattern has been slid to.
+pub data Ground { patio: List<Ring>, border: List<Piece>, field: Field }
+
+pub fn Ground.new(design: Design) -> Ground {
+  edge = design.outline.curve()
+  border = Border(edge, design.course, design.format)
+  paving_line = design.wall.map(level => level + joint)
+  Ground {
+    patio: wall.trim(edge, design.wall),
+    border: border.pieces.flat_map(piece => wall.trim_piece(piece, paving_line)),
+    field: Field(wall.trim(border.inside, paving_line), design.radians()),
+  }
+}
+
+// The field and the border are separate batches, since they may be of different colours.
+pub type Plan {
+  pub readonly patio: List<Ring>,
+  pub readonly edging_length: F64,
+  pub readonly field: Batch,
+  pub readonly border: Batch,
+  pub readonly sliver_limit: SliverLimit,
+}
+
+pub fn Plan.new(design: Design) -> Plan {
+  claim result.field.kerf == design.kerf and result.border.kerf == design.kerf
+
+  ground = Ground(design)
+  Plan {
+    edging_length: ground.patio.sum(ring => wall.open_length(ring, design.wall)),
+    field: Batch(ground.field.pieces(design.pattern()), design.kerf),
+    border: Batch(ground.border, design.kerf),
+    patio: ground.patio,
+    sliver_limit: design.sliver_limit,
+  }
+}
+
+pub fn count_slivers(pieces: [Piece], limit: SliverLimit) -> Size {
+  pieces.count(piece => piece.is_thinner_than(limit))
+}
+
+pub fn Plan.slivers(self) -> Int {
+  count_slivers(@field.pieces, @sliver_limit) + count_slivers(@border.pieces, @sliver_limit)
+}
+
+pub fn Plan.cut_count(self) -> Int {
+  @field.pieces.count(piece => not piece.is_whole())
+    + @border.pieces.count(piece => not piece.is_whole())
+}
+
+pub fn Plan.piece_count(self) -> Int { @field.pieces.size + @border.pieces.size }
+
+pub fn Plan.paver_count(self) -> Int { @field.pavers.size + @border.pavers.size }
+
+// In square millimetres.
+pub fn Plan.area(self) -> F64 { @patio.sum(ring => geometry.area(ring)) }
+
+pub fn Plan.bounds(self) -> Bounds { Bounds.of(@patio.flat_map(ring => ring)) }

@@ -1,0 +1,174 @@
+import math { pi }
+import random
+import ./border { Course }
+import ./design { Angle }
+import ./geometry { Point, around, distance, point }
+import ./outline { Outline }
+import ./pattern { Pattern, Shift }
+import ./piece { Format }
+import ./saw { Kerf }
+import ./shapes { Shape }
+
+test "a round patio has a circle's area and edge" {
+  plan = Plan(Design { outline: Shape.circle.outline() })
+  expect plan.area().is_near(pi * 1500.0 * 1500.0, 5000.0)
+  expect plan.edging_length.is_near(pi * 3000.0, 5.0)
+}
+
+test "a wall through the middle halves the area, and needs no edging" {
+  plan = Plan(Design { outline: Shape.circle.outline(), wall: 1500 })
+  expect plan.area().is_near(pi * 1500.0 * 750.0, 2500.0)
+  expect plan.edging_length.is_near(pi * 1500.0, 5.0)
+}
+
+test "a wall can miss the patio, cut it in two, or leave none of it" {
+  peanut = Design { outline: Shape.peanut.outline() }
+  expect Plan(Design { ..peanut, wall: -500 }).paver_count() == Plan(peanut).paver_count()
+  expect Plan(Design { ..peanut, wall: 2450 }).patio.size == 2
+  expect Plan(Design { ..peanut, wall: 4000 }).piece_count() == 0
+}
+
+test "slivers are counted in the border as well as the field" {
+  // The wall shaves the stretchers at the top of the circle.
+  plan = Plan(Design { outline: Shape.circle.outline(), course: :stretcher, wall: 85 })
+  in_border = plan.border.pieces.count(piece => piece.thickness() < 30.0)
+  expect in_border > 0
+  expect plan.slivers() == in_border + plan.field.pieces.count(piece => piece.thickness() < 30.0)
+}
+
+type Wall = Int where 0 <= it <= 2000
+
+data Choices {
+  shape: Shape,
+  seed: u32,
+  pattern: Pattern,
+  angle: Angle,
+  course: Course,
+  wall: Wall?,
+  kerf: Kerf,
+}
+
+// Pulls the handles about at random, which takes the curve close to the limits of what's allowed.
+fn Choices.design(self) -> Design {
+  var outline = @shape.outline(), dice = random.new(@seed)
+  for _ in 0..20 {
+    handle = dice.below(outline.handles.size)
+    pull = point(dice.float() - 0.5, dice.float() - 0.5) * 1200.0
+    outline = outline.with_handle_at(handle, outline.handles[handle].point() + pull) catch _ {
+      continue
+    }
+  }
+
+  Pattern { bond, format, shift } = @pattern
+  Design {
+    outline,
+    bond,
+    format,
+    shift,
+    angle: @angle,
+    course: @course,
+    wall: @wall.map(level => level),
+    kerf: @kerf,
+  }
+}
+
+fn distance_to_edge(ring: [Point], spot: Point) -> F64 {
+  var nearest = F64.infinity()
+  for i, from in ring {
+    way = around(ring, i + 1) - from
+    share = ((spot - from).dot(way) / way.length_squared()).clamp(0.0, 1.0)
+    nearest = min(nearest, distance(spot, from + way * share))
+  }
+
+  nearest
+}
+
+fn distance_to(ring: [Point], spot: Point) -> F64 {
+  if geometry.encloses(ring, spot) { 0.0 } else { distance_to_edge(ring, spot) }
+}
+
+fn laid_rings(plan: Plan) -> List<(Bounds, Ring)> {
+  (plan.field.pieces + plan.border.pieces).map(
+    piece => (Bounds.of(piece.ring()).grown(20.0), piece.ring())
+  )
+}
+
+fn expect_a_tidy_fit(design: Design) {
+  plan = Plan(design)
+  pieces = plan.field.pieces + plan.border.pieces
+  laid = laid_rings(plan)
+  for i, (bounds, ring) in laid {
+    for j, (other_bounds, other) in laid {
+      if i == j or not bounds.overlaps(other_bounds) { continue }
+      if pieces[i].pose == pieces[j].pose {
+        // The curve has split one slot in two, and the parts' tips may meet.
+        expect distance_to(other, geometry.centroid(ring)) > 1.0
+      } else {
+        expect ring.all(corner => distance_to(other, corner) > 1.0)
+      }
+    }
+
+    // The straight side of a border paver cuts across a hollow in the curve.
+    slack = if i < plan.field.pieces.size { 1.0 } else { 30.0 }
+    expect ring.all(corner => plan.patio.any(part => distance_to(part, corner) < slack))
+    if design.wall is some(level) { expect ring.all(corner => corner.y > F64(level)) }
+  }
+}
+
+test "no two pieces overlap, and none strays from the patio" (choices: Choices) {
+  set_time_limit(4m)
+  expect_a_tidy_fit(choices.design())
+}
+
+test "a hollow that only just cuts through a paver leaves two pieces" {
+  format = Format { length: 211, width: 51 }
+  pattern = Pattern { bond: :herringbone, format, shift: Shift { across: 9 } }
+  choices = Choices {
+    shape: :peanut,
+    seed: 0,
+    pattern,
+    angle: 10,
+    course: :stretcher,
+    wall: 0,
+    kerf: 1,
+  }
+
+  pieces = Plan(choices.design()).field.pieces
+  expect pieces[76].pose == pieces[77].pose
+  expect_a_tidy_fit(choices.design())
+}
+
+test "no hole is left in the paving" (choices: Choices) {
+  set_time_limit(4m)
+  plan = Plan(choices.design())
+  laid = laid_rings(plan)
+  bounds = plan.bounds()
+  var dice = random.new(choices.seed)
+  for _ in 0..2000 {
+    spot = point(
+      bounds.left + dice.float() * bounds.width(),
+      bounds.top + dice.float() * bounds.height(),
+    )
+    if plan.patio.any(
+      part => geometry.encloses(part, spot) and distance_to_edge(part, spot) > 30.0
+    ) {
+      expect laid.any(((near, ring)) => near.surrounds(spot) and distance_to(ring, spot) < 12.0)
+    }
+  }
+}
+
+// This measures between the two pieces' whole outlines, and knows nothing of strips' levels.
+test "on a shared paver, the pieces are a saw cut apart all along their edges" (choices: Choices) {
+  set_time_limit(4m)
+  batch = Plan(choices.design()).field
+  for paver in batch.pavers {
+    :shared(pair) = paver else continue
+    first = batch.pieces[pair.first].marks.map(mark => mark.point())
+    other = batch.pieces[pair.second]
+    second = other.marks.map(mark => pair.strip.place(other, mark).point())
+    least = F64(choices.kerf) - 0.000001
+    expect first.all(corner => distance_to(second, corner) >= least)
+    expect second.all(corner => distance_to(first, corner) >= least)
+    expect geometry.area(second).is_near(other.area(), 0.001)
+  }
+}
