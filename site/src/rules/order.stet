@@ -1,0 +1,126 @@
+// What to buy for a plan.
+import json { Json }
+import math { pi }
+import ./packs { PackSize, Purchase }
+import ./piece { Format, joint }
+import ./plan { Plan }
+
+pub table Colour | label: Str {
+  buff           | "Buff"
+  terracotta     | "Terracotta"
+  brindle        | "Brindle"
+  silver         | "Silver"
+  charcoal       | "Charcoal"
+}
+
+pub Colour is Json
+
+pub type SparePercent = Int where 0 <= it <= 25, "Allow 0 to 25% for spares."
+pub type BaseDepth = Int where 50 <= it <= 300, "A sub-base is 50 to 300 mm deep."
+
+// The choices that change the order, and leave the plan as it is.
+pub data Supplies {
+  colour: Colour = :buff,
+  border_colour: Colour = :charcoal,
+  pack_size: PackSize = 100,
+  spare_percent: SparePercent = 5,
+  base_depth: BaseDepth = 100,
+}
+
+pub Supplies is Json
+
+// `counted` is the number that the plan uses, and the purchase adds the spares.
+pub data PaverLine { colour: Colour, counted: Int, purchase: Purchase }
+
+// The pavers of one colour that a plan uses.
+spec fn pavers_used(plan: Plan, supplies: Supplies, colour: Colour) -> Int {
+  (if colour == supplies.colour { plan.field.pavers.size } else { 0 })
+    + (if colour == supplies.border_colour { plan.border.pavers.size } else { 0 })
+}
+
+// There's a line for each colour, so a border that matches the field comes out of the same packs.
+pub fn paver_lines(plan: Plan, supplies: Supplies) -> List<PaverLine> {
+  // Whatever the colour, enough is bought for the plan and the spares.
+  claim every colour: Colour {
+    result.sum(line => if line.colour == colour {
+      line.purchase.packs * supplies.pack_size
+    } else {
+      0
+    }) * 100 >= pavers_used(plan, supplies, colour) * (100 + supplies.spare_percent)
+  }
+
+  // No colour is ordered twice, and one pack fewer wouldn't be enough.
+  claim every colour: Colour { result.count(line => line.colour == colour) <= 1 }
+  claim every line in result {
+    line.counted == pavers_used(plan, supplies, line.colour)
+      and (line.purchase.packs - 1) * supplies.pack_size * 100
+        < line.counted * (100 + supplies.spare_percent)
+  }
+
+  (field, border) = (plan.field.pavers.size, plan.border.pavers.size)
+  if supplies.colour == supplies.border_colour {
+    return [paver_line(supplies.colour, field + border, supplies)]
+  }
+
+  field_line = paver_line(supplies.colour, field, supplies)
+  if border == 0 {
+    [field_line]
+  } else {
+    [field_line, paver_line(supplies.border_colour, border, supplies)]
+  }
+}
+
+fn paver_line(colour: Colour, counted: Size, supplies: Supplies) -> PaverLine {
+  claim result.colour == colour and result.counted == counted
+  claim result.purchase.packs * supplies.pack_size * 100 >= counted * (100 + supplies.spare_percent)
+  claim (result.purchase.packs - 1) * supplies.pack_size * 100
+    < counted * (100 + supplies.spare_percent)
+
+  with_spares = (counted * (100 + supplies.spare_percent)).ceil_div(100)
+  PaverLine { colour, counted, purchase: Purchase(with_spares, supplies.pack_size) }
+}
+
+pub table Material | label: Str        | unit: Str | pack: Str  | pack_size: PackSize {
+  edging           | "Flexible edging" | " m"      | "length"   | 2
+  spikes           | "Edging spikes"   | ""        | "box"      | 50
+  sub_base         | "Type 1 sub-base" | " kg"     | "bulk bag" | 850
+  bedding          | "Sharp sand"      | " kg"     | "bulk bag" | 850
+  jointing         | "Jointing sand"   | " kg"     | "bag"      | 25
+}
+
+// These are in millimetres. The sub-base spreads past the edging, so that the spikes bite into it.
+pub const spike_spacing = 300
+pub const base_spread = 150
+pub const bed_depth = 30
+pub const joint_depth = 60
+
+// These are in kilograms for each cubic metre, once it has been compacted.
+pub const base_density = 2100
+pub const sand_density = 1700
+
+pub fn Material.purchase(self, plan: Plan, format: Format, supplies: Supplies) -> Purchase {
+  claim result.pack_size == @pack_size
+
+  quantity = match self {
+    :edging => plan.edging_length / 1000.0
+    :spikes => plan.edging_length / F64(spike_spacing)
+    :sub_base => kilograms(base_area(plan), supplies.base_depth, base_density)
+    :bedding => kilograms(plan.area(), bed_depth, sand_density)
+    :jointing => kilograms(plan.area() * joint_share(format), joint_depth, sand_density)
+  }
+
+  needed = quantity.ceil().to_int() else panic("a quantity isn't a number")
+  Purchase(needed, @pack_size)
+}
+
+fn kilograms(area: F64, depth: Int, density: Int) -> F64 { area * F64(depth * density) / 1e9 }
+
+// A band round a closed curve covers the curve's length times the band's width, and one disc more.
+fn base_area(plan: Plan) -> F64 {
+  spread = F64(base_spread)
+  plan.area() + plan.edging_length * spread + F64(plan.patio.size) * pi * spread * spread
+}
+
+fn joint_share(format: Format) -> F64 {
+  1.0 - F64(format.length * format.width) / F64((format.length + joint) * (format.width + joint))
+}
