@@ -15,6 +15,14 @@ pub spec fn Paver.yield_of(self, position: Int) -> Int {
   }
 }
 
+// The position of the first piece that this paver is needed for.
+pub fn Paver.earliest(self) -> Size {
+  match self {
+    :single(only) => only
+    :shared(pair) => min(pair.first, pair.second)
+  }
+}
+
 fn Paver.is_possible(self, pieces: [Piece], kerf: Kerf) -> Bool {
   match self {
     :single(only) => only < pieces.size
@@ -65,17 +73,6 @@ pub fn Batch.new(take pieces: List<Piece>, kerf: Kerf) -> Batch {
   }
 
   Batch { pieces, pavers, kerf }
-}
-
-// The pair that the piece at this position belongs to, if its paver is shared.
-pub fn Batch.pair_of(self, position: Size) -> Pair? {
-  for paver in @pavers {
-    if paver is :shared(pair) and (pair.first == position or pair.second == position) {
-      return pair
-    }
-  }
-
-  none
 }
 
 data Candidate { position: Size, area: F64, profile: Profile }

@@ -22,8 +22,8 @@ test "a piece is never flipped face down to make it fit" {
 test "pieces from opposite ends share without being turned" {
   right = shaped([(160, 0), (200, 0), (200, 100), (160, 100)]) else panic("too thin")
   batch = Batch([left_end(120, 120), right], 3)
-  expect batch.pair_of(1)?.strip.turns_second == false
-  expect batch.pair_of(0) == batch.pair_of(1)
+  expect batch.pavers.size == 1
+  expect batch.pavers[0] is :shared(pair) and not pair.strip.turns_second
 }
 
 test "the smallest piece goes to the offcut that nothing else fits" {

@@ -3,7 +3,6 @@ import random
 import ./border { Course }
 import ./design { Angle }
 import ./geometry { Point, around, distance, point }
-import ./outline { Outline }
 import ./pattern { Pattern, Shift }
 import ./piece { Format }
 import ./saw { Kerf }

@@ -1,0 +1,38 @@
+// What the page tests share.
+import json
+import test_tabs { BrowserTab, css, open_tab }
+import ./rules/design { Design }
+import ./rules/order { Supplies }
+import ./rules/shapes { Shape }
+import ./session { Job }
+
+pub fn kidney() -> Design { Design { outline: Shape.kidney.outline() } }
+
+// A circle that's 3 m across, whose top left bound is the garden's origin.
+pub fn circle() -> Design { Design { outline: Shape.circle.outline() } }
+
+pub fn open_design(design: Design, supplies: Supplies = Supplies {}) -> BrowserTab {
+  tab = open_tab("/")
+  tab.store(:local, "job", json.encode(Job { design, supplies }))
+  tab.reload()
+  tab
+}
+
+// The area, and the numbers of pavers, cut pieces and slivers.
+pub fn figures(tab: BrowserTab) -> List<Text> { tab.texts(css(".figures dd")) }
+
+// The width and the depth that are written on the garden.
+pub fn dimensions(tab: BrowserTab) -> List<Text> { tab.texts(css(".garden .dimensions text")) }
+
+// How many whole pavers are drawn, in paths that have a Z for each.
+pub fn whole_pavers_drawn(tab: BrowserTab) -> Int {
+  var count = 0
+  for part in ["field", "border"] {
+    for shade in 0..4 {
+      path = tab.attribute(css(".{part} .whole.shade-{shade}"), "d") else ""
+      count += path.bytes.count(letter => letter == 'Z')
+    }
+  }
+
+  count
+}
