@@ -20,6 +20,7 @@
 
 .bar { display: flex; align-items: center; gap: 0.5rem 1.5rem; flex-wrap: wrap; padding: 0.5rem 1rem; border-bottom: 1px solid var(--border) }
 .bar h1 { font-size: 1.35rem; margin: 0 }
+.tools { display: flex; gap: 0.25rem; margin-inline-start: auto }
 
 .bench { display: grid; grid-template: "garden" auto "results" auto "settings" auto / minmax(0, 1fr) }
 .garden { grid-area: garden; position: relative; height: min(100vw, 70dvh) }
@@ -62,8 +63,25 @@
 /* The garden */
 
 .garden { background: repeating-linear-gradient(100deg, #4f7a45 0 70px, #4a7441 70px 140px); color: #f4f7ee }
-#garden { width: 100%; height: 100%; display: block; user-select: none }
+#garden { width: 100%; height: 100%; display: block; user-select: none; touch-action: none }
 .key { position: absolute; left: 0.75rem; bottom: 0.75rem; display: flex; flex-wrap: wrap; align-items: center; gap: 0.25rem 1rem; max-width: calc(100% - 5rem); padding: 0.4rem 0.75rem; border-radius: var(--radius); background: var(--card); color: var(--foreground); font-size: 0.9em }
+.hint { position: absolute; top: 0.75rem; left: 50%; translate: -50%; display: flex; align-items: center; gap: 0.75rem; width: max-content; max-width: calc(100% - 1.5rem); min-height: 2.4rem; padding: 0.25rem 0.9rem; border-radius: var(--radius); background: #1d2e1acc; pointer-events: none }
+.hint p { margin: 0 }
+.hint button { pointer-events: auto; flex: none }
+.hint.is-refusal { background: #b3121d }
+.refused { fill: none; stroke: #ffd9d9; stroke-width: 2px; stroke-dasharray: 6 6; vector-effect: non-scaling-stroke }
+
+.knob { cursor: grab; outline: none }
+.knob circle { fill: white; stroke: #23321f; stroke-width: 2 }
+.knob path { fill: none; stroke: #23321f; stroke-width: 1.5; stroke-linecap: round; stroke-linejoin: round }
+.knob .reach { stroke: transparent; stroke-width: 16px; vector-effect: non-scaling-stroke }
+.knob:is(:hover, :focus-visible) .reach { stroke: #ffffff70 }
+.knob.chosen circle:not(.reach) { fill: #ff9d5c }
+.adder { cursor: copy }
+.adder circle:not(.reach) { fill: #23321f; stroke: white }
+.adder path { stroke: white; stroke-width: 2.2 }
+.dragging .knob { cursor: grabbing }
+.dragging .adder { opacity: 0 }
 
 /* The results */
 

@@ -1,15 +1,63 @@
 // A trade counter's page for planning a curved patio, and ordering what it needs.
+import icons { Icon }
+import widgets/shortcuts { Command }
+import widgets/toasts
+import widgets/tooltips
 import ./garden { Garden }
+import ./grips
+import ./session
 import ./summary { Figures }
 
+type Action = undo | redo | abandon_drag
+
+const commands = [
+  Command { id: Action.undo, label: "Undo", keys: "mod+z" },
+  Command { id: Action.redo, label: "Redo", keys: "mod+shift+z" },
+  Command { id: Action.redo, label: "Redo", keys: "mod+y" },
+  Command { id: Action.abandon_drag, label: "Abandon a drag", keys: "escape" },
+]
+
+fn run(action: Action) {
+  grips.choose_nothing()
+  match action {
+    :undo => session.undo()
+    :redo => session.redo()
+    :abandon_drag => session.abandon_drag()
+  }
+}
+
 view Page() {
-  <div class="app">
+  var listener = shortcuts.Listener()
+
+  <div class="app" on.keydown={if @listener.press(event, commands) is some(action) { run(action) }}>
     <header class="bar">
       <h1>"Curved Patio Paver Cuts"</h1>
+      <div class="tools">
+        <button
+          class="ghost icon"
+          aria-label="Undo"
+          data-tip="Undo"
+          disabled={not session.can_undo}
+          on.click={run(:undo)}
+        >
+          <Icon name={icons.undo_2}/>
+        </button>
+        <button
+          class="ghost icon"
+          aria-label="Redo"
+          data-tip="Redo"
+          disabled={not session.can_redo}
+          on.click={run(:redo)}
+        >
+          <Icon name={icons.redo_2}/>
+        </button>
+      </div>
     </header>
     <main class="bench">
       <Garden/>
       <aside class="results" aria-label="Results"><Figures/></aside>
     </main>
+    <toasts.ToastList/>
+    <tooltips.Tooltips/>
   </div>
 }

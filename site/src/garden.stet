@@ -1,5 +1,7 @@
 // The patio in its garden.
 import extra/zoomable { Zoomable }
+import ./camera
+import ./grips { Grips }
 import ./paving { Paving }
 import ./rules/geometry { Bounds }
 import ./session
@@ -8,22 +10,46 @@ import ./words { metres }
 
 pub view Garden() {
   var shows_cuts = true
-  live frame = session.design.outline.bounds().grown(600.0)
-  live unit = max(@frame.width(), @frame.height()) / 100.0
+  var zoom = zoomable.Zoom.new()
 
-  <section class="garden" class.shows-cuts={@shows_cuts} aria-label="Garden">
-    <Zoomable label="Patio" fills={true} wheel_zooms={true}>
-      <svg id="garden" viewBox={svg.view_box(@frame)}>
-        if session.design.wall is some(level) { <House level={level} unit={@unit}/> }
+  <section
+    class="garden"
+    class.shows-cuts={@shows_cuts}
+    aria-label="Garden"
+    on.keydown={if event.key is "Delete" | "Backspace" { grips.remove_chosen() }}
+  >
+    <Zoomable label="Patio" zoom={edit @zoom} fills={true} wheel_zooms={true}>
+      <svg id="garden" viewBox={svg.view_box(camera.frame)}>
+        if session.design.wall is some(level) { <House level={level} unit={camera.unit}/> }
         <Paving/>
-        <Dimensions bounds={session.plan.bounds()} unit={@unit}/>
+        <Dimensions bounds={session.plan.bounds()} unit={camera.unit}/>
+        if session.drag?.refusal is some(refusal) and not refusal.curve.is_empty() {
+          <path class="refused" d={svg.path(refusal.curve)}/>
+        }
+        <Grips size={1.15 * camera.unit / @zoom.scale}/>
       </svg>
     </Zoomable>
+    <Hint/>
     <div class="key">
       <label><input type="checkbox" role="switch" checked={edit @shows_cuts}/>"Show cuts"</label>
       if @shows_cuts { <Key/> }
     </div>
   </section>
+}
+
+view Hint() {
+  <div class="hint" class.is-refusal={session.drag?.refusal is not none}>
+    <p role="status">
+      if session.drag?.refusal is some(refusal) {
+        {words.explain(refusal.flaw)}
+      } else {
+        "Drag a point to pull the edge, or a + to add one."
+      }
+    </p>
+    if session.drag is none and grips.chosen is not none {
+      <button class="small" on.click={grips.remove_chosen()}>"Remove point"</button>
+    }
+  </div>
 }
 
 pub view Key() {

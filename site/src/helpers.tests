@@ -36,3 +36,9 @@ pub fn whole_pavers_drawn(tab: BrowserTab) -> Int {
 
   count
 }
+
+// The design as it has been saved.
+pub fn saved_design(tab: BrowserTab) -> Design {
+  text = tab.stored(:local, "job") else panic("nothing is saved")
+  json.try_decode<Job>(text)?.design else panic("the saved job can't be read")
+}

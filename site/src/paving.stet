@@ -38,7 +38,14 @@ pub view Paving(on.pick: Text) {
     // A sliver can be too small to see, so each has a ring round it.
     for cut in @slivers key cut.name {
       middle = geometry.centroid(cut.piece.ring())
-      <circle class="sliver-ring" cx={middle.x} cy={middle.y} r="50" on.click={on.pick(cut.name)}/>
+      <circle
+        class="sliver-ring"
+        cx={middle.x}
+        cy={middle.y}
+        r="50"
+        role="presentation"
+        on.click={on.pick(cut.name)}
+      />
     }
   </g>
 }
@@ -62,6 +69,7 @@ view Course(is_border: Bool, on.pick: Text) {
           class.shared={paver.second is not none}
           class.sliver={cut.is_sliver}
           d={svg.path(cut.piece.ring())}
+          role="presentation"
           on.click={on.pick(cut.name)}
         />
       }

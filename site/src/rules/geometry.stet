@@ -50,6 +50,16 @@ pub fn Bounds.grown(self, margin: F64) -> Bounds {
   }
 }
 
+// The bounds that are this share of the way from these to the others.
+pub fn Bounds.mix(self, other: Bounds, share: F64) -> Bounds {
+  (from, to) = (@corners(), other.corners())
+  Bounds.of([from[0].mix(to[0], share), from[2].mix(to[2], share)])
+}
+
+pub fn Bounds.holds(self, other: Bounds) -> Bool {
+  other.corners().all(corner => @surrounds(corner))
+}
+
 pub fn Bounds.overlaps(self, other: Bounds) -> Bool {
   @left < other.right and other.left < @right and @top < other.bottom and other.top < @bottom
 }

@@ -101,20 +101,20 @@ fn is_pinched(curve: [Point]) -> Bool {
 }
 
 pub fn Outline.with_handle_at(self, position: Size, place: Point) -> Outline {
-  var handles = @handles
+  var handles = copy @handles
   handles[position] = Spot.near(place)
   Outline(handles)
 }
 
 // Adds a handle on the curve, half way from the one at this position to the next.
 pub fn Outline.with_handle_after(self, position: Size) -> Outline {
-  var handles = @handles
+  var handles = copy @handles
   handles.insert(position + 1, Spot.near(@midpoints()[position]))
   Outline(handles)
 }
 
 pub fn Outline.without_handle(self, position: Size) -> Outline {
-  var handles = @handles
+  var handles = copy @handles
   _ = handles.remove(position)
   Outline(handles)
 }
