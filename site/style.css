@@ -24,13 +24,15 @@
 
 .bench { display: grid; grid-template: "garden" auto "results" auto "settings" auto / minmax(0, 1fr) }
 .garden { grid-area: garden; position: relative; height: min(100vw, 70dvh) }
-.results { grid-area: results; display: grid; gap: 1.25rem; align-content: start; padding: 1rem }
+.settings { grid-area: settings }
+.results { grid-area: results }
+.settings, .results { display: grid; grid-template-columns: repeat(auto-fit, minmax(15rem, 1fr)); gap: 1.1rem 2rem; align-content: start; align-items: start; padding: 1rem }
 
 @media screen and (min-width: 1100px) {
   .app { height: 100dvh; display: grid; grid-template-rows: auto minmax(0, 1fr) }
-  .bench { grid-template: "settings garden results" minmax(0, 1fr) / auto minmax(0, 1fr) 22rem }
+  .bench { grid-template: "settings garden results" minmax(0, 1fr) / 19rem minmax(0, 1fr) 23rem }
   .garden { height: auto }
-  .results { overflow-y: auto }
+  .settings, .results { overflow-y: auto }
 }
 
 /* The paving */
@@ -63,12 +65,13 @@
 /* The garden */
 
 .garden { background: repeating-linear-gradient(100deg, #4f7a45 0 70px, #4a7441 70px 140px); color: #f4f7ee }
-#garden { width: 100%; height: 100%; display: block; user-select: none; touch-action: none }
+#garden { width: 100%; height: 100%; display: block; overflow: visible; user-select: none; touch-action: none }
 .key { position: absolute; left: 0.75rem; bottom: 0.75rem; display: flex; flex-wrap: wrap; align-items: center; gap: 0.25rem 1rem; max-width: calc(100% - 5rem); padding: 0.4rem 0.75rem; border-radius: var(--radius); background: var(--card); color: var(--foreground); font-size: 0.9em }
 .hint { position: absolute; top: 0.75rem; left: 50%; translate: -50%; display: flex; align-items: center; gap: 0.75rem; width: max-content; max-width: calc(100% - 1.5rem); min-height: 2.4rem; padding: 0.25rem 0.9rem; border-radius: var(--radius); background: #1d2e1acc; pointer-events: none }
 .hint p { margin: 0 }
 .hint button { pointer-events: auto; flex: none }
 .hint.is-refusal { background: #b3121d }
+.unpaved { fill: none; stroke: #8b8070; stroke-width: 1px; stroke-dasharray: 4 4; vector-effect: non-scaling-stroke }
 .refused { fill: none; stroke: #ffd9d9; stroke-width: 2px; stroke-dasharray: 6 6; vector-effect: non-scaling-stroke }
 
 .knob { cursor: grab; outline: none }
@@ -82,6 +85,22 @@
 .adder path { stroke: white; stroke-width: 2.2 }
 .dragging .knob { cursor: grabbing }
 .dragging .adder { opacity: 0 }
+
+/* The settings */
+
+.settings fieldset { display: grid; gap: 0.5rem; min-width: 0; margin: 0; padding: 0; border: 0 }
+.settings legend, .results h2 { margin: 0 0 0.4rem; padding: 0; font: 600 1.1rem var(--font-heading) }
+.tiles, .fields, .settings .segmented { display: grid; grid-auto-flow: column; grid-auto-columns: minmax(0, 1fr); width: auto }
+.tiles, .fields { gap: 0.4rem }
+.tiles button { display: grid; justify-items: center; gap: 0.2rem; height: auto; padding: 0.4rem; font-size: 0.85em }
+.tiles svg { width: 100%; height: 1.9rem; fill: light-dark(#c9ad82, #a08a66) }
+.tiles [aria-pressed="true"] { outline: 2px solid var(--primary); outline-offset: -1px }
+.fields label { gap: 0.15rem; font-size: 0.85em; font-weight: 400; color: var(--muted-foreground) }
+.fields input { width: 100%; min-width: 0; font-size: var(--font-size); color: var(--foreground) }
+.colours { display: flex; align-items: center; gap: 0.5rem; padding: 0.15rem }
+.colours button { width: 1.8rem; height: 1.8rem; min-height: 0; border-radius: 50%; background: var(--stone); box-shadow: inset 0 0 0 1px #0003 }
+.colours [aria-pressed="true"] { outline: 2px solid var(--primary); outline-offset: 2px }
+.colours span { margin-inline-start: auto }
 
 /* The results */
 

@@ -6,6 +6,7 @@ import widgets/tooltips
 import ./garden { Garden }
 import ./grips
 import ./session
+import ./settings { Settings }
 import ./summary { Figures }
 
 type Action = undo | redo | abandon_drag
@@ -54,6 +55,7 @@ view Page() {
       </div>
     </header>
     <main class="bench">
+      <Settings/>
       <Garden/>
       <aside class="results" aria-label="Results"><Figures/></aside>
     </main>

@@ -8,9 +8,9 @@ with test_tabs
 test "the first visit shows a kidney, with its slivers marked" {
   tab = open_tab("/")
   expect dimensions(tab) == ["4.81 m", "3.21 m"]
-  expect tab.is_visible("Sliver") and tab.count(css(".shows-cuts .sliver-ring")) > 0
+  expect tab.is_visible("Shares a paver") and tab.count(css(".shows-cuts .sliver-ring")) > 0
   tab.click("Show cuts")
-  expect not tab.is_visible("Sliver") and tab.count(css(".shows-cuts")) == 0
+  expect not tab.is_visible("Shares a paver") and tab.count(css(".shows-cuts")) == 0
 }
 
 test "the figures are what you'd get by counting the drawing" {
@@ -36,4 +36,10 @@ test "a saved outline that can't be paved is set aside" {
   tab.store(:local, "job", `{"design":{"outline":{"handles":` + handles + "}}}")
   tab.reload()
   expect dimensions(tab) == ["4.81 m", "3.21 m"]
+}
+
+test "a patio that's all behind the wall says so" {
+  tab = open_design(Design { ..circle(), wall: 5000 })
+  expect tab.is_visible("The patio is all behind the wall. Pull it out, or move the wall.")
+  expect figures(tab) == ["0.0 m²", "0", "0", "0"] and dimensions(tab).is_empty()
 }

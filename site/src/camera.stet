@@ -6,7 +6,7 @@ import ./session
 // This is none until the view has first had to move.
 var moved_to: Bounds? = none
 
-live subject = session.design.outline.bounds()
+live subject = with_wall(session.design.outline.bounds(), session.design.wall)
 
 // The view stands still during a drag, or the patio would slip from under the pointer.
 pub live frame = @moved_to else framing(@subject)
@@ -14,13 +14,19 @@ pub live frame = @moved_to else framing(@subject)
 // A hundredth of the view's size, for marks that should look the same on any patio.
 pub live unit = max(@frame.width(), @frame.height()) / 100.0
 
-fn framing(subject: Bounds, margin: F64 = 0.16) -> Bounds {
+// The wall is kept in view too, so that it can always be reached.
+fn with_wall(patio: Bounds, wall: Int?) -> Bounds {
+  level = wall else return patio
+  Bounds.of(patio.corners() + [point(patio.left, F64(level))])
+}
+
+fn framing(subject: Bounds, margin: F64 = 0.14) -> Bounds {
   subject.grown(margin * max(subject.width(), subject.height()))
 }
 
 // A view that still suits the patio is kept, so that it doesn't shift after every small change.
 fn suits(frame: Bounds, subject: Bounds) -> Bool {
-  frame.holds(framing(subject, margin: 0.1)) and framing(subject, margin: 0.3).holds(frame)
+  frame.holds(framing(subject, margin: 0.09)) and framing(subject, margin: 0.3).holds(frame)
 }
 
 task follow_the_patio {

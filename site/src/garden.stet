@@ -20,9 +20,14 @@ pub view Garden() {
   >
     <Zoomable label="Patio" zoom={edit @zoom} fills={true} wheel_zooms={true}>
       <svg id="garden" viewBox={svg.view_box(camera.frame)}>
-        if session.design.wall is some(level) { <House level={level} unit={camera.unit}/> }
+        if session.design.wall is some(level) {
+          <House level={level} unit={camera.unit}/>
+          <path class="unpaved" d={svg.path(session.design.outline.curve())}/>
+        }
         <Paving/>
-        <Dimensions bounds={session.plan.bounds()} unit={camera.unit}/>
+        if not session.plan.patio.is_empty() {
+          <Dimensions bounds={session.plan.bounds()} unit={camera.unit}/>
+        }
         if session.drag?.refusal is some(refusal) and not refusal.curve.is_empty() {
           <path class="refused" d={svg.path(refusal.curve)}/>
         }
@@ -42,6 +47,8 @@ view Hint() {
     <p role="status">
       if session.drag?.refusal is some(refusal) {
         {words.explain(refusal.flaw)}
+      } else if session.plan.patio.is_empty() {
+        "The patio is all behind the wall. Pull it out, or move the wall."
       } else {
         "Drag a point to pull the edge, or a + to add one."
       }

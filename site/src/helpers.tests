@@ -42,3 +42,8 @@ pub fn saved_design(tab: BrowserTab) -> Design {
   text = tab.stored(:local, "job") else panic("nothing is saved")
   json.try_decode<Job>(text)?.design else panic("the saved job can't be read")
 }
+
+pub fn enter(tab: BrowserTab, field: Str, text: Str) {
+  tab.type(field, text)
+  tab.press("enter")
+}

@@ -60,13 +60,16 @@ fn flaw_of(handles: [Spot]) -> Flaw? {
 
   curve = curve_through(handles)
   bounds = Bounds.of(curve)
-  if max(bounds.width(), bounds.height()).round() > F64(largest_side) { return :too_big }
+  if is_too_big(bounds.width(), bounds.height()) { return :too_big }
   if bends_too_tightly(curve) { return :tight_bend }
 
   // A curve with a negative area has been pulled through itself, and is inside out.
   if geometry.area(curve) <= 0.0 or is_pinched(curve) { return :pinched }
   none
 }
+
+// Sizes are given to the nearest centimetre, and the limit is judged in the same way.
+pub fn is_too_big(width: F64, depth: F64) -> Bool { max(width, depth) >= F64(largest_side) + 5.0 }
 
 fn bends_too_tightly(curve: [Point]) -> Bool {
   for i, here in curve {
@@ -117,18 +120,4 @@ pub fn Outline.without_handle(self, position: Size) -> Outline {
   var handles = copy @handles
   _ = handles.remove(position)
   Outline(handles)
-}
-
-// Stretches the outline from its top left corner. The curve bends a little differently once its
-// handles have been stretched, so it takes a few rounds to settle on the size.
-pub fn Outline.resized(self, width: F64, depth: F64) -> Outline {
-  corner = point(@bounds().left, @bounds().top)
-  var points = @handles.map(spot => spot.point())
-  for _ in 0..8 {
-    bounds = Bounds.of(spline.curve(points))
-    stretch = point(width / bounds.width(), depth / bounds.height())
-    points = points.map(place => corner + (place - point(bounds.left, bounds.top)) * stretch)
-  }
-
-  Outline(points.map(place => Spot.near(place)))
 }

@@ -1,0 +1,41 @@
+import ./shapes { Shape }
+
+type Centimetres = Int where -100 <= it <= 1300
+
+test "a resize is refused, or is right to the nearest centimetre" (
+  shape: Shape,
+  has_wall: Bool,
+  width: Centimetres,
+  depth: Centimetres,
+) {
+  var design = Design { outline: shape.outline() }
+  set_wall(edit design, has_wall)
+  stretched = resized(design, F64(width * 10), F64(depth * 10)) catch _ { return }
+  paved = paved_bounds(stretched) else panic("nothing is left")
+  expect paved.width().is_near(F64(width * 10), 5.0)
+    and paved.height().is_near(F64(depth * 10), 5.0)
+}
+
+test "every shape can be made as large as the limit" {
+  for shape in Shape.all {
+    paved = paved_bounds(resized(Design { outline: shape.outline() }, 12_000.0, 12_000.0))
+    expect paved?.width().is_near(12_000.0, 2.0) == true
+  }
+}
+
+// Here the wall crosses the widest part, so that each stretch changes what the next has to do.
+test "a kidney against a wall settles on its width" {
+  var design = Design { outline: Shape.kidney.outline() }
+  set_wall(edit design, true)
+  expect paved_bounds(resized(design, 3680.0, 3040.0))?.width().is_near(3680.0, 2.0) == true
+  expect paved_bounds(resized(design, 5100.0, 5110.0))?.width().is_near(5100.0, 2.0) == true
+}
+
+test "resizing gives the size that was asked for" {
+  for shape in Shape.all {
+    bounds = resized(Design { outline: shape.outline() }, 7000.0, 4200.0).outline.bounds()
+    expect bounds.width().is_near(7000.0, 2.0) and bounds.height().is_near(4200.0, 2.0)
+  }
+
+  expect resized(Design { outline: Shape.kidney.outline() }, 9000.0, 1000.0) fails Flaw.tight_bend
+}
