@@ -3,6 +3,7 @@ import icons { Icon }
 import widgets/shortcuts { Command }
 import widgets/toasts
 import widgets/tooltips
+import ./advice { Advice }
 import ./garden { Garden }
 import ./grips
 import ./session
@@ -57,7 +58,7 @@ view Page() {
     <main class="bench">
       <Settings/>
       <Garden/>
-      <aside class="results" aria-label="Results"><Figures/></aside>
+      <aside class="results" aria-label="Results"><Figures/><Advice/></aside>
     </main>
     <toasts.ToastList/>
     <tooltips.Tooltips/>

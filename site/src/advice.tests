@@ -1,0 +1,75 @@
+import test_tabs { BrowserTab, css, open_tab, wait }
+import ./helpers { circle, enter, figures, open_design, saved_design }
+import ./rules/geometry { heading, point }
+
+with test_tabs
+
+fn advice(tab: BrowserTab) -> Text { tab.texts(css(".advice p")).join("") }
+
+fn figure(tab: BrowserTab, position: Size) -> Int {
+  figures(tab)[position].to_int() else panic("not a number")
+}
+
+test "slides and costs are put in plain words" {
+  expect describe(point(40.2, -24.6)) == "40 mm right and 25 mm up"
+  expect describe(point(-7, 0.3)) == "7 mm left"
+  expect describe(point(0, 12)) == "12 mm down"
+  expect [-2, 0, 1].map(extra => describe_cost(extra))
+    == ["2 pavers fewer", "as many pavers as now", "1 paver more"]
+}
+
+test "the shift does just what its offer said, and can be undone" {
+  tab = open_tab("/")
+  expect advice(tab) == "Trying the pattern in 180 positions…"
+    and tab.is_disabled("Shift the pattern")
+  wait(1s)
+  (promise, pavers, slivers) = (advice(tab), figure(tab, 1), figure(tab, 3))
+  tab.click("Shift the pattern")
+  expect figure(tab, 3) < slivers and tab.count(css(".cut.sliver")) == figure(tab, 3)
+  slide = saved_design(tab).shift.offset().rotate(heading(45.0.to_radians()))
+  expect promise
+    == "Slide the pattern {describe(slide)} to go from {slivers} slivers to {figure(tab, 3)}. That uses {describe_cost(figure(tab, 1) - pavers)}."
+
+  wait(1s)
+  expect advice(tab).starts_with("None of the 180 positions tried has fewer slivers.")
+  expect tab.is_disabled("Shift the pattern") and tab.count(css(".is-better")) == 0
+  tab.click("Undo")
+  wait(1s)
+  expect advice(tab) == promise
+}
+
+test "an offer is withdrawn as soon as the design changes, even part way through a search" {
+  tab = open_tab("/")
+  wait(1s)
+  expect not tab.is_disabled("Shift the pattern")
+  tab.click("Brick")
+  expect tab.is_disabled("Shift the pattern")
+  wait(250ms)
+  tab.click("Pebble")
+  wait(1s)
+  fresh = open_tab("/")
+  wait(1s)
+  expect advice(tab) == advice(fresh) and advice(tab).starts_with("Slide")
+}
+
+test "the bars account for every position, and mark where the pattern is now" {
+  tab = open_design(circle())
+  wait(1s)
+  var survey = Survey(circle())
+  while not survey.is_finished() { survey.try_next() }
+  counts = survey.trials.map(trial => trial.slivers).sorted()
+  (fewest, most, now) = (counts[0], counts[179], figure(tab, 3))
+  expect tab.texts(css(".histogram figcaption span")) == ["{fewest}", "{most}"]
+  expect tab.count(css(".bars div")) == most - fewest + 1
+  expect tab.count(css(".is-better")) == now - fewest
+  expect tab.attribute(css(".is-now"), "data-tip")
+    == "{counts.count(count => count == now)} positions with {now} slivers"
+}
+
+test "a plan with no slivers needs no advice" {
+  tab = open_design(circle())
+  enter(tab, "Sliver under (mm)", "10")
+  wait(1s)
+  tab.click("Shift the pattern")
+  expect advice(tab) == "There are no slivers on this plan." and figure(tab, 3) == 0
+}
