@@ -123,3 +123,8 @@
 .bars .is-now::before { content: "now"; position: absolute; bottom: 100%; left: 50%; translate: -50%; font-size: 0.8em; font-weight: 600; line-height: 1.2 }
 .bars .is-now::after { content: ""; position: absolute; inset-block: 0; left: 50%; border-left: 1px solid var(--sliver) }
 .bars:has(> :only-child) span, .bars:has(> :only-child) div { max-width: 2rem }
+
+.order { border: 0; border-radius: 0; background: none; box-shadow: none }
+.order thead { position: absolute; clip-path: inset(50%); height: 1px; overflow: hidden }
+.order :is(td, th) { height: auto; padding: 0.3rem 0; background: none }
+.order small { display: block; color: var(--muted-foreground); font-weight: 400 }

@@ -6,6 +6,7 @@ import widgets/tooltips
 import ./advice { Advice }
 import ./garden { Garden }
 import ./grips
+import ./order_table { OrderTable }
 import ./session
 import ./settings { Settings }
 import ./summary { Figures }
@@ -58,7 +59,11 @@ view Page() {
     <main class="bench">
       <Settings/>
       <Garden/>
-      <aside class="results" aria-label="Results"><Figures/><Advice/></aside>
+      <aside class="results" aria-label="Results">
+        <Figures/>
+        <Advice/>
+        <section><h2>"Order"</h2><OrderTable/></section>
+      </aside>
     </main>
     <toasts.ToastList/>
     <tooltips.Tooltips/>

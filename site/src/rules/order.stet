@@ -80,12 +80,12 @@ fn paver_line(colour: Colour, counted: Size, supplies: Supplies) -> PaverLine {
   PaverLine { colour, counted, purchase: Purchase(with_spares, supplies.pack_size) }
 }
 
-pub table Material | label: Str        | unit: Str | pack: Str  | pack_size: PackSize {
-  edging           | "Flexible edging" | " m"      | "length"   | 2
-  spikes           | "Edging spikes"   | ""        | "box"      | 50
-  sub_base         | "Type 1 sub-base" | " kg"     | "bulk bag" | 850
-  bedding          | "Sharp sand"      | " kg"     | "bulk bag" | 850
-  jointing         | "Jointing sand"   | " kg"     | "bag"      | 25
+pub table Material | label: Str        | unit: Str | pack: Str  | packs: Str  | pack_size: PackSize {
+  edging           | "Flexible edging" | " m"      | "length"   | "lengths"   | 2
+  spikes           | "Edging spikes"   | ""        | "box"      | "boxes"     | 50
+  sub_base         | "Type 1 sub-base" | " kg"     | "bulk bag" | "bulk bags" | 850
+  bedding          | "Sharp sand"      | " kg"     | "bulk bag" | "bulk bags" | 850
+  jointing         | "Jointing sand"   | " kg"     | "bag"      | "bags"      | 25
 }
 
 // These are in millimetres. The sub-base spreads past the edging, so that the spikes bite into it.

@@ -11,7 +11,7 @@ fn bought(material: Material, design: Design, supplies: Supplies = Supplies {}) 
 
 test "a pack is opened for one paver more, and not before" {
   expect [0, 1, 99, 100, 101].map(needed => Purchase(needed, 100).packs) == [0, 1, 1, 1, 2]
-  expect Purchase(101, 100).left_over() == 99
+  expect Purchase(101, 100).bought() == 200
 }
 
 test "spares are rounded up before packs are" {

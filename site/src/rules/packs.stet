@@ -19,5 +19,3 @@ pub fn Purchase.new(needed: Amount, pack_size: PackSize) -> Purchase {
 }
 
 pub fn Purchase.bought(self) -> Int { @packs * @pack_size }
-
-pub fn Purchase.left_over(self) -> Int { @bought() - @needed }

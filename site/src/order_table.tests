@@ -1,0 +1,42 @@
+import test_tabs { BrowserTab, css }
+import ./helpers { circle, enter, figures, open_design }
+import ./rules/design { Design }
+
+with test_tabs
+
+fn read(tab: BrowserTab) -> List<Text> {
+  parts = tab.texts(css(".order tbody :is(span, strong, small)"))
+  parts.chunks(4).map(row => row.join(" | "))
+}
+
+// The circle's border takes 2 pi x 1500 / 103 = 91.5 pavers, so 92. The plan has 351 in all.
+test "a round patio's order is as worked out by hand" {
+  tab = open_design(circle())
+  expect figures(tab)[1] == "351"
+  expect read(tab) == [
+    "Buff pavers | 259 on the plan + 13 spares | 3 packs | 300 pavers",
+    "Charcoal pavers | 92 on the plan + 5 spares | 1 pack | 100 pavers",
+    "Flexible edging | 10 m needed | 5 lengths | of 2 m",
+    "Edging spikes | 32 needed | 1 box | of 50",
+    "Type 1 sub-base | 1,797 kg needed | 3 bulk bags | of 850 kg",
+    "Sharp sand | 361 kg needed | 1 bulk bag | of 850 kg",
+    "Jointing sand | 32 kg needed | 2 bags | of 25 kg",
+  ]
+}
+
+test "the order follows the colours, the pack, the spares and the sub-base" {
+  tab = open_design(circle())
+  tab.click("Border in buff")
+  enter(tab, "In a pack", "351")
+  enter(tab, "Spares (%)", "0")
+  expect read(tab)[0] == "Buff pavers | 351 on the plan + 0 spares | 1 pack | 351 pavers"
+  enter(tab, "Spares (%)", "1")
+  expect read(tab)[0] == "Buff pavers | 351 on the plan + 4 spares | 2 packs | 702 pavers"
+  enter(tab, "Sub-base (mm)", "150")
+  expect read(tab)[3] == "Type 1 sub-base | 2,695 kg needed | 4 bulk bags | of 850 kg"
+}
+
+test "there's no edging along a wall" {
+  tab = open_design(Design { ..circle(), wall: 1500 })
+  expect read(tab)[2] == "Flexible edging | 5 m needed | 3 lengths | of 2 m"
+}
