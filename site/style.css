@@ -86,6 +86,27 @@
 .dragging .knob { cursor: grabbing }
 .dragging .adder { opacity: 0 }
 
+.garden :is(.cut, .sliver-ring) { cursor: pointer }
+.garden .cut:hover { filter: brightness(1.15) }
+.spotlight { pointer-events: none; fill: #ffffff55; stroke: #14205c; stroke-linejoin: round }
+.spotlight * { stroke-width: 2.5px; vector-effect: non-scaling-stroke }
+.spotlight line { stroke-dasharray: 6 5 }
+.inspector { position: relative; display: grid; grid-template-columns: 1fr 1fr; gap: 0.6rem; align-items: center; padding: 0.6rem; border: 2px solid var(--shared); border-radius: var(--radius); background: var(--card) }
+.inspector p { margin: 0; font-size: 0.9em }
+.inspector button { position: absolute; top: 0.2rem; right: 0.2rem }
+.inspector .diagram { max-height: 9rem }
+
+/* A paver that's marked out */
+
+.diagram { display: block; width: 100%; overflow: visible }
+.diagram text { text-anchor: middle; dominant-baseline: central; fill: currentColor }
+.diagram .name { font-weight: 700; fill: #1b1813; stroke: white; stroke-width: 0.2em; stroke-linejoin: round; paint-order: stroke }
+.offcut { fill: #ece8e1; stroke: #8f887c }
+.kept { fill: var(--single); stroke: #1b1813; stroke-linejoin: round }
+.kept.shared { fill: var(--shared) }
+.kept.sliver { fill: var(--sliver) }
+.saw { stroke: #1b1813; stroke-dasharray: 9 5 }
+
 /* The settings */
 
 .settings fieldset { display: grid; gap: 0.5rem; min-width: 0; margin: 0; padding: 0; border: 0 }
@@ -108,6 +129,7 @@
 .figures dt { color: var(--muted-foreground); font-size: 0.85em; font-weight: 400 }
 .figures dd { margin: 0; font-size: 1.5em; font-weight: 650; font-variant-numeric: tabular-nums; white-space: nowrap }
 .has-slivers dd { color: light-dark(#c81420, #ff7b80) }
+.saving { margin: 0.2rem 0 0; color: var(--muted-foreground); font-size: 0.9em }
 
 .advice { display: grid; gap: 0.5rem }
 .advice h2, .advice p { margin: 0 }

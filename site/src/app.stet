@@ -6,18 +6,19 @@ import widgets/tooltips
 import ./advice { Advice }
 import ./garden { Garden }
 import ./grips
+import ./inspector { Inspector }
 import ./order_table { OrderTable }
 import ./session
 import ./settings { Settings }
 import ./summary { Figures }
 
-type Action = undo | redo | abandon_drag
+type Action = undo | redo | cancel
 
 const commands = [
   Command { id: Action.undo, label: "Undo", keys: "mod+z" },
   Command { id: Action.redo, label: "Redo", keys: "mod+shift+z" },
   Command { id: Action.redo, label: "Redo", keys: "mod+y" },
-  Command { id: Action.abandon_drag, label: "Abandon a drag", keys: "escape" },
+  Command { id: Action.cancel, label: "Cancel", keys: "escape" },
 ]
 
 fn run(action: Action) {
@@ -25,7 +26,10 @@ fn run(action: Action) {
   match action {
     :undo => session.undo()
     :redo => session.redo()
-    :abandon_drag => session.abandon_drag()
+    :cancel => {
+      session.abandon_drag()
+      inspector.close()
+    }
   }
 }
 
@@ -60,6 +64,7 @@ view Page() {
       <Settings/>
       <Garden/>
       <aside class="results" aria-label="Results">
+        <Inspector/>
         <Figures/>
         <Advice/>
         <section><h2>"Order"</h2><OrderTable/></section>

@@ -20,6 +20,9 @@ test "the figures are what you'd get by counting the drawing" {
   slivers = tab.count(css(".cut.sliver"))
   expect figures(tab) == ["7.1 m²", "{pavers}", "{cut}", "{slivers}"]
   expect tab.count(css(".sliver-ring")) == slivers
+  expect tab.is_visible(
+    "Sharing pavers between cuts saves {tab.count(css(".cut.shared")) / 2} pavers."
+  )
   expect whole_pavers_drawn(tab) + cut == Plan(circle()).piece_count()
   expect dimensions(tab) == ["3.00 m", "3.00 m"]
 }

@@ -2,6 +2,7 @@
 import extra/zoomable { Zoomable }
 import ./camera
 import ./grips { Grips }
+import ./inspector { Spotlight }
 import ./paving { Paving }
 import ./rules/geometry { Bounds }
 import ./session
@@ -24,7 +25,8 @@ pub view Garden() {
           <House level={level} unit={camera.unit}/>
           <path class="unpaved" d={svg.path(session.design.outline.curve())}/>
         }
-        <Paving/>
+        <Paving on.pick={inspector.pick(value)}/>
+        <Spotlight/>
         if not session.plan.patio.is_empty() {
           <Dimensions bounds={session.plan.bounds()} unit={camera.unit}/>
         }
@@ -50,7 +52,7 @@ view Hint() {
       } else if session.plan.patio.is_empty() {
         "The patio is all behind the wall. Pull it out, or move the wall."
       } else {
-        "Drag a point to pull the edge, or a + to add one."
+        "Drag a point to pull the edge. Click a cut piece to see its paver."
       }
     </p>
     if session.drag is none and grips.chosen is not none {

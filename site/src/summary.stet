@@ -5,10 +5,15 @@ import ./words { square_metres }
 pub view Figures() {
   slivers = session.plan.slivers()
 
-  <dl class="figures">
-    <div><dt>"Area"</dt><dd>{square_metres(session.plan.area())}</dd></div>
-    <div><dt>"Pavers"</dt><dd>{session.plan.paver_count().with_commas()}</dd></div>
-    <div><dt>"Cut pieces"</dt><dd>{session.plan.cut_count().with_commas()}</dd></div>
-    <div class.has-slivers={slivers > 0}><dt>"Slivers"</dt><dd>{slivers.with_commas()}</dd></div>
-  </dl>
+  saved = session.plan.piece_count() - session.plan.paver_count()
+
+  <section>
+    <dl class="figures">
+      <div><dt>"Area"</dt><dd>{square_metres(session.plan.area())}</dd></div>
+      <div><dt>"Pavers"</dt><dd>{session.plan.paver_count().with_commas()}</dd></div>
+      <div><dt>"Cut pieces"</dt><dd>{session.plan.cut_count().with_commas()}</dd></div>
+      <div class.has-slivers={slivers > 0}><dt>"Slivers"</dt><dd>{slivers.with_commas()}</dd></div>
+    </dl>
+    <p class="saving">"Sharing pavers between cuts saves {saved.with_noun("paver", "pavers")}."</p>
+  </section>
 }

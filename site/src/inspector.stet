@@ -1,0 +1,67 @@
+// Shows where a cut piece comes from, when it's clicked.
+import icons { Icon }
+import ./diagram { Diagram }
+import ./rules/cutting { Cut, SawnPaver }
+import ./rules/design { Design }
+import ./rules/geometry
+import ./session
+import ./svg
+
+// A name only means something in the design that it was picked from.
+var picked: (Design, Text)? = none
+
+live inspected = if @picked is some((design, name)) and design == session.design {
+  find(session.sawn_pavers, name)
+} else {
+  none
+}
+
+fn find(pavers: [SawnPaver], name: Str) -> (Cut, SawnPaver)? {
+  for paver in pavers {
+    if paver.cuts().first_where(cut => cut.name == name) is some(cut) { return (cut, paver) }
+  }
+
+  none
+}
+
+pub fn pick(name: Str) { @picked = (session.design, name) }
+
+pub fn close() { @picked = none }
+
+// Outlines the picked paver's pieces on the paving, and ties them together.
+pub view Spotlight() {
+  if @inspected is some((_, paver)) {
+    rings = paver.cuts().map(cut => cut.piece.ring())
+    <g class="spotlight">
+      if rings is [first, second] {
+        (from, to) = (geometry.centroid(first), geometry.centroid(second))
+        <line x1={from.x} y1={from.y} x2={to.x} y2={to.y}/>
+      }
+      <path d={svg.paths(rings)}/>
+    </g>
+  }
+}
+
+pub view Inspector() {
+  if @inspected is some((cut, paver)) {
+    <section class="inspector" aria-label="Picked piece">
+      <Diagram paver={paver}/>
+      <div>
+        <h2>"Piece {cut.name}"</h2>
+        <p>
+          if paver.cuts().first_where(other => other.name != cut.name) is some(partner) {
+            "It shares a paver with piece {partner.name}, and leaves room for the {session.design.kerf} mm saw cut."
+          } else {
+            "It has a paver to itself."
+          }
+          if cut.is_sliver {
+            " It's a sliver, just {cut.piece.thickness().floor().to_fixed(0)} mm across."
+          }
+        </p>
+      </div>
+      <button class="ghost icon small" aria-label="Close" on.click={close()}>
+        <Icon name={icons.x}/>
+      </button>
+    </section>
+  }
+}

@@ -1,0 +1,50 @@
+import test_tabs { BrowserTab, css }
+import ./helpers { circle, open_design }
+import ./rules/cutting { cutting_list }
+import ./rules/plan { Plan }
+
+with test_tabs
+
+fn click_piece(tab: BrowserTab, cut: Cut) {
+  middle = geometry.centroid(cut.piece.ring())
+  tab.point_at(css("#garden"), middle.x, middle.y)
+  tab.pointer_down()
+  tab.pointer_up()
+}
+
+fn paver_where(is_wanted: fn(SawnPaver) -> Bool) -> SawnPaver {
+  cutting_list(Plan(circle())).first_where(is_wanted) else panic("the circle has no such paver")
+}
+
+test "a click on a shared piece names its partner, and shows both on one paver" {
+  tab = open_design(circle())
+  paver = paver_where(paver => paver.second is some((cut, _)) and cut.piece.area() > 5000.0)
+  [first, second] = paver.cuts() else panic("it isn't shared")
+  click_piece(tab, second)
+  expect tab.texts(css(".inspector h2")) == ["Piece {second.name}"]
+  expect tab.texts(css(".inspector p"))
+    == ["It shares a paver with piece {first.name}, and leaves room for the 3 mm saw cut."]
+  expect tab.texts(css(".inspector .name")) == [first.name, second.name]
+  expect tab.attribute(css(".spotlight path"), "d")
+    == svg.paths([first.piece.ring(), second.piece.ring()])
+  expect tab.count(css(".saw")) == 1
+  tab.press("escape")
+  expect tab.count(css(".inspector")) == 0 and tab.count(css(".spotlight")) == 0
+}
+
+// A taper's outer end keeps the paver's full width. Its inner end is 103 x 1300 / 1500 - 3 = 86 mm.
+test "a border taper has a paver to itself, and gives the width of its narrow end" {
+  tab = open_design(circle())
+  click_piece(tab, paver_where(paver => paver.first.name == "B5").first)
+  expect tab.texts(css(".inspector p")) == ["It has a paver to itself."]
+  expect tab.texts(css(".inspector .measure")) == ["86"]
+}
+
+test "a sliver says how thin it is, and a change of design puts it away" {
+  tab = open_design(circle())
+  paver = paver_where(paver => paver.second is some((cut, _)) and cut.is_sliver)
+  click_piece(tab, paver.cuts()[1])
+  expect tab.has_text(css(".inspector p"), "It's a sliver, just")
+  tab.click("Brick")
+  expect tab.count(css(".inspector")) == 0
+}

@@ -1,0 +1,31 @@
+import ./batch { Batch }
+import ./samples { block, left_end }
+
+fn lengths(corners: [(Int, Int)]) -> List<Int> {
+  measures(corners.map(((x, y)) => point(F64(x), F64(y))), block).map(measure => measure.length)
+}
+
+test "a slanting end is measured along the two sides that it shortens" {
+  shape = left_end(150, 40).marks.map(mark => mark.point())
+  expect measures(shape, block) == [
+    Measure { length: 150, middle: point(75, 0), outward: point(0, -1) },
+    Measure { length: 40, middle: point(20, 100), outward: point(0, 1) },
+  ]
+}
+
+test "a side is measured in one length, wherever the shape's corners start" {
+  expect lengths([(30, 0), (70, 0), (0, 45), (0, 0)]) == [70, 45]
+}
+
+test "a side with a hollow in it is measured on both sides of the hollow" {
+  expect lengths([(0, 0), (50, 0), (90, 8), (130, 0), (200, 0), (200, 100), (0, 100)]) == [50, 70]
+}
+
+test "a second piece is turned to the far end, and the saw goes half way between" {
+  pieces = [left_end(120, 120), left_end(60, 60)]
+  :shared(pair) = Batch(pieces, 3).pavers[0] else panic("they should share")
+  cuts = pieces.map(piece => Cut { name: "", piece, is_sliver: false })
+  placed = shapes(SawnPaver { first: cuts[0], second: (cuts[1], pair.strip), is_border: false })
+  expect placed[1].1 == [point(200, 100), point(140, 100), point(140, 0), point(200, 0)]
+  expect saw_line(pair.strip) == (point(130, -400), point(130, 400))
+}
