@@ -22,6 +22,9 @@
 .bar h1 { font-size: 1.35rem; margin: 0 }
 .tools { display: flex; gap: 0.25rem; margin-inline-start: auto }
 
+.bar [role="tablist"] { margin: 0; border: 0; box-shadow: none }
+.screen { margin: 0; padding: 0 }
+
 .bench { display: grid; grid-template: "garden" auto "results" auto "settings" auto / minmax(0, 1fr) }
 .garden { grid-area: garden; position: relative; height: min(100vw, 70dvh) }
 .settings { grid-area: settings }
@@ -30,6 +33,8 @@
 
 @media screen and (min-width: 1100px) {
   .app { height: 100dvh; display: grid; grid-template-rows: auto minmax(0, 1fr) }
+  .app > main, .screen, .bench { height: 100% }
+  .screen { overflow-y: auto }
   .bench { grid-template: "settings garden results" minmax(0, 1fr) / 19rem minmax(0, 1fr) 23rem }
   .garden { height: auto }
   .settings, .results { overflow-y: auto }
@@ -150,3 +155,43 @@
 .order thead { position: absolute; clip-path: inset(50%); height: 1px; overflow: hidden }
 .order :is(td, th) { height: auto; padding: 0.3rem 0; background: none }
 .order small { display: block; color: var(--muted-foreground); font-weight: 400 }
+
+/* The laying plan */
+
+.screen:has(.sheet) { background: light-dark(#e6e1d8, #171512) }
+.sheet { display: grid; grid-template-columns: minmax(0, 1fr); gap: 1.5rem; max-width: 58rem; margin: 0 auto; padding: clamp(1rem, 4vw, 2.5rem); background: white; color: #1b1813; print-color-adjust: exact }
+.sheet > header { display: flex; flex-wrap: wrap; align-items: end; gap: 0.5rem 1.5rem; padding-bottom: 0.75rem; border-bottom: 2px solid }
+.sheet > header div { flex: 1 1 16rem }
+.sheet > header label { gap: 0; font-size: 0.85em }
+.sheet :is(h2, h3) { font-family: var(--font-heading) }
+.sheet h2 { margin: 0; font-size: 2em }
+.sheet h3 { margin: 0 0 0.5rem; font-size: 1.3em; break-after: avoid }
+.sheet :is(p, figure) { margin: 0 }
+.sheet :is(ol, .assumptions) { margin: 0.75rem 0 0; padding-inline-start: 1.2em }
+.sheet :is(ol, .assumptions) li { margin: 0 0 0.4em }
+.assumptions { font-size: 0.9em }
+.pair { display: grid; grid-template-columns: repeat(auto-fit, minmax(16rem, 1fr)); gap: 1.5rem 2.5rem; align-items: start; break-inside: avoid }
+.pegs :is(td, th) { height: auto; padding: 0.1rem 0.6rem }
+
+/* Pale paving saves ink, and leaves room for a pencil. */
+.sheet [data-colour] { --stone: #f7f3ea; --joint: #3a3328 }
+.sheet .border { --stone: #d8d6d2 }
+.sheet .bed { fill: white; stroke-width: 14 }
+.sheet .sliver-ring { stroke-width: 4 }
+.overview svg { display: block; width: 100%; max-height: 44rem }
+.overview .swatches { justify-content: center }
+.string { fill: none; stroke: #1f5fbf; stroke-dasharray: 60 40 }
+.peg { fill: #1f5fbf; stroke: white }
+.first-paver { fill: #1b1813 }
+.tag { text-anchor: middle; dominant-baseline: central; font-weight: 600; fill: #1f5fbf; stroke: white; stroke-width: 0.25em; stroke-linejoin: round; paint-order: stroke }
+
+@page { margin: 12mm }
+
+@media print {
+  .bar { display: none }
+  .screen:has(.sheet) { background: none }
+  .sheet { display: block; max-width: none; padding: 0; font-size: 9.5pt }
+  .sheet > * { margin-bottom: 5mm }
+  .sheet input { padding: 0; border: 0; border-bottom: 1px solid; border-radius: 0 }
+  .overview svg { max-height: 135mm }
+}

@@ -1,6 +1,7 @@
 // A trade counter's page for planning a curved patio, and ordering what it needs.
 import icons { Icon }
 import widgets/shortcuts { Command }
+import widgets/tabs
 import widgets/toasts
 import widgets/tooltips
 import ./advice { Advice }
@@ -10,6 +11,7 @@ import ./inspector { Inspector }
 import ./order_table { OrderTable }
 import ./session
 import ./settings { Settings }
+import ./sheet { Sheet }
 import ./summary { Figures }
 
 type Action = undo | redo | cancel
@@ -33,44 +35,100 @@ fn run(action: Action) {
   }
 }
 
+table Screen | label: Str {
+  design     | "Design"
+  sheet      | "Laying plan"
+}
+
+var screen = Screen.design
+
+fn show(next: Screen) {
+  session.abandon_drag()
+  @screen = next
+}
+
+// However a printout is asked for, it's the laying plan that's wanted.
+task print_the_sheet {
+  loop {
+    await Window.wait_for(["beforeprint"])
+    show(:sheet)
+  }
+}
+
+action print() {
+  skip if running
+
+  show(:sheet)
+  await next_draw()
+  Window.print()
+}
+
 view Page() {
   var listener = shortcuts.Listener()
 
-  <div class="app" on.keydown={if @listener.press(event, commands) is some(action) { run(action) }}>
-    <header class="bar">
-      <h1>"Curved Patio Paver Cuts"</h1>
-      <div class="tools">
-        <button
-          class="ghost icon"
-          aria-label="Undo"
-          data-tip="Undo"
-          disabled={not session.can_undo}
-          on.click={run(:undo)}
-        >
-          <Icon name={icons.undo_2}/>
-        </button>
-        <button
-          class="ghost icon"
-          aria-label="Redo"
-          data-tip="Redo"
-          disabled={not session.can_redo}
-          on.click={run(:redo)}
-        >
-          <Icon name={icons.redo_2}/>
-        </button>
-      </div>
-    </header>
-    <main class="bench">
-      <Settings/>
-      <Garden/>
-      <aside class="results" aria-label="Results">
-        <Inspector/>
-        <Figures/>
-        <Advice/>
-        <section><h2>"Order"</h2><OrderTable/></section>
-      </aside>
+  <div
+    class="app"
+    on.keydown={if @listener.press(event, commands) is some(command) { run(command) }}
+  >
+    <Bar/>
+    <main>
+      <tabs.Panel id="screens" class="screen">
+        match @screen {
+          :design => <Bench/>
+          :sheet => <Sheet/>
+        }
+      </tabs.Panel>
     </main>
     <toasts.ToastList/>
     <tooltips.Tooltips/>
+  </div>
+}
+
+view Bar() {
+  <header class="bar">
+    <h1>"Curved Patio Paver Cuts"</h1>
+    <tabs.Tabs
+      id="screens"
+      aria-label="Screens"
+      items={Screen.all}
+      selected={@screen}
+      on.select={show(value)}
+    >
+      view label(item) { {item.label} }
+    </tabs.Tabs>
+    <div class="tools">
+      <button
+        class="ghost icon"
+        aria-label="Undo"
+        data-tip="Undo"
+        disabled={not session.can_undo}
+        on.click={run(:undo)}
+      >
+        <Icon name={icons.undo_2}/>
+      </button>
+      <button
+        class="ghost icon"
+        aria-label="Redo"
+        data-tip="Redo"
+        disabled={not session.can_redo}
+        on.click={run(:redo)}
+      >
+        <Icon name={icons.redo_2}/>
+      </button>
+      <button on.click={print()}><Icon name={icons.printer}/>"Print"</button>
+    </div>
+  </header>
+}
+
+view Bench() {
+  <div class="bench">
+    <Settings/>
+    <Garden/>
+    <aside class="results" aria-label="Results">
+      <Inspector/>
+      <Figures/>
+      <Advice/>
+      <section><h2>"Order"</h2><OrderTable/></section>
+    </aside>
   </div>
 }

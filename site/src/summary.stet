@@ -10,7 +10,7 @@ pub view Figures() {
   <section>
     <dl class="figures">
       <div><dt>"Area"</dt><dd>{square_metres(session.plan.area())}</dd></div>
-      <div><dt>"Pavers"</dt><dd>{session.plan.paver_count().with_commas()}</dd></div>
+      <div><dt>"Pavers used"</dt><dd>{session.plan.paver_count().with_commas()}</dd></div>
       <div><dt>"Cut pieces"</dt><dd>{session.plan.cut_count().with_commas()}</dd></div>
       <div class.has-slivers={slivers > 0}><dt>"Slivers"</dt><dd>{slivers.with_commas()}</dd></div>
     </dl>

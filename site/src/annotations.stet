@@ -1,0 +1,39 @@
+// What's drawn round the paving, in the garden and on the printed plan.
+import ./rules/geometry { Bounds }
+import ./words { metres }
+
+pub view Key() {
+  <ul class="swatches">
+    <li class="is-single">"Cut"</li>
+    <li class="is-shared">"Shares a paver"</li>
+    <li class="is-sliver">"Sliver"</li>
+  </ul>
+}
+
+pub view House(level: Int, unit: F64) {
+  <rect class="house" x="-100000" y={level - 100_000} width="200000" height="100000"/>
+  <rect
+    class="house-wall"
+    x="-100000"
+    y={F64(level) - 1.5 * unit}
+    width="200000"
+    height={1.5 * unit}
+  />
+}
+
+// `unit` is a hundredth of the drawing's size, which keeps lettering the same for any patio.
+// `gap` is how many of those the lines stand off from the patio.
+pub view Dimensions(bounds: Bounds, unit: F64, gap: F64 = 4.0) {
+  Bounds { left, top, right, bottom } = bounds
+  (under, beside) = (bottom + gap * unit, right + gap * unit)
+  middle = bounds.middle()
+
+  <g class="dimensions" font-size={2.2 * unit} stroke-width={0.15 * unit}>
+    <path d="M{left} {under}H{right}M{left} {under - unit}v{2.0 * unit}M{right} {under - unit}v{2.0 * unit}"/>
+    <path d="M{beside} {top}V{bottom}M{beside - unit} {top}h{2.0 * unit}M{beside - unit} {bottom}h{2.0 * unit}"/>
+    <text x={middle.x} y={under + 3.0 * unit}>{metres(bounds.width())}</text>
+    <text transform="translate({beside + unit} {middle.y}) rotate(90)">
+      {metres(bounds.height())}
+    </text>
+  </g>
+}

@@ -1,0 +1,32 @@
+import ./shapes { Shape }
+
+fn circle() -> Design { Design { outline: Shape.circle.outline() } }
+
+test "a circle is pegged evenly, starting at its first handle" {
+  found = pegs(circle())
+  expect found.size == 16 and found[0] == point(0, 1500)
+  for i, peg in found {
+    expect distance(peg, point(1500, 1500)).is_near(1500.0, 1.0)
+    expect distance(peg, around(found, i + 1)).is_near(585.0, 50.0)
+  }
+}
+
+// A chord that's 900 mm from the middle of a circle of 1500 mm is 2400 mm long.
+test "pegs stop at the wall, with one at each end of it" {
+  design = Design { ..circle(), wall: 600 }
+  measured = pegs(design).map(peg => measure(peg, Plan(design).bounds()))
+  expect measured.filter(((_, down)) => down <= 0) == [(300, 0), (2700, 0)]
+}
+
+test "the first paver is a whole one near the middle, if there's any" {
+  paver = first_paver(Plan(circle())) else panic("there's no first paver")
+  expect paver.is_whole() and distance(paver.pose.origin, point(1500, 1500)) < 150.0
+  expect first_paver(Plan(Design { ..circle(), wall: 2900 })) is none
+}
+
+test "sections are equal, and cover the bounds" {
+  found = sections(Bounds { left: 100, top: 0, right: 1000, bottom: 500 }, 400.0, 300.0)
+  expect found.size == 6
+  expect found[1] == Bounds { left: 400, top: 0, right: 700, bottom: 250 }
+  expect found[5] == Bounds { left: 700, top: 250, right: 1000, bottom: 500 }
+}

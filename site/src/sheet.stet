@@ -1,0 +1,63 @@
+// The laying plan, which the customer takes away on paper.
+import locale
+import storage
+import ./order_table { OrderTable }
+import ./rules/order
+import ./rules/piece { joint, thinnest_piece }
+import ./session
+import ./sheet_setting_out { Overview, SettingOut }
+import ./summary { Figures }
+
+live customer = storage.slot("customer", Text())
+
+pub view Sheet() {
+  var today = locale.local_date(Clock.now())
+
+  <article class="sheet light shows-cuts">
+    <header>
+      <div>
+        <h2>"Laying plan"</h2>
+        <p class="specification">{specification()}</p>
+      </div>
+      <label>
+        "Customer"
+        <input autocomplete="off" value={@customer.value} on.input={@customer.set(value)}/>
+      </label>
+      if @today is some(day) { <time>{locale.date(day)}</time> }
+    </header>
+    if session.plan.patio.is_empty() {
+      <p class="empty">"The patio is all behind the wall, so there's nothing to lay."</p>
+    } else {
+      <Overview/>
+      <div class="pair">
+        <section><h3>"Order"</h3><OrderTable/></section>
+        <section><h3>"In short"</h3><Figures/><Assumptions/></section>
+      </div>
+      <SettingOut/>
+    }
+  </article>
+}
+
+fn specification() -> Text {
+  design = session.design
+  border = if design.course == :bare { "no border" } else { "a {design.course.name} border" }
+  "{design.bond.label} at {design.angle}° with {border}, in {design.format.length} × {design.format.width} mm pavers"
+}
+
+view Assumptions() {
+  <ul class="assumptions">
+    <li>
+      "Joints are {joint} mm. A gap too narrow for a {thinnest_piece} mm piece is filled with sand."
+    </li>
+    <li>
+      "A sliver is a piece under {session.design.sliver_limit} mm across. The saw cut is {session.design.kerf} mm."
+    </li>
+    <li>
+      "The sub-base is {session.supplies.base_depth} mm deep at {order.base_density.with_commas()} kg/m³, and spreads {order.base_spread} mm past the edging."
+    </li>
+    <li>
+      "The bed is {order.bed_depth} mm deep and the joints {order.joint_depth} mm, with sand at {order.sand_density.with_commas()} kg/m³."
+    </li>
+    <li>"The edging has a spike every {order.spike_spacing} mm, and there's none along a wall."</li>
+  </ul>
+}

@@ -1,0 +1,70 @@
+import test_tabs { BrowserTab, css, open_tab }
+import ./helpers { circle, enter, figures, open_design, whole_pavers_drawn }
+import ./rules/design { Design }
+import ./rules/pattern { Shift }
+
+with test_tabs
+
+fn open_sheet(design: Design) -> BrowserTab {
+  tab = open_design(design)
+  tab.click("Laying plan")
+  tab
+}
+
+test "the sheet has the same figures, order and paving as the design" {
+  tab = open_tab("/")
+  for choice in ["Peanut", "Brick", "0°", "Stretcher"] { tab.click(choice) }
+  enter(tab, "Sub-base (mm)", "150")
+  shown =
+    (figures(tab), tab.texts(css(".order td")), whole_pavers_drawn(tab), tab.count(css(".cut")))
+  tab.click("Laying plan")
+  expect not tab.is_visible("Peanut")
+  expect shown
+    == (figures(tab), tab.texts(css(".order td")), whole_pavers_drawn(tab), tab.count(css(".cut")))
+  expect tab.is_visible("Brick at 0° with a stretcher border, in 200 × 100 mm pavers")
+  expect tab.has_text(css(".assumptions"), "The sub-base is 150 mm deep")
+}
+
+test "pegs are measured from the wall and the left string line" {
+  tab = open_sheet(Design { ..circle(), wall: 600 })
+  rows = tab.texts(css(".pegs tbody td")).chunks(3).map(row => row.join(" "))
+  expect rows[0] == "P1 0 900" and rows[2] == "P3 300 0" and rows[3] == "P4 2700 0"
+  expect tab.texts(css(".overview .tag")).size == rows.size
+}
+
+// Row 14 starts at 14 x 103 = 1442, and its eighth paver at 7 x 203 = 1421, before the shift.
+test "the first paver's place includes the shift" {
+  shift = Shift { along: 40, across: 25 }
+  tab = open_sheet(Design { ..circle(), bond: :brick, angle: 0, shift })
+  expect tab.has_text(
+    css(".start"),
+    "is 1461 mm across and 1467 mm down, and that long side ends 1661 mm across and 1467 mm down.",
+  )
+  expect tab.attribute(css(".first-paver"), "d") == "M1461 1467L1661 1467L1661 1567L1461 1567Z"
+}
+
+test "the customer's name is kept" {
+  tab = open_sheet(circle())
+  tab.type("Customer", "Mr Okafor")
+  tab.reload()
+  tab.click("Laying plan")
+  expect tab.value("Customer") == "Mr Okafor"
+}
+
+test "the browser's own Print gets the sheet, without the page's controls" {
+  tab = open_tab("/")
+  expect tab.is_visible("Print")
+  tab.set_printing(true)
+  expect tab.is_visible("Setting out") and not tab.is_visible("Print")
+}
+
+test "the Print button turns to the sheet" {
+  tab = open_tab("/")
+  tab.click("Print")
+  expect tab.is_visible("Setting out")
+}
+
+test "a patio that's all behind the wall has nothing to lay" {
+  tab = open_sheet(Design { ..circle(), wall: 5000 })
+  expect tab.is_visible("The patio is all behind the wall, so there's nothing to lay.")
+}
