@@ -104,10 +104,11 @@
 /* A paver that's marked out */
 
 .diagram { display: block; width: 100%; overflow: visible }
-.diagram text { text-anchor: middle; dominant-baseline: central; fill: currentColor }
-.diagram .name { font-weight: 700; fill: #1b1813; stroke: white; stroke-width: 0.2em; stroke-linejoin: round; paint-order: stroke }
+:is(.diagram, .piece-map) text { text-anchor: middle; dominant-baseline: central; fill: currentColor }
+:is(.diagram, .piece-map) .name { font-weight: 700; fill: #1b1813; stroke: white; stroke-width: 0.2em; stroke-linejoin: round; paint-order: stroke }
 .offcut { fill: #ece8e1; stroke: #8f887c }
 .kept { fill: var(--single); stroke: #1b1813; stroke-linejoin: round }
+.kept.taper { fill: #c4c1bb }
 .kept.shared { fill: var(--shared) }
 .kept.sliver { fill: var(--sliver) }
 .saw { stroke: #1b1813; stroke-dasharray: 9 5 }
@@ -185,6 +186,14 @@
 .first-paver { fill: #1b1813 }
 .tag { text-anchor: middle; dominant-baseline: central; font-weight: 600; fill: #1f5fbf; stroke: white; stroke-width: 0.25em; stroke-linejoin: round; paint-order: stroke }
 
+.piece-map { break-inside: avoid }
+.piece-map svg { display: block; max-width: 100%; max-height: 62rem; margin: auto; overflow: hidden }
+.piece-map .kept { stroke-width: 2 }
+.uncut { fill: none; stroke: #a39c90; stroke-width: 2 }
+.cutting-list ul { display: grid; grid-template-columns: repeat(auto-fill, minmax(8.5rem, 1fr)); gap: 0.5rem; margin: 0.75rem 0 0; padding: 0; list-style: none }
+.cutting-list li { margin: 0; break-inside: avoid }
+.cutting-list p { break-after: avoid }
+
 @page { margin: 12mm }
 
 @media print {
@@ -194,4 +203,5 @@
   .sheet > * { margin-bottom: 5mm }
   .sheet input { padding: 0; border: 0; border-bottom: 1px solid; border-radius: 0 }
   .overview svg { max-height: 135mm }
+  .piece-map svg { max-height: 235mm }
 }

@@ -27,6 +27,7 @@ pub view Diagram(paver: SawnPaver) {
     for i, (cut, shape) in marking.shapes(paver) key i {
       <path
         class="kept"
+        class.taper={paver.is_border}
         class.shared={paver.second is not none}
         class.sliver={cut.is_sliver}
         d={svg.path(shape)}

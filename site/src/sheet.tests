@@ -1,5 +1,5 @@
 import test_tabs { BrowserTab, css, open_tab }
-import ./helpers { circle, enter, figures, open_design, whole_pavers_drawn }
+import ./helpers { circle, enter, figures, kidney, open_design, whole_pavers_drawn }
 import ./rules/design { Design }
 import ./rules/pattern { Shift }
 
@@ -67,4 +67,27 @@ test "the Print button turns to the sheet" {
 test "a patio that's all behind the wall has nothing to lay" {
   tab = open_sheet(Design { ..circle(), wall: 5000 })
   expect tab.is_visible("The patio is all behind the wall, so there's nothing to lay.")
+}
+
+test "every cut piece is on a map and on the cutting list, which has the counted pavers" {
+  tab = open_sheet(Design { ..kidney(), wall: 400 })
+  listed = tab.texts(css(".cutting-list .name"))
+  expect "{listed.size}" == figures(tab)[2] and Set.of(listed).size == listed.size
+  mapped = Set.of(tab.texts(css(".piece-map .name")))
+  expect mapped.size == listed.size and listed.all(name => mapped.has(name))
+  expect "{whole_pavers_drawn(tab) + tab.count(css(".cutting-list li"))}" == figures(tab)[1]
+  expect "{tab.count(css(".cutting-list .sliver"))}" == figures(tab)[3]
+  expect 2 * tab.count(css(".cutting-list .saw")) == tab.count(css(".overview .shared"))
+  expect tab.count(css(".piece-map")) == 2
+}
+
+// The circle has 164 cut pieces. Its border has 92 of them, and 31 pairs of the other 72 share.
+test "the lists count their pavers, and a patio with no border has one list" {
+  tab = open_sheet(circle())
+  expect tab.texts(css(".cutting-list h3"))
+    == ["Cutting list for the pattern: 41 pavers", "Cutting list for the border: 92 pavers"]
+  expect tab.is_visible("Lay the border clockwise from P1.")
+  bare = open_sheet(Design { ..circle(), course: :bare })
+  expect bare.count(css(".cutting-list")) == 1
+    and not bare.is_visible("Lay the border clockwise from P1.")
 }
