@@ -25,17 +25,23 @@
 .bar [role="tablist"] { margin: 0; border: 0; box-shadow: none }
 .screen { margin: 0; padding: 0 }
 
-.bench { display: grid; grid-template: "garden" auto "results" auto "settings" auto / minmax(0, 1fr) }
-.garden { grid-area: garden; position: relative; height: min(100vw, 70dvh) }
-.settings { grid-area: settings }
+.bench { display: flex; flex-direction: column }
+.garden { grid-area: garden; position: relative; display: grid; grid-template: minmax(0, 1fr) auto / minmax(0, 1fr); height: min(100vw, 70dvh) }
+.settings { grid-area: settings; order: 1 }
 .results { grid-area: results }
 .settings, .results { display: grid; grid-template-columns: repeat(auto-fit, minmax(15rem, 1fr)); gap: 1.1rem 2rem; align-content: start; align-items: start; padding: 1rem }
+
+/* On a phone, the patio stays in sight while the settings scroll by under it. */
+@media screen and (max-width: 640px) and (min-height: 600px) {
+  .garden { position: sticky; top: 0; z-index: 2; height: min(100vw, 48dvh) }
+  .garden .hint { top: 0.3rem; font-size: 0.75em }
+}
 
 @media screen and (min-width: 1100px) {
   .app { height: 100dvh; display: grid; grid-template-rows: auto minmax(0, 1fr) }
   .app > main, .screen, .bench { height: 100% }
   .screen { overflow-y: auto }
-  .bench { grid-template: "settings garden results" minmax(0, 1fr) / 19rem minmax(0, 1fr) 23rem }
+  .bench { display: grid; grid-template: "settings garden results" minmax(0, 1fr) / 19rem minmax(0, 1fr) 23rem }
   .garden { height: auto }
   .settings, .results { overflow-y: auto }
 }
@@ -71,8 +77,8 @@
 
 .garden { background: repeating-linear-gradient(100deg, #4f7a45 0 70px, #4a7441 70px 140px); color: #f4f7ee }
 #garden { width: 100%; height: 100%; display: block; overflow: visible; user-select: none; touch-action: none }
-.key { position: absolute; left: 0.75rem; bottom: 0.75rem; display: flex; flex-wrap: wrap; align-items: center; gap: 0.25rem 1rem; max-width: calc(100% - 5rem); padding: 0.4rem 0.75rem; border-radius: var(--radius); background: var(--card); color: var(--foreground); font-size: 0.9em }
-.hint { position: absolute; top: 0.75rem; left: 50%; translate: -50%; display: flex; align-items: center; gap: 0.75rem; width: max-content; max-width: calc(100% - 1.5rem); min-height: 2.4rem; padding: 0.25rem 0.9rem; border-radius: var(--radius); background: #1d2e1acc; pointer-events: none }
+.key { display: flex; flex-wrap: wrap; align-items: center; justify-content: space-between; gap: 0.25rem 1rem; min-height: 2.4rem; padding: 0.3rem 0.75rem; border-bottom: 1px solid var(--border); background: var(--card); color: var(--foreground); font-size: 0.85em }
+.hint { position: absolute; top: 0.75rem; left: 50%; translate: -50%; display: flex; align-items: center; gap: 0.75rem; width: max-content; max-width: calc(100% - 1.5rem); padding: 0.35rem 0.9rem; border-radius: var(--radius); background: #1d2e1acc; pointer-events: none }
 .hint p { margin: 0 }
 .hint button { pointer-events: auto; flex: none }
 .hint.is-refusal { background: #b3121d }
@@ -88,6 +94,10 @@
 .adder { cursor: copy }
 .adder circle:not(.reach) { fill: #23321f; stroke: white }
 .adder path { stroke: white; stroke-width: 2.2 }
+@media (pointer: coarse) {
+  .knob .reach { stroke-width: 26px }
+}
+
 .dragging .knob { cursor: grabbing }
 .dragging .adder { opacity: 0 }
 
@@ -106,6 +116,7 @@
 .diagram { display: block; width: 100%; overflow: visible }
 :is(.diagram, .piece-map) text { text-anchor: middle; dominant-baseline: central; fill: currentColor }
 :is(.diagram, .piece-map) .name { font-weight: 700; fill: #1b1813; stroke: white; stroke-width: 0.2em; stroke-linejoin: round; paint-order: stroke }
+:is(.diagram, .piece-map) .of-sliver { fill: #c81420 }
 .offcut { fill: #ece8e1; stroke: #8f887c }
 .kept { fill: var(--single); stroke: #1b1813; stroke-linejoin: round }
 .kept.taper { fill: #c4c1bb }
@@ -150,7 +161,7 @@
 .bars .is-now span { background: var(--sliver) }
 .bars .is-now::before { content: "now"; position: absolute; bottom: 100%; left: 50%; translate: -50%; font-size: 0.8em; font-weight: 600; line-height: 1.2 }
 .bars .is-now::after { content: ""; position: absolute; inset-block: 0; left: 50%; border-left: 1px solid var(--sliver) }
-.bars:has(> :only-child) span, .bars:has(> :only-child) div { max-width: 2rem }
+.bars div:only-child { max-width: 2rem }
 
 .order { border: 0; border-radius: 0; background: none; box-shadow: none }
 .order thead { position: absolute; clip-path: inset(50%); height: 1px; overflow: hidden }
@@ -190,8 +201,8 @@
 .piece-map svg { display: block; max-width: 100%; max-height: 62rem; margin: auto; overflow: hidden }
 .piece-map .kept { stroke-width: 2 }
 .uncut { fill: none; stroke: #a39c90; stroke-width: 2 }
-.cutting-list ul { display: grid; grid-template-columns: repeat(auto-fill, minmax(8.5rem, 1fr)); gap: 0.5rem; margin: 0.75rem 0 0; padding: 0; list-style: none }
-.cutting-list li { margin: 0; break-inside: avoid }
+.cutting-list ul { display: grid; grid-template-columns: repeat(auto-fill, minmax(8.5rem, 1fr)); gap: 0.3rem; margin: 0.75rem 0 0; padding: 0; list-style: none }
+.cutting-list li { margin: 0; padding: 0.15rem; border: 1px solid #e2ded6; border-radius: 4px; break-inside: avoid }
 .cutting-list p { break-after: avoid }
 
 @page { margin: 12mm }
@@ -200,7 +211,7 @@
   .bar { display: none }
   .screen:has(.sheet) { background: none }
   .sheet { display: block; max-width: none; padding: 0; font-size: 9.5pt }
-  .sheet > * { margin-bottom: 5mm }
+  .sheet > :is(header, figure, div, section) { margin-bottom: 5mm }
   .sheet input { padding: 0; border: 0; border-bottom: 1px solid; border-radius: 0 }
   .overview svg { max-height: 135mm }
   .piece-map svg { max-height: 235mm }

@@ -87,6 +87,8 @@ pub view Advice() {
         "There are no slivers on this plan."
       } else if @is_settled {
         "None of the {position_count} positions tried has fewer slivers. Another angle, border or curve might."
+      } else if session.drag is not none {
+        "Let go, and the pattern will be tried in {position_count} positions."
       } else {
         "Trying the pattern in {position_count} positions…"
       }

@@ -46,3 +46,19 @@ test "a patio that's all behind the wall says so" {
   expect tab.is_visible("The patio is all behind the wall. Pull it out, or move the wall.")
   expect figures(tab) == ["0.0 m²", "0", "0", "0"] and dimensions(tab).is_empty()
 }
+
+test "both screens fit a phone" {
+  tab = open_tab("/")
+  tab.resize(360, 740)
+  expect tab.bounding_box(css(".garden")).y < 120.0
+  expect not tab.overflows_horizontally(css("html"))
+  tab.click("Laying plan")
+  expect not tab.overflows_horizontally(css("html"))
+}
+
+test "the page survives being used at random" {
+  set_time_limit(3m)
+  tab = open_design(circle())
+  tab.run_random_steps(60)
+  expect tab.is_visible("Curved Patio Paver Cuts")
+}

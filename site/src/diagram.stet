@@ -53,8 +53,10 @@ pub view Diagram(paver: SawnPaver) {
       </svg>
     }
     for i, (cut, shape) in marking.shapes(paver) key i {
-      middle = geometry.centroid(shape)
-      <text class="name" x={middle.x} y={middle.y}>{cut.name}</text>
+      // A tiny piece's name is kept on the paver, and so off the measurements round it.
+      inset = geometry.point(0.3 * F64(cut.name.size) + 0.2, 0.6) * lettering
+      place = geometry.centroid(shape).max(inset).min(face.corners()[2] - inset)
+      <text class="name" class.of-sliver={cut.is_sliver} x={place.x} y={place.y}>{cut.name}</text>
     }
   </svg>
 }

@@ -81,6 +81,7 @@ fn add_handle_after(position: Size) {
 }
 
 pub fn remove_chosen() {
+  if session.drag is not none { return }
   position = @chosen else return
   outline = session.design.outline.without_handle(position) catch flaw { return refuse(flaw) }
   session.change(job => job.design.outline = outline)
@@ -98,21 +99,6 @@ pub view Grips(size: F64) {
     on.pointerup={release(event, false)}
     on.pointercancel={release(event, true)}
   >
-    for position, place in session.design.outline.midpoints() key position {
-      <Adder position={position} place={place} size={size}/>
-    }
-    for position, spot in session.design.outline.handles key position {
-      <Knob
-        grip={:handle(position)}
-        place={spot.point()}
-        size={size}
-        id="handle-{position}"
-        class="handle"
-        class.chosen={@chosen == position}
-        aria-label="Point {position + 1}"
-        on.focus={@touched = position}
-      />
-    }
     if session.design.wall is some(level) {
       <Knob
         grip={:wall}
@@ -133,9 +119,27 @@ pub view Grips(size: F64) {
       place={@bounds.middle() + pull}
       size={size * 1.7}
       aria-label="Slide the pattern"
+      data-tip="Drag to slide the pattern"
     >
       <path d="M0-6V6M-6 0H6M-2-4 0-6 2-4M-2 4 0 6 2 4M-4-2-6 0-4 2M4-2 6 0 4 2"/>
     </Knob>
+
+    // The edge's handles come last, so that nothing can cover one.
+    for position, place in session.design.outline.midpoints() key position {
+      <Adder position={position} place={place} size={size}/>
+    }
+    for position, spot in session.design.outline.handles key position {
+      <Knob
+        grip={:handle(position)}
+        place={spot.point()}
+        size={size}
+        id="handle-{position}"
+        class="handle"
+        class.chosen={@chosen == position}
+        aria-label="Point {position + 1}"
+        on.focus={@touched = position}
+      />
+    }
   </g>
 }
 

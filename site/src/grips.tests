@@ -49,6 +49,8 @@ test "Escape abandons a drag, and moving on afterward does nothing" {
   tab = open_design(circle())
   hold_and_pull(tab, right_handle, point(300, 0))
   expect dimensions(tab)[0] != "3.00 m"
+  expect tab.is_visible("Let go, and the pattern will be tried in 180 positions.")
+  tab.press("delete")
   tab.press("escape")
   tab.point_at(garden, 50, 200)
   tab.pointer_up()

@@ -7,39 +7,57 @@ import ./session
 import ./svg
 
 // A piece's name has to fit on it, and still be readable when a section fills the paper's width.
-live lettering = 0.4 * F64(min(session.design.format.width, session.design.format.length).clamp(75, 120))
+live lettering =
+  0.4 * F64(min(session.design.format.width, session.design.format.length).clamp(75, 120))
 
 live cuts = session.sawn_pavers.flat_map(paver => paver.cuts())
 
 // The middle of a large patio has no cuts, and needs no map.
-live sections = setting_out
-  .sections(session.plan.bounds().grown(1.0), 90.0 * @lettering, 115.0 * @lettering)
-  .filter(section => @cuts.any(cut => section.grown(0.5).surrounds(centroid(cut.piece.ring()))))
+live sections = setting_out.sections(
+  session.plan.bounds().grown(1.0),
+  90.0 * @lettering,
+  115.0 * @lettering,
+).filter(section => @cuts.any(cut => section.grown(0.5).surrounds(centroid(cut.piece.ring()))))
 
 fn reaches(piece: Piece, frame: Bounds) -> Bool { Bounds.of(piece.ring()).overlaps(frame) }
 
 pub view PieceMaps() {
   for i, section in @sections key i {
     <section class="piece-map">
-      <h3>"Where the cut pieces go" if @sections.size > 1 { ", part {i + 1} of {@sections.size}" }</h3>
+      <h3>
+        "Where the cut pieces go" if @sections.size > 1 { ", part {i + 1} of {@sections.size}" }
+      </h3>
       <PieceMap frame={section.grown(2.0 * @lettering)}/>
     </section>
   }
 }
 
 view PieceMap(frame: Bounds) {
-  whole = (session.plan.field.pieces + session.plan.border.pieces).filter(piece => piece.is_whole() and reaches(piece, frame))
+  whole = (session.plan.field.pieces + session.plan.border.pieces).filter(
+    piece => piece.is_whole() and reaches(piece, frame)
+  )
+
   <svg role="img" aria-label="Numbered pieces" viewBox={svg.view_box(frame)} font-size={@lettering}>
     <path class="uncut" d={svg.paths(whole.map(piece => piece.ring()))}/>
     for i, paver in session.sawn_pavers key i {
       for cut in paver.cuts() key cut.name {
         if not reaches(cut.piece, frame) { continue }
-        <path class="kept" class.taper={paver.is_border} class.shared={paver.second is not none} class.sliver={cut.is_sliver} d={svg.path(cut.piece.ring())}/>
+        <path
+          class="kept"
+          class.taper={paver.is_border}
+          class.shared={paver.second is not none}
+          class.sliver={cut.is_sliver}
+          d={svg.path(cut.piece.ring())}
+        />
       }
     }
     for cut in @cuts key cut.name {
       middle = centroid(cut.piece.ring())
-      if frame.grown(-@lettering).surrounds(middle) { <text class="name" x={middle.x} y={middle.y}>{cut.name}</text> }
+      if frame.grown(-@lettering).surrounds(middle) {
+        <text class="name" class.of-sliver={cut.is_sliver} x={middle.x} y={middle.y}>
+          {cut.name}
+        </text>
+      }
     }
   </svg>
 }
@@ -55,6 +73,7 @@ pub view CuttingList() {
 
 view SawnPavers(title: Str, is_border: Bool, children: view()) {
   pavers = session.sawn_pavers.filter(paver => paver.is_border == is_border)
+
   if not pavers.is_empty() {
     <section class="cutting-list">
       <h3>"{title}: {pavers.size.with_noun("paver", "pavers")}"</h3>
