@@ -1,0 +1,26 @@
+/* A paver that's marked out. */
+
+.diagram { display: block; width: 100%; overflow: visible }
+
+:is(.diagram, .piece-map) text {
+  text-anchor: middle;
+  dominant-baseline: central;
+  fill: currentColor;
+}
+
+:is(.diagram, .piece-map) .name {
+  font-weight: 700;
+  fill: #1b1813;
+  stroke: white;
+  stroke-width: 0.2em;
+  stroke-linejoin: round;
+  paint-order: stroke;
+}
+
+:is(.diagram, .piece-map) .of-sliver { fill: #c81420 }
+.offcut { fill: #ece8e1; stroke: #8f887c }
+.kept { fill: var(--single); stroke: #1b1813; stroke-linejoin: round }
+.kept.taper { fill: #c4c1bb }
+.kept.shared { fill: var(--shared) }
+.kept.sliver { fill: var(--sliver) }
+.saw { stroke: #1b1813; stroke-dasharray: 9 5 }
