@@ -3,6 +3,7 @@ import random
 import ./border { Course }
 import ./design { Angle }
 import ./geometry { Point, around, distance, point }
+import ./outline { Outline, Spot }
 import ./pattern { Pattern, Shift }
 import ./piece { Format }
 import ./saw { Kerf }
@@ -35,7 +36,7 @@ test "slivers are counted in the border as well as the field" {
   expect plan.slivers() == in_border + plan.field.pieces.count(piece => piece.thickness() < 30.0)
 }
 
-type Wall = Int where 0 <= it <= 2000
+type Wall = Int where -100 <= it <= 3300
 
 data Choices {
   shape: Shape,
@@ -169,5 +170,19 @@ test "on a shared paver, the pieces are a saw cut apart all along their edges" (
     expect first.all(corner => distance_to(second, corner) >= least)
     expect second.all(corner => distance_to(first, corner) >= least)
     expect geometry.area(second).is_near(other.area(), 0.001)
+  }
+}
+
+test "the smallest patio takes any border of any paver" (pattern: Pattern, course: Course) {
+  handles = [(-405, 0), (0, -405), (405, 0), (0, 405)].map(((x, y)) => Spot { x, y })
+  Pattern { bond, format, shift } = pattern
+  expect_a_tidy_fit(Design { outline: Outline(handles), bond, format, shift, course })
+}
+
+test "a wall may just graze the top or the bottom of the patio" (course: Course, angle: Angle) {
+  set_time_limit(4m)
+  walls: List<Wall> = [-3, 0, 2996, 2997, 2999, 3000]
+  for wall in walls {
+    expect_a_tidy_fit(Design { outline: Shape.circle.outline(), course, angle, wall })
   }
 }
