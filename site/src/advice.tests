@@ -62,6 +62,9 @@ test "the bars account for every position, and mark where the pattern is now" {
   expect tab.texts(css(".histogram figcaption span")) == ["{fewest}", "{most}"]
   expect tab.count(css(".bars div")) == most - fewest + 1
   expect tab.count(css(".is-better")) == now - fewest
+  commonest = counts.max_by(slivers => counts.count(count => count == slivers)) else 0
+  tallest = tab.attribute(css(".bars div:nth-of-type({commonest - fewest + 1}) span"), "style")
+  expect tallest?.contains("100%") == true
   expect tab.attribute(css(".is-now"), "data-tip")
     == "{counts.count(count => count == now)} positions with {now} slivers"
 }

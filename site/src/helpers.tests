@@ -2,6 +2,7 @@
 import json
 import test_tabs { BrowserTab, css, open_tab }
 import ./rules/design { Design }
+import ./rules/geometry { Point, Ring, point }
 import ./rules/order { Supplies }
 import ./rules/shapes { Shape }
 import ./session { Job }
@@ -46,4 +47,20 @@ pub fn saved_design(tab: BrowserTab) -> Design {
 pub fn enter(tab: BrowserTab, field: Str, text: Str) {
   tab.type(field, text)
   tab.press("enter")
+}
+
+pub fn number_in(tab: BrowserTab, selector: Str, attribute: Str) -> F64 {
+  tab.attribute(css(selector), attribute)?.to_float() else panic("that isn't a number")
+}
+
+// A point that's given by two of an element's attributes.
+pub fn point_in(tab: BrowserTab, selector: Str, x: Str, y: Str) -> Point {
+  point(number_in(tab, selector, x), number_in(tab, selector, y))
+}
+
+// The corners of a path that's drawn as one ring.
+pub fn ring_in(tab: BrowserTab, selector: Str) -> Ring {
+  path = tab.attribute(css(selector), "d") else panic("that isn't a path")
+  numbers = path.replace("M", "").replace("Z", "").replace("L", " ").words().list()
+  numbers.filter_map(word => word.to_float()).chunks(2).map(pair => point(pair[0], pair[1]))
 }

@@ -44,7 +44,9 @@ test "a sliver says how thin it is, and a change of design puts it away" {
   tab = open_design(circle())
   paver = paver_where(paver => paver.second is some((cut, _)) and cut.is_sliver)
   click_piece(tab, paver.cuts()[1])
-  expect tab.has_text(css(".inspector p"), "It's a sliver, just")
+  thickness = paver.cuts()[1].piece.thickness().to_int_clamped()
+  expect thickness < 30
+  expect tab.has_text(css(".inspector p"), "It's a sliver, just {thickness} mm across.")
   tab.click("Brick")
   expect tab.count(css(".inspector")) == 0
 }

@@ -40,3 +40,11 @@ test "there's no edging along a wall" {
   tab = open_design(Design { ..circle(), wall: 1500 })
   expect read(tab)[2] == "Flexible edging | 5 m needed | 3 lengths | of 2 m"
 }
+
+// Joints are 1 - 150 x 50 / (153 x 53) = 7.51% of 7.069 m2, which is 54.2 kg of sand.
+test "smaller pavers need more jointing sand" {
+  tab = open_design(circle())
+  enter(tab, "Long (mm)", "150")
+  enter(tab, "Wide (mm)", "50")
+  expect read(tab)[6] == "Jointing sand | 55 kg needed | 3 bags | of 25 kg"
+}

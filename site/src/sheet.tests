@@ -1,7 +1,12 @@
 import test_tabs { BrowserTab, css, open_tab }
-import ./helpers { circle, enter, figures, kidney, open_design, whole_pavers_drawn }
+import ./helpers {
+  circle, enter, figures, kidney, open_design, point_in, ring_in, whole_pavers_drawn,
+}
+import ./rules/cutting { cutting_list }
 import ./rules/design { Design }
+import ./rules/geometry { encloses, point }
 import ./rules/pattern { Shift }
+import ./rules/plan { Plan }
 
 with test_tabs
 
@@ -90,4 +95,39 @@ test "the lists count their pavers, and a patio with no border has one list" {
   bare = open_sheet(Design { ..circle(), course: :bare })
   expect bare.count(css(".cutting-list")) == 1
     and not bare.is_visible("Lay the border clockwise from P1.")
+}
+
+test "each shared paver is drawn with a piece on each side of the saw, and clear of it" {
+  tab = open_sheet(Design { ..circle(), course: :bare, kerf: 8 })
+  expect tab.count(css(".saw")) > 20
+  for card in 1..=tab.count(css(".cutting-list li")) {
+    paver = ".cutting-list li:nth-of-type({card})"
+    if tab.count(css("{paver} .saw")) == 0 { continue }
+    from = point_in(tab, "{paver} .saw", "x1", "y1")
+    way = (point_in(tab, "{paver} .saw", "x2", "y2") - from).normalize_or_zero()
+    expect ring_in(tab, "{paver} path:nth-of-type(1)")
+      .all(corner => way.cross(corner - from) > 3.999)
+    expect ring_in(tab, "{paver} path:nth-of-type(2)")
+      .all(corner => way.cross(corner - from) < -3.999)
+  }
+}
+
+test "a map writes each name on its own piece" {
+  tab = open_sheet(circle())
+  cuts = cutting_list(Plan(circle())).flat_map(paver => paver.cuts())
+  for i, name in tab.texts(css(".piece-map .name")) {
+    cut = cuts.first_where(cut => cut.name == name) else panic("no piece has that name")
+    expect encloses(
+      cut.piece.ring(),
+      point_in(tab, ".piece-map text:nth-of-type({i + 1})", "x", "y"),
+    )
+  }
+}
+
+test "the pegs are drawn where their table puts them" {
+  tab = open_sheet(circle())
+  for i, row in tab.texts(css(".pegs tbody td")).chunks(3) {
+    peg = point_in(tab, ".overview svg > circle:nth-of-type({i + 1})", "cx", "cy")
+    expect [row[1].to_float(), row[2].to_float()] == [some(peg.x.round()), some(peg.y.round())]
+  }
 }
