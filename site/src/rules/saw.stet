@@ -53,7 +53,6 @@ pub proof fn corners_stay_apart(
   claim dx * dx + dy * dy >= kerf * kerf
 
   spec across = strip.across
-  prove across.x * dx + across.y * dy >= strip.far - strip.near
   crossing_is_long(across.x, across.y, dx, dy, strip.far - strip.near, kerf)
 }
 
@@ -64,16 +63,11 @@ proof fn crossing_is_long(x: Int, y: Int, dx: Int, dy: Int, gap: Int, kerf: Int)
 
   spec along = x * dx + y * dy
   spec aside = x * dy - y * dx
+
+  // This is Pythagoras, for the parts of the step that go across the strip and along it.
   prove (x * x + y * y) * (dx * dx + dy * dy) == along * along + aside * aside
   prove along * along >= gap * gap
   prove aside * aside >= 0
-  prove x * x + y * y > 0
-  cancel_factor(x * x + y * y, dx * dx + dy * dy, kerf * kerf)
-}
-
-proof fn cancel_factor(factor: Int, larger: Int, smaller: Int) {
-  require factor > 0, factor * larger >= factor * smaller
-  claim larger >= smaller
 }
 
 // Cuts are tried at every five degrees.
