@@ -1,4 +1,5 @@
 // Which paver each piece comes from.
+import ./clearance { leaves_room, stay_apart }
 import ./piece { Piece }
 import ./saw { Kerf, Profile, Strip, widest_strip }
 
@@ -42,7 +43,28 @@ pub type Batch {
   // Every piece comes from exactly one paver.
   claim every position in 0..@pieces.size { @pavers.sum(paver => paver.yield_of(position)) == 1 }
   // Every paver gives a real piece, and a shared one has room for the saw.
-  claim every paver in @pavers { paver.is_possible(@pieces, @kerf) }
+  claim every paver in @pavers {
+    match paver {
+      :single(only) => only < @pieces.size
+      :shared(pair) => pair.first < @pieces.size
+        and pair.second < @pieces.size
+        and pair.first != pair.second
+        and leaves_room(pair.strip, @pieces[pair.first], @pieces[pair.second], @kerf)
+    }
+  }
+
+// In any batch, no point of a piece is within the blade's width of a piece that shares its paver.
+pub proof fn sharers_stay_apart(batch: Batch, pair: Pair) {
+  require batch.pavers.has(:shared(pair))
+  claim stay_apart(pair.strip, batch.pieces[pair.first], batch.pieces[pair.second], batch.kerf)
+
+  clearance.room_is_enough(
+    pair.strip,
+    batch.pieces[pair.first],
+    batch.pieces[pair.second],
+    batch.kerf,
+  )
+}
 
 pub fn Batch.new(take pieces: List<Piece>, kerf: Kerf) -> Batch {
   claim identical(result.pieces, pieces) and result.kerf == kerf

@@ -1,4 +1,6 @@
+import ./piece { Format }
 import ./samples { block, left_end, shaped, unmoved }
+import ./saw { Direction }
 
 fn pavers_for(take pieces: List<Piece>, kerf: Kerf) -> Int { Batch(pieces, kerf).pavers.size }
 
@@ -46,4 +48,24 @@ test "square ends share just when they and the blade fit" (a: Reach, b: Reach, k
 test "the check turns down none of the search's pairs" (ends: List<(Reach, Reach)>, kerf: Kerf) {
   pieces = ends.map(((top, bottom)) => left_end(top, bottom))
   expect pavers_for(pieces, kerf) == pieces.size - propose_pairs(pieces, kerf).size
+}
+
+// The search only proposes good pairs, so nothing else shows that the check would stop a bad one.
+fn may_share(second: Piece, near: Int, far: Int, turns_second: Bool = true) -> Bool {
+  strip = Strip { across: Direction { x: 1, y: 0 }, near, far, turns_second }
+  Paver.shared(Pair { first: 0, second: 1, strip }).is_possible([left_end(120, 120), second], 3)
+}
+
+test "the check turns down a strip that's too narrow, or that runs through either piece" {
+  expect may_share(left_end(77, 77), 120, 123)
+  expect not may_share(left_end(77, 77), 121, 123)
+  expect not may_share(left_end(77, 77), 119, 123)
+  expect not may_share(left_end(77, 78), 120, 123)
+  expect not may_share(left_end(77, 77), 120, 123, turns_second: false)
+}
+
+test "the check turns down pieces that are marked on different sizes of paver" {
+  shape = left_end(77, 77).marks.map(mark => mark.point())
+  longer = Piece.cut(Format { length: 300, width: 100 }, unmoved, shape) else panic("too thin")
+  expect not may_share(longer, 120, 123)
 }

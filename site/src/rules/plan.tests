@@ -160,16 +160,18 @@ test "no hole is left in the paving" (choices: Choices) {
 // This measures between the two pieces' whole outlines, and knows nothing of strips' levels.
 test "on a shared paver, the pieces are a saw cut apart all along their edges" (choices: Choices) {
   set_time_limit(4m)
-  batch = Plan(choices.design()).field
-  for paver in batch.pavers {
-    :shared(pair) = paver else continue
-    first = batch.pieces[pair.first].marks.map(mark => mark.point())
-    other = batch.pieces[pair.second]
-    second = other.marks.map(mark => pair.strip.place(other, mark).point())
-    least = F64(choices.kerf) - 0.000001
-    expect first.all(corner => distance_to(second, corner) >= least)
-    expect second.all(corner => distance_to(first, corner) >= least)
-    expect geometry.area(second).is_near(other.area(), 0.001)
+  plan = Plan(choices.design())
+  for batch in [plan.field, plan.border] {
+    for paver in batch.pavers {
+      :shared(pair) = paver else continue
+      first = batch.pieces[pair.first].marks.map(mark => mark.point())
+      other = batch.pieces[pair.second]
+      second = other.marks.map(mark => pair.strip.place(other, mark).point())
+      least = F64(choices.kerf) - 0.000001
+      expect first.all(corner => distance_to(second, corner) >= least)
+      expect second.all(corner => distance_to(first, corner) >= least)
+      expect geometry.area(second).is_near(other.area(), 0.001)
+    }
   }
 }
 

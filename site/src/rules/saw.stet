@@ -1,5 +1,6 @@
 // How two pieces can come out of one paver with room for the blade between them.
 import math { tau }
+import ./clearance { leaves_room, on_shared_paver }
 import ./geometry { heading }
 import ./piece { Mark, Piece }
 
@@ -21,53 +22,22 @@ pub type Level = Int where -600_000 <= it <= 600_000
 
 // Where one of the second piece's marks is on the shared paver.
 pub fn Strip.place(self, second: Piece, mark: Mark) -> Mark {
+  claim (result.x, result.y) == on_shared_paver(self, second, mark)
+
   if not @turns_second { return mark }
   Mark { x: second.format.length - mark.x, y: second.format.width - mark.y }
 }
 
 // Whether the strip is at least as wide as the blade, and lies between the pieces.
 pub fn Strip.separates(self, first: Piece, second: Piece, kerf: Kerf) -> Bool {
+  claim result == leaves_room(self, first, second, kerf)
+
   gap = @far - @near
   first.format == second.format
     and gap > 0
     and gap * gap >= kerf * kerf * (@across.x * @across.x + @across.y * @across.y)
     and first.marks.all(mark => @across.level(mark) <= @near)
     and second.marks.all(mark => @across.level(@place(second, mark)) >= @far)
-}
-
-// The harm to rule out is a blade that bites into a piece. This says so by plain distance: on a
-// shared paver, no corner of one piece is within the blade's width of a corner of the other.
-pub proof fn corners_stay_apart(
-  first: Piece,
-  second: Piece,
-  strip: Strip,
-  kerf: Kerf,
-  a: Mark,
-  b: Mark,
-) {
-  require strip.separates(first, second, kerf), first.marks.has(a), second.marks.has(b)
-
-  spec placed = strip.place(second, b)
-  spec dx = placed.x - a.x
-  spec dy = placed.y - a.y
-  claim dx * dx + dy * dy >= kerf * kerf
-
-  spec across = strip.across
-  crossing_is_long(across.x, across.y, dx, dy, strip.far - strip.near, kerf)
-}
-
-// Any step that crosses a strip is at least as long as the strip is wide.
-proof fn crossing_is_long(x: Int, y: Int, dx: Int, dy: Int, gap: Int, kerf: Int) {
-  require x != 0 or y != 0, 0 < gap <= x * dx + y * dy, gap * gap >= kerf * kerf * (x * x + y * y)
-  claim dx * dx + dy * dy >= kerf * kerf
-
-  spec along = x * dx + y * dy
-  spec aside = x * dy - y * dx
-
-  // This is Pythagoras, for the parts of the step that go across the strip and along it.
-  prove (x * x + y * y) * (dx * dx + dy * dy) == along * along + aside * aside
-  prove along * along >= gap * gap
-  prove aside * aside >= 0
 }
 
 // Cuts are tried at every five degrees.
