@@ -42,6 +42,8 @@ pub type Batch {
 }
   // Every piece comes from exactly one paver.
   claim every position in 0..@pieces.size { @pavers.sum(paver => paver.yield_of(position)) == 1 }
+  // So there's one paver fewer than there are pieces for each paver that's shared.
+  claim @pieces.size == @pavers.size + @pavers.count(paver => paver is :shared(_))
   // Every paver gives a real piece, and a shared one has room for the saw.
   claim every paver in @pavers {
     match paver {
@@ -52,6 +54,8 @@ pub type Batch {
         and leaves_room(pair.strip, @pieces[pair.first], @pieces[pair.second], @kerf)
     }
   }
+
+pub spec fn Batch.shared_count(self) -> Int { @pavers.count(paver => paver is :shared(_)) }
 
 // In any batch, no point of a piece is within the blade's width of a piece that shares its paver.
 pub proof fn sharers_stay_apart(batch: Batch, pair: Pair) {
@@ -76,6 +80,8 @@ pub fn Batch.new(take pieces: List<Piece>, kerf: Kerf) -> Batch {
       pavers.sum(paver => paver.yield_of(i)) == if is_counted[i] { 1 } else { 0 }
     }
 
+    invariant is_counted.count(it => it) == pavers.size + pavers.count(paver => paver is :shared(_))
+
     paver = Paver.shared(pair)
     if paver.is_possible(pieces, kerf)
         and not is_counted[pair.first]
@@ -90,6 +96,9 @@ pub fn Batch.new(take pieces: List<Piece>, kerf: Kerf) -> Batch {
     invariant every i in 0..pieces.size {
       pavers.sum(paver => paver.yield_of(i)) == if is_counted[i] or i < position { 1 } else { 0 }
     }
+
+    invariant position + is_counted[position..].count(it => it)
+      == pavers.size + pavers.count(paver => paver is :shared(_))
 
     if not is_counted[position] { pavers.push(:single(position)) }
   }

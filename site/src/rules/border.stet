@@ -5,7 +5,7 @@
 import json { Json }
 import ./clip
 import ./geometry { Bounds, Point, Pose, Ring, around, point }
-import ./piece { Format, Piece, joint }
+import ./piece { Format, Piece, all_from, joint }
 import ./track { Station, Track }
 
 pub table Course | label: Str {
@@ -26,6 +26,8 @@ const squeeze = 1.0
 pub data Border { pieces: List<Piece>, inside: Ring }
 
 pub fn Border.new(edge: Ring, course: Course, format: Format) -> Border {
+  claim all_from(format, result.pieces)
+
   if course == :bare { return Border { pieces: [], inside: edge } }
 
   stance = Stance { format, is_upright: course == :soldier }
@@ -119,6 +121,8 @@ fn Stance.step_from(self, track: Track, mark: F64) -> F64 {
 }
 
 fn Stance.fill(self, bay: Bay) -> List<Piece> {
+  claim all_from(@format, result)
+
   fits_whole = length_of(bay.room()) >= @face() - squeeze
   (start, end) = if fits_whole { bay.room() } else { bay.reach() }
 

@@ -2,7 +2,7 @@
 import ./clip { Edge }
 import ./geometry { Bounds, Point, Pose, Ring, heading, point }
 import ./pattern { Pattern, Slot }
-import ./piece { Piece }
+import ./piece { Piece, all_from }
 
 // The region to fill, turned so that the pattern's rows are level.
 pub type Field { frame: Pose, rings: List<Ring>, edges: List<Edge> }
@@ -16,6 +16,8 @@ pub fn Field.new(region: [Ring], angle: F64) -> Field {
 
 // Every piece in the field. Those at its edge come first, in order round it.
 pub fn Field.pieces(self, pattern: Pattern) -> List<Piece> {
+  claim all_from(pattern.format, result)
+
   crossed = @crossed_slots(pattern)
   var pieces = @clip_slots(pattern, crossed)
   for slot in pattern.slots_in(Bounds.of(@rings.flat_map(ring => ring))) {
@@ -46,6 +48,8 @@ fn Field.crossed_slots(self, pattern: Pattern) -> Map<Slot, List<Edge>> {
 }
 
 fn Field.clip_slots(self, pattern: Pattern, crossed: Map<Slot, List<Edge>>) -> List<Piece> {
+  claim all_from(pattern.format, result)
+
   var pieces = List<Piece>()
   for slot, edges in crossed {
     pose = pattern.pose(slot)

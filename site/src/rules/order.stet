@@ -49,6 +49,17 @@ pub fn paver_lines(plan: Plan, supplies: Supplies) -> List<PaverLine> {
     }) * 100 >= pavers_used(plan, supplies, colour) * (100 + supplies.spare_percent)
   }
 
+  // The lines add up to the pavers that the plan is said to use.
+  claim result.sum(line => line.counted) == plan.paver_count()
+
+  // Each line is in the clerk's size of pack, and its spares are rounded up to a whole paver.
+  claim every line in result {
+    line.purchase.pack_size == supplies.pack_size
+      and 0
+        <= (line.purchase.needed - line.counted) * 100 - line.counted * supplies.spare_percent
+        < 100
+  }
+
   // No colour is ordered twice, and one pack fewer wouldn't be enough.
   claim every colour: Colour { result.count(line => line.colour == colour) <= 1 }
   claim every line in result {
@@ -72,6 +83,8 @@ pub fn paver_lines(plan: Plan, supplies: Supplies) -> List<PaverLine> {
 
 fn paver_line(colour: Colour, counted: Size, supplies: Supplies) -> PaverLine {
   claim result.colour == colour and result.counted == counted
+  claim result.purchase.pack_size == supplies.pack_size
+  claim 0 <= (result.purchase.needed - counted) * 100 - counted * supplies.spare_percent < 100
   claim result.purchase.packs * supplies.pack_size * 100 >= counted * (100 + supplies.spare_percent)
   claim (result.purchase.packs - 1) * supplies.pack_size * 100
     < counted * (100 + supplies.spare_percent)

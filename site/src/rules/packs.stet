@@ -18,4 +18,8 @@ pub fn Purchase.new(needed: Amount, pack_size: PackSize) -> Purchase {
   Purchase { needed, pack_size, packs: needed.ceil_div(pack_size) }
 }
 
-pub fn Purchase.bought(self) -> Int { @packs * @pack_size }
+pub fn Purchase.bought(self) -> Int {
+  claim result % @pack_size == 0 and @needed <= result < @needed + @pack_size
+
+  @packs * @pack_size
+}

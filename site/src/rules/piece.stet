@@ -37,7 +37,14 @@ pub type Piece {
   // No piece is bigger than its paver.
   claim every mark in @marks { mark.x <= @format.length and mark.y <= @format.width }
 
+// Whether all of these pieces are marked on this size of paver.
+pub spec fn all_from(format: Format, pieces: [Piece]) -> Bool {
+  every piece in pieces { piece.format == format }
+}
+
 pub fn Piece.whole(format: Format, pose: Pose) -> Piece {
+  claim result.format == format
+
   (x, y) = (format.length, format.width)
   marks: List<Mark> = [Mark { x: 0, y: 0 }, Mark { x, y: 0 }, Mark { x, y }, Mark { x: 0, y }]
   Piece { format, marks, pose }
@@ -46,6 +53,8 @@ pub fn Piece.whole(format: Format, pose: Pose) -> Piece {
 // The piece with this shape, which is measured on the paver's face. It's none if the shape is too
 // thin to need a piece.
 pub fn Piece.cut(format: Format, pose: Pose, shape: [Point]) -> Piece? {
+  claim if result is some(piece) { piece.format == format }
+
   var marks = List<Mark>()
   for corner in shape {
     x = corner.x.round().to_int(0, format.length) else panic("a shape runs off its paver's end")

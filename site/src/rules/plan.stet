@@ -4,13 +4,15 @@ import ./border { Border }
 import ./design { Design, SliverLimit }
 import ./field { Field }
 import ./geometry { Bounds, Ring }
-import ./piece { Piece, joint }
+import ./piece { Piece, all_from, joint }
 import ./wall
 
 // The part of laying a design that doesn't depend on where its pattern has been slid to.
 pub data Ground { patio: List<Ring>, border: List<Piece>, field: Field }
 
 pub fn Ground.new(design: Design) -> Ground {
+  claim all_from(design.format, result.border)
+
   edge = design.outline.curve()
   border = Border(edge, design.course, design.format)
   paving_line = design.wall.map(level => level + joint)
@@ -31,6 +33,11 @@ pub type Plan {
 }
 
 pub fn Plan.new(design: Design) -> Plan {
+  // The batches hold just the pieces that were laid, marked on the size of paver that's ordered.
+  claim identical(result.field.pieces, Ground(design).field.pieces(design.pattern()))
+  claim identical(result.border.pieces, Ground(design).border)
+  claim all_from(design.format, result.field.pieces)
+    and all_from(design.format, result.border.pieces)
   claim result.field.kerf == design.kerf and result.border.kerf == design.kerf
 
   ground = Ground(design)
@@ -58,7 +65,13 @@ pub fn Plan.cut_count(self) -> Int {
 
 pub fn Plan.piece_count(self) -> Int { @field.pieces.size + @border.pieces.size }
 
-pub fn Plan.paver_count(self) -> Int { @field.pavers.size + @border.pavers.size }
+// This is the "Pavers used" that the customer reads.
+pub fn Plan.paver_count(self) -> Int {
+  // There's a paver for every piece, but for the second piece of each pair that shares.
+  claim result == @piece_count() - @field.shared_count() - @border.shared_count()
+
+  @field.pavers.size + @border.pavers.size
+}
 
 // In square millimetres.
 pub fn Plan.area(self) -> F64 { @patio.sum(ring => geometry.area(ring)) }

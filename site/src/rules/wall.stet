@@ -1,7 +1,7 @@
 // A house wall is a straight line across the garden, at some y. Nothing is paved above it.
 import ./clip
 import ./geometry { Bounds, Point, Ring }
-import ./piece { Piece }
+import ./piece { Piece, all_from }
 
 // What's left of a ring below the wall, which may be in several parts.
 pub fn trim(ring: [Point], wall: Int?) -> List<Ring> {
@@ -11,6 +11,8 @@ pub fn trim(ring: [Point], wall: Int?) -> List<Ring> {
 }
 
 pub fn trim_piece(piece: Piece, wall: Int?) -> List<Piece> {
+  claim all_from(piece.format, result)
+
   level = wall else return [piece]
   ring = piece.ring()
   if Bounds.of(ring).top >= F64(level) { return [piece] }
