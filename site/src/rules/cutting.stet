@@ -1,11 +1,13 @@
 // The cutting list: each paver that goes under the saw, with the pieces that come out of it.
 import ./batch { Batch }
+import ./clearance { leaves_room }
 import ./piece { Piece }
 import ./plan { Plan }
 import ./saw { Strip }
 
 // A cut piece. Names count clockwise round the patio, and the border's begin with a B.
-pub data Cut { name: Text, piece: Piece, is_sliver: Bool }
+// `position` is its place in its batch.
+pub data Cut { name: Text, position: Size, piece: Piece, is_sliver: Bool }
 
 pub data SawnPaver { first: Cut, second: (Cut, Strip)?, is_border: Bool }
 
@@ -15,16 +17,68 @@ pub fn SawnPaver.cuts(self) -> List<Cut> {
 
 pub fn SawnPaver.title(self) -> Text { @cuts().map(cut => cut.name).join(" + ") }
 
+// How many times this paver gives the piece at a position of the border's batch, or the field's.
+spec fn SawnPaver.yield_of(self, is_border: Bool, position: Int) -> Int {
+  if @is_border != is_border { return 0 }
+  (if @first.position == position { 1 } else { 0 })
+    + (if @second is some((second, _)) and second.position == position { 1 } else { 0 })
+}
+
+// Each of the batch's cut pieces is on the list once, and no whole one is.
+spec fn lists_each_cut(list: [SawnPaver], batch: Batch, is_border: Bool) -> Bool {
+  every position, piece in batch.pieces {
+    list.sum(paver => paver.yield_of(is_border, position)) == if piece.is_whole() { 0 } else { 1 }
+  }
+}
+
+spec fn Cut.is_from(self, batch: Batch, sliver_limit: Int) -> Bool {
+  @position < batch.pieces.size
+    and identical(@piece, batch.pieces[@position])
+    and @is_sliver == @piece.is_thinner_than(sliver_limit)
+}
+
+// The pieces are the batch's own, and two that share are in the order that leaves room for the saw.
+spec fn SawnPaver.is_from(self, batch: Batch, sliver_limit: Int) -> Bool {
+  @first.is_from(batch, sliver_limit)
+    and if @second is some((second, strip)) {
+      second.is_from(batch, sliver_limit)
+        and leaves_room(strip, @first.piece, second.piece, batch.kerf)
+    } else {
+      true
+    }
+}
+
 // The page draws its cut pieces from this list, so it can't show one that has no paver.
 pub fn cutting_list(plan: Plan) -> List<SawnPaver> {
+  claim lists_each_cut(result, plan.field, false) and lists_each_cut(result, plan.border, true)
+  claim every paver in result {
+    paver.is_from(if paver.is_border { plan.border } else { plan.field }, plan.sliver_limit)
+  }
+
+  // No pair is split, which would take a paver that hasn't been counted.
+  claim result.count(paver => paver.second is not none)
+    == plan.field.shared_count() + plan.border.shared_count()
+
   sawn_pavers(plan.field, plan.sliver_limit, false)
     + sawn_pavers(plan.border, plan.sliver_limit, true)
 }
 
 fn sawn_pavers(batch: Batch, sliver_limit: Int, is_border: Bool) -> List<SawnPaver> {
+  claim lists_each_cut(result, batch, is_border)
+  claim result.count(paver => paver.second is not none) == batch.shared_count()
+  claim every paver in result {
+    paver.is_border == is_border and paver.is_from(batch, sliver_limit)
+  }
+
   cuts = named_cuts(batch.pieces, sliver_limit, if is_border { "B" } else { "" })
   var sawn = List<SawnPaver>()
-  for paver in batch.pavers.sorted_by(paver => paver.earliest()) {
+  pavers = batch.pavers.sorted_by(paver => paver.earliest())
+  for done, paver in pavers {
+    invariant every position in 0..batch.pieces.size {
+      sawn.sum(it => it.yield_of(is_border, position))
+        == if cuts.has(position) { pavers[..done].sum(it => it.yield_of(position)) } else { 0 }
+    }
+
     match paver {
       :single(position) => {
         first = cuts.get(position) else continue
@@ -43,11 +97,19 @@ fn sawn_pavers(batch: Batch, sliver_limit: Int, is_border: Bool) -> List<SawnPav
 
 // The cut pieces, by their positions in the batch.
 fn named_cuts(pieces: [Piece], sliver_limit: Int, prefix: Str) -> Map<Size, Cut> {
+  claim every position, piece in pieces { result.has(position) == not piece.is_whole() }
+  claim every position, cut in result {
+    position < pieces.size
+      and cut.position == position
+      and identical(cut.piece, pieces[position])
+      and cut.is_sliver == cut.piece.is_thinner_than(sliver_limit)
+  }
+
   var cuts = Map<Size, Cut>()
   for position, piece in pieces {
     if piece.is_whole() { continue }
     name = "{prefix}{cuts.size + 1}"
-    cuts[position] = Cut { name, piece, is_sliver: piece.is_thinner_than(sliver_limit) }
+    cuts[position] = Cut { name, position, piece, is_sliver: piece.is_thinner_than(sliver_limit) }
   }
 
   cuts
