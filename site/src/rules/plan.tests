@@ -2,11 +2,11 @@ import math { pi }
 import random
 import ./border { Course }
 import ./design { Angle }
-import ./geometry { Point, around, distance, point }
+import ./drawn { Choices, Wall, distance_to, distance_to_edge }
+import ./geometry { point }
 import ./outline { Outline, Spot }
 import ./pattern { Pattern, Shift }
 import ./piece { Format }
-import ./saw { Kerf }
 import ./shapes { Shape }
 
 test "a round patio has a circle's area and edge" {
@@ -36,57 +36,6 @@ test "slivers are counted in the border as well as the field" {
   expect plan.slivers() == in_border + plan.field.pieces.count(piece => piece.thickness() < 30.0)
 }
 
-type Wall = Int where -100 <= it <= 3300
-
-data Choices {
-  shape: Shape,
-  seed: u32,
-  pattern: Pattern,
-  angle: Angle,
-  course: Course,
-  wall: Wall?,
-  kerf: Kerf,
-}
-
-// Pulls the handles about at random, which takes the curve close to the limits of what's allowed.
-fn Choices.design(self) -> Design {
-  var outline = @shape.outline(), dice = random.new(@seed)
-  for _ in 0..20 {
-    handle = dice.below(outline.handles.size)
-    pull = point(dice.float() - 0.5, dice.float() - 0.5) * 1200.0
-    outline = outline.with_handle_at(handle, outline.handles[handle].point() + pull) catch _ {
-      continue
-    }
-  }
-
-  Pattern { bond, format, shift } = @pattern
-  Design {
-    outline,
-    bond,
-    format,
-    shift,
-    angle: @angle,
-    course: @course,
-    wall: @wall.map(level => level),
-    kerf: @kerf,
-  }
-}
-
-fn distance_to_edge(ring: [Point], spot: Point) -> F64 {
-  var nearest = F64.infinity()
-  for i, from in ring {
-    way = around(ring, i + 1) - from
-    share = ((spot - from).dot(way) / way.length_squared()).clamp(0.0, 1.0)
-    nearest = min(nearest, distance(spot, from + way * share))
-  }
-
-  nearest
-}
-
-fn distance_to(ring: [Point], spot: Point) -> F64 {
-  if geometry.encloses(ring, spot) { 0.0 } else { distance_to_edge(ring, spot) }
-}
-
 fn laid_rings(plan: Plan) -> List<(Bounds, Ring)> {
   (plan.field.pieces + plan.border.pieces).map(
     piece => (Bounds.of(piece.ring()).grown(20.0), piece.ring())
@@ -97,6 +46,7 @@ fn expect_a_tidy_fit(design: Design) {
   plan = Plan(design)
   pieces = plan.field.pieces + plan.border.pieces
   laid = laid_rings(plan)
+  curve = design.outline.curve()
   for i, (bounds, ring) in laid {
     for j, (other_bounds, other) in laid {
       if i == j or not bounds.overlaps(other_bounds) { continue }
@@ -108,9 +58,14 @@ fn expect_a_tidy_fit(design: Design) {
       }
     }
 
-    // The straight side of a border paver cuts across a hollow in the curve.
-    slack = if i < plan.field.pieces.size { 1.0 } else { 30.0 }
-    expect ring.all(corner => plan.patio.any(part => distance_to(part, corner) < slack))
+    if i < plan.field.pieces.size {
+      expect ring.all(corner => plan.patio.any(part => distance_to(part, corner) < 1.0))
+    } else {
+      // The straight side of a border paver cuts across a hollow in the curve, even one that the
+      // wall hides the rest of.
+      expect ring.all(corner => distance_to(curve, corner) < 30.0)
+    }
+
     if design.wall is some(level) { expect ring.all(corner => corner.y > F64(level)) }
   }
 }
@@ -136,6 +91,16 @@ test "a hollow that only just cuts through a paver leaves two pieces" {
   pieces = Plan(choices.design()).field.pieces
   expect pieces[76].pose == pieces[77].pose
   expect_a_tidy_fit(choices.design())
+}
+
+test "a border paver may span a hollow that's just behind the wall" {
+  handles = [
+    (-209, 1741), (41, 1438), (826, 838), (1874, 776), (3324, -334), (4894, -298), (5025, 884),
+    (4608, 1562), (4219, 1968), (3622, 2417), (2404, 3213), (1945, 2637), (806, 2644), (50, 3247),
+    (-1614, 1858),
+  ].map(((x, y)) => Spot { x, y })
+  format = Format { length: 209, width: 66 }
+  expect_a_tidy_fit(Design { outline: Outline(handles), format, course: :stretcher, wall: 2438 })
 }
 
 test "no hole is left in the paving" (choices: Choices) {
