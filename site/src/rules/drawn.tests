@@ -72,7 +72,10 @@ pub fn distance_to_line(from: Point, to: Point, spot: Point) -> F64 {
 
 pub fn distance_to_edge(ring: [Point], spot: Point) -> F64 {
   var nearest = F64.infinity()
-  for i, from in ring { nearest = min(nearest, distance_to_line(from, around(ring, i + 1), spot)) }
+  for i, from in ring {
+    nearest = min(nearest, distance_to_line(from, around(ring, i + 1), spot))
+  }
+
   nearest
 }
 

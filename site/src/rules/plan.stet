@@ -39,6 +39,7 @@ pub fn Plan.new(design: Design) -> Plan {
   claim all_from(design.format, result.field.pieces)
     and all_from(design.format, result.border.pieces)
   claim result.field.kerf == design.kerf and result.border.kerf == design.kerf
+  claim result.sliver_limit == design.sliver_limit
 
   ground = Ground(design)
   Plan {
@@ -55,10 +56,16 @@ pub fn count_slivers(pieces: [Piece], limit: SliverLimit) -> Size {
 }
 
 pub fn Plan.slivers(self) -> Int {
+  // A sliver counts wherever it's laid, and a piece that's just at the limit isn't one.
+  claim result
+    == (@field.pieces + @border.pieces).count(piece => piece.thickness() < F64(@sliver_limit))
+
   count_slivers(@field.pieces, @sliver_limit) + count_slivers(@border.pieces, @sliver_limit)
 }
 
 pub fn Plan.cut_count(self) -> Int {
+  claim result == @piece_count() - (@field.pieces + @border.pieces).count(piece => piece.is_whole())
+
   @field.pieces.count(piece => not piece.is_whole())
     + @border.pieces.count(piece => not piece.is_whole())
 }

@@ -17,6 +17,8 @@ pub type Suggestion {
   claim @slivers_before == slivers_in(@design)
   claim @slivers_after == slivers_in(Design { ..@design, shift: @shift })
   claim @slivers_after < @slivers_before
+  claim @extra_pavers
+    == Plan(Design { ..@design, shift: @shift }).paver_count() - Plan(@design).paver_count()
 
 // Lays the design in full both ways, and offers the shift just if it leaves fewer slivers.
 pub fn Suggestion.of(design: Design, shift: Shift) -> Suggestion? {

@@ -1,3 +1,4 @@
+import ./drawn { Choices }
 import ./geometry { point }
 import ./pattern { Bond }
 import ./plan { Plan }
@@ -62,4 +63,21 @@ test "a slide is described as it looks on the plan, whichever way the rows run" 
   shift = Shift { along: worst.shift.along + 10, across: worst.shift.across + 40 }
   offer = Suggestion.of(Design { ..design, shift: worst.shift }, shift)
   expect offer?.slide().map(F64.round) == point(-10, -40)
+}
+
+test "on a drawn patio, a survey's counts are those of the full plans" (choices: Choices) {
+  set_time_limit(4m)
+  design = choices.design()
+  var survey = Survey(design)
+  for _ in 0..3 { survey.try_next() }
+  for trial in survey.trials {
+    expect trial.slivers == Plan(Design { ..design, shift: trial.shift }).slivers()
+  }
+}
+
+test "a shift that leaves as many slivers, or more, isn't offered" {
+  design = Design { outline: Shape.circle.outline() }
+  worst = finished(design).trials.max_by(trial => trial.slivers) else panic("no trials")
+  expect worst.slivers > Plan(design).slivers()
+  expect Suggestion.of(design, worst.shift) is none and Suggestion.of(design, design.shift) is none
 }
