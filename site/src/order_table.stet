@@ -10,10 +10,7 @@ Line is fields.Fields
 
 live lines = order.paver_lines(session.plan, session.supplies).map(line => paver_line(line))
   + Material.all.map(
-    material => material_line(
-      material,
-      material.purchase(session.plan, session.design.format, session.supplies),
-    )
+    material => material_line(material, material.purchase(session.plan, session.supplies))
   )
 
 fn paver_line(line: PaverLine) -> Line {

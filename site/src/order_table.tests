@@ -10,6 +10,7 @@ fn read(tab: BrowserTab) -> List<Text> {
 }
 
 // The circle's border takes 2 pi x 1500 / 103 = 91.5 pavers, so 92. The plan has 351 in all.
+// Its pieces leave 0.317 m2 for the jointing sand, which is 32.3 kg.
 test "a round patio's order is as worked out by hand" {
   tab = open_design(circle())
   expect figures(tab)[1] == "351"
@@ -20,7 +21,7 @@ test "a round patio's order is as worked out by hand" {
     "Edging spikes | 32 needed | 1 box | of 50",
     "Type 1 sub-base | 1,797 kg needed | 3 bulk bags | of 850 kg",
     "Sharp sand | 361 kg needed | 1 bulk bag | of 850 kg",
-    "Jointing sand | 32 kg needed | 2 bags | of 25 kg",
+    "Jointing sand | 33 kg needed | 2 bags | of 25 kg",
   ]
 }
 
@@ -41,10 +42,10 @@ test "there's no edging along a wall" {
   expect read(tab)[2] == "Flexible edging | 5 m needed | 3 lengths | of 2 m"
 }
 
-// Joints are 1 - 150 x 50 / (153 x 53) = 7.51% of 7.069 m2, which is 54.2 kg of sand.
+// The 60.9 kg is worked out in rules/order.tests.
 test "smaller pavers need more jointing sand" {
   tab = open_design(circle())
   enter(tab, "Long (mm)", "150")
   enter(tab, "Wide (mm)", "50")
-  expect read(tab)[6] == "Jointing sand | 55 kg needed | 3 bags | of 25 kg"
+  expect read(tab)[6] == "Jointing sand | 61 kg needed | 3 bags | of 25 kg"
 }

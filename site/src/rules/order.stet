@@ -2,7 +2,6 @@
 import json { Json }
 import math { pi }
 import ./packs { PackSize, Purchase }
-import ./piece { Format, joint }
 import ./plan { Plan }
 
 pub table Colour | label: Str {
@@ -111,7 +110,7 @@ pub const joint_depth = 60
 pub const base_density = 2100
 pub const sand_density = 1700
 
-pub fn Material.purchase(self, plan: Plan, format: Format, supplies: Supplies) -> Purchase {
+pub fn Material.purchase(self, plan: Plan, supplies: Supplies) -> Purchase {
   claim result.pack_size == @pack_size
 
   quantity = match self {
@@ -119,7 +118,7 @@ pub fn Material.purchase(self, plan: Plan, format: Format, supplies: Supplies) -
     :spikes => plan.edging_length / F64(spike_spacing)
     :sub_base => kilograms(base_area(plan), supplies.base_depth, base_density)
     :bedding => kilograms(plan.area(), bed_depth, sand_density)
-    :jointing => kilograms(plan.area() * joint_share(format), joint_depth, sand_density)
+    :jointing => kilograms(joint_area(plan), joint_depth, sand_density)
   }
 
   needed = quantity.ceil().to_int() else panic("a quantity isn't a number")
@@ -134,6 +133,9 @@ fn base_area(plan: Plan) -> F64 {
   plan.area() + plan.edging_length * spread + F64(plan.patio.size) * pi * spread * spread
 }
 
-fn joint_share(format: Format) -> F64 {
-  1.0 - F64(format.length * format.width) / F64((format.length + joint) * (format.width + joint))
+// Sand fills whatever the pieces leave, which includes a border's fanned joints and any thin gap.
+fn joint_area(plan: Plan) -> F64 {
+  stone =
+    plan.field.pieces.sum(piece => piece.area()) + plan.border.pieces.sum(piece => piece.area())
+  max(plan.area() - stone, 0.0)
 }
