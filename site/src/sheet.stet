@@ -61,6 +61,8 @@ view Assumptions() {
     <li>
       "The bed is {order.bed_depth} mm deep and the joints {order.joint_depth} mm, with sand at {order.sand_density.with_commas()} kg/m³."
     </li>
-    <li>"The edging has a spike every {order.spike_spacing} mm, and there's none along a wall."</li>
+    <li>
+      "The edging has a spike every {order.spike_spacing} mm and at each end. There's none along a wall."
+    </li>
   </ul>
 }

@@ -3,6 +3,7 @@ import json { Json }
 import math { pi }
 import ./packs { PackSize, Purchase }
 import ./plan { Plan }
+import ./wall { Run }
 
 pub table Colour | label: Str {
   buff           | "Buff"
@@ -114,8 +115,8 @@ pub fn Material.purchase(self, plan: Plan, supplies: Supplies) -> Purchase {
   claim result.pack_size == @pack_size
 
   quantity = match self {
-    :edging => plan.edging_length / 1000.0
-    :spikes => plan.edging_length / F64(spike_spacing)
+    :edging => plan.edging_length() / 1000.0
+    :spikes => plan.edging.sum(run => spikes_for(run))
     :sub_base => kilograms(base_area(plan), supplies.base_depth, base_density)
     :bedding => kilograms(plan.area(), bed_depth, sand_density)
     :jointing => kilograms(joint_area(plan), joint_depth, sand_density)
@@ -125,12 +126,17 @@ pub fn Material.purchase(self, plan: Plan, supplies: Supplies) -> Purchase {
   Purchase(needed, @pack_size)
 }
 
+// Each run is spiked by itself, and one that stops at a wall needs a spike at both ends.
+fn spikes_for(run: Run) -> F64 {
+  (run.length / F64(spike_spacing)).ceil() + if run.is_loop { 0.0 } else { 1.0 }
+}
+
 fn kilograms(area: F64, depth: Int, density: Int) -> F64 { area * F64(depth * density) / 1e9 }
 
 // A band round a closed curve covers the curve's length times the band's width, and one disc more.
 fn base_area(plan: Plan) -> F64 {
   spread = F64(base_spread)
-  plan.area() + plan.edging_length * spread + F64(plan.patio.size) * pi * spread * spread
+  plan.area() + plan.edging_length() * spread + F64(plan.patio.size) * pi * spread * spread
 }
 
 // Sand fills whatever the pieces leave, which includes a border's fanned joints and any thin gap.

@@ -51,6 +51,11 @@ test "jointing sand also fills a border's joints, which fan out" {
   expect bought(:jointing, design) == (61, 3)
 }
 
+// The half circle's 4.71 m of edging has 16 gaps between its spikes.
+test "edging that stops at a wall has a spike at both ends" {
+  expect bought(:spikes, Design { ..round_patio(), wall: 1500 }) == (17, 1)
+}
+
 test "a patio that's all behind the wall needs nothing" {
   design = Design { ..round_patio(), wall: 5000 }
   expect Material.all.all(material => bought(material, design) == (0, 0))
@@ -122,13 +127,29 @@ fn runs_past(curve: [Point], level: F64) -> List<F64> {
   runs
 }
 
+// Drives a spike every 300 mm along each run, and one at its far end if that's against the wall.
+fn spikes_along(runs: [F64], error: F64, design: Design) -> F64 {
+  var spikes = 0.0
+  for run in runs {
+    var reached = 0.0
+    while reached < run + error {
+      spikes += 1.0
+      reached += 300.0
+    }
+
+    if run != geometry.perimeter(design.outline.curve()) { spikes += 1.0 }
+  }
+
+  spikes
+}
+
 // Strips can be out by about this many square metres.
 const area_error = 0.003
 
 fn expect_materials_to_suit(design: Design, base_depth: BaseDepth) {
   plan = Plan(design)
   needs = Material.all.map(material => F64(material.purchase(plan, Supplies { base_depth }).needed))
-  [edging, _, sub_base, bedding, jointing] = needs else panic("a material isn't measured here")
+  [edging, spikes, sub_base, bedding, jointing] = needs else panic("a material isn't measured here")
 
   // A wall that grazes the curve can be taken either way.
   curve = design.outline.curve()
@@ -136,6 +157,9 @@ fn expect_materials_to_suit(design: Design, base_depth: BaseDepth) {
   most = runs_past(curve, wall_level(design) - 0.05)
   metres = (most.sum(run => run) + 1.0) / 1000.0
   expect (least.sum(run => run) - 1.0) / 1000.0 <= edging < metres + 1.0
+
+  spike_counts = [spikes_along(least, -1.0, design), spikes_along(most, 1.0, design)]
+  expect min(spike_counts[0], spike_counts[1]) <= spikes <= max(spike_counts[0], spike_counts[1])
 
   // A square metre of bed is 51 kg of sand, and one of joints is 102 kg.
   area = ground_area(design, 0.0)

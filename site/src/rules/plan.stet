@@ -5,7 +5,7 @@ import ./design { Design, SliverLimit }
 import ./field { Field }
 import ./geometry { Bounds, Ring }
 import ./piece { Piece, all_from, joint }
-import ./wall
+import ./wall { Run }
 
 // The part of laying a design that doesn't depend on where its pattern has been slid to.
 pub data Ground { patio: List<Ring>, border: List<Piece>, field: Field }
@@ -26,7 +26,7 @@ pub fn Ground.new(design: Design) -> Ground {
 // The field and the border are separate batches, since they may be of different colours.
 pub type Plan {
   pub readonly patio: List<Ring>,
-  pub readonly edging_length: F64,
+  pub readonly edging: List<Run>,
   pub readonly field: Batch,
   pub readonly border: Batch,
   pub readonly sliver_limit: SliverLimit,
@@ -43,7 +43,7 @@ pub fn Plan.new(design: Design) -> Plan {
 
   ground = Ground(design)
   Plan {
-    edging_length: ground.patio.sum(ring => wall.open_length(ring, design.wall)),
+    edging: ground.patio.flat_map(ring => wall.open_runs(ring, design.wall)),
     field: Batch(ground.field.pieces(design.pattern()), design.kerf),
     border: Batch(ground.border, design.kerf),
     patio: ground.patio,
@@ -82,5 +82,7 @@ pub fn Plan.paver_count(self) -> Int {
 
 // In square millimetres.
 pub fn Plan.area(self) -> F64 { @patio.sum(ring => geometry.area(ring)) }
+
+pub fn Plan.edging_length(self) -> F64 { @edging.sum(run => run.length) }
 
 pub fn Plan.bounds(self) -> Bounds { Bounds.of(@patio.flat_map(ring => ring)) }

@@ -12,13 +12,13 @@ import ./shapes { Shape }
 test "a round patio has a circle's area and edge" {
   plan = Plan(Design { outline: Shape.circle.outline() })
   expect plan.area().is_near(pi * 1500.0 * 1500.0, 5000.0)
-  expect plan.edging_length.is_near(pi * 3000.0, 5.0)
+  expect plan.edging_length().is_near(pi * 3000.0, 5.0)
 }
 
 test "a wall through the middle halves the area, and needs no edging" {
   plan = Plan(Design { outline: Shape.circle.outline(), wall: 1500 })
   expect plan.area().is_near(pi * 1500.0 * 750.0, 2500.0)
-  expect plan.edging_length.is_near(pi * 1500.0, 5.0)
+  expect plan.edging_length().is_near(pi * 1500.0, 5.0)
 }
 
 test "a wall can miss the patio, cut it in two, or leave none of it" {
