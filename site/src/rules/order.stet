@@ -1,7 +1,7 @@
 // What to buy for a plan.
 import json { Json }
 import math { pi }
-import ./packs { PackSize, Purchase }
+import ./packs { Amount, PackSize, Purchase }
 import ./plan { Plan }
 import ./wall { Run }
 
@@ -111,27 +111,62 @@ pub const joint_depth = 60
 pub const base_density = 2100
 pub const sand_density = 1700
 
+// Whether this much of a material, in its own unit, will do the job.
+spec fn Material.is_enough(self, amount: Int, plan: Plan, supplies: Supplies) -> Bool {
+  match self {
+    :edging => amount * 1000 >= rounded_up(plan.edging_length())
+    :spikes => amount >= plan.edging.sum(run => spikes_for(run))
+    :sub_base => fills(amount, base_density, rounded_up(base_area(plan)) * supplies.base_depth)
+    :bedding => fills(amount, sand_density, rounded_up(plan.area()) * bed_depth)
+    :jointing => fills(amount, sand_density, rounded_up(joint_area(plan)) * joint_depth)
+  }
+}
+
+spec fn fills(weight: Int, density: Int, cubic_millimetres: Int) -> Bool {
+  weight * 1_000_000_000 >= cubic_millimetres * density
+}
+
 pub fn Material.purchase(self, plan: Plan, supplies: Supplies) -> Purchase {
   claim result.pack_size == @pack_size
 
-  quantity = match self {
-    :edging => plan.edging_length() / 1000.0
+  // What's said to be needed is the least whole amount that's enough.
+  claim @is_enough(result.needed, plan, supplies)
+    and not @is_enough(result.needed - 1, plan, supplies)
+
+  // The packs that are bought are enough, and one fewer wouldn't be.
+  claim @is_enough(result.packs * @pack_size, plan, supplies)
+  claim not @is_enough((result.packs - 1) * @pack_size, plan, supplies)
+
+  needed = match self {
+    :edging => rounded_up(plan.edging_length()).ceil_div(1000)
     :spikes => plan.edging.sum(run => spikes_for(run))
     :sub_base => kilograms(base_area(plan), supplies.base_depth, base_density)
     :bedding => kilograms(plan.area(), bed_depth, sand_density)
     :jointing => kilograms(joint_area(plan), joint_depth, sand_density)
   }
 
-  needed = quantity.ceil().to_int() else panic("a quantity isn't a number")
   Purchase(needed, @pack_size)
 }
 
-// Each run is spiked by itself, and one that stops at a wall needs a spike at both ends.
-fn spikes_for(run: Run) -> F64 {
-  (run.length / F64(spike_spacing)).ceil() + if run.is_loop { 0.0 } else { 1.0 }
+// A length or an area in whole millimetres, so that the arithmetic after it is exact.
+fn rounded_up(measure: F64) -> Amount {
+  claim F64(result) == measure.ceil() and measure <= F64(result)
+
+  measure.ceil().to_int(0, 1_000_000_000) else panic("a measure is out of range")
 }
 
-fn kilograms(area: F64, depth: Int, density: Int) -> F64 { area * F64(depth * density) / 1e9 }
+// Each run is spiked by itself, and one that stops at a wall needs a spike at both ends.
+fn spikes_for(run: Run) -> Int {
+  // That's the fewest spikes that leave no gap wider than their spacing.
+  spec gaps = if run.is_loop { result } else { result - 1 }
+  claim (gaps - 1) * spike_spacing < rounded_up(run.length) <= gaps * spike_spacing
+
+  rounded_up(run.length).ceil_div(spike_spacing) + if run.is_loop { 0 } else { 1 }
+}
+
+fn kilograms(area: F64, depth: Int, density: Int) -> Int {
+  (rounded_up(area) * depth * density).ceil_div(1_000_000_000)
+}
 
 // A band round a closed curve covers the curve's length times the band's width, and one disc more.
 fn base_area(plan: Plan) -> F64 {

@@ -192,3 +192,9 @@ test "a hollow that opens onto the wall has edging, and a sub-base under that" {
   expect Plan(design).patio.size == 1 and runs_past(design.outline.curve(), 300.0).size == 2
   expect_materials_to_suit(design, 300)
 }
+
+test "a wall that just grazes the top or the bottom of the patio leaves a sound order" {
+  for wall in [-3, 0, 1, 2990, 2997, 2999, 3000] {
+    expect_materials_to_suit(Design { ..round_patio(), wall }, 100)
+  }
+}
