@@ -1,4 +1,5 @@
 // The clerk's choices.
+import ./entries { SizeField, WholeField }
 import ./grips
 import ./rules/border { Course }
 import ./rules/design { Angle }
@@ -10,8 +11,6 @@ import ./rules/shapes { Shape }
 import ./rules/siting
 import ./session
 import ./svg
-
-type Metres = Decimal(2)
 
 const angles: List<Angle> = [0, 45, 90, 135]
 
@@ -67,15 +66,6 @@ view ShapeSettings() {
       "Against a house wall"
     </label>
   </fieldset>
-}
-
-view SizeField(label: Str, millimetres: F64, on.enter: F64) {
-  metres = Metres.units((millimetres / 10.0).round().to_int_clamped())
-
-  <label>
-    {label}
-    <input inputmode="decimal" value={metres} on.change={on.enter(F64(value.units) * 10.0)}/>
-  </label>
 }
 
 view ShapePicture(shape: Shape) {
@@ -168,30 +158,21 @@ view PaverSettings() {
   <fieldset>
     <legend>"Paver"</legend>
     <div class="fields">
-      <label>
-        "Long (mm)"
-        <input
-          inputmode="numeric"
-          value={session.design.format.length}
-          on.change={session.change(job => job.design.format.length = value)}
-        />
-      </label>
-      <label>
-        "Wide (mm)"
-        <input
-          inputmode="numeric"
-          value={session.design.format.width}
-          on.change={session.change(job => job.design.format.width = value)}
-        />
-      </label>
-      <label>
-        "In a pack"
-        <input
-          inputmode="numeric"
-          value={session.supplies.pack_size}
-          on.change={session.change(job => job.supplies.pack_size = value)}
-        />
-      </label>
+      <WholeField
+        label="Long (mm)"
+        current={session.design.format.length}
+        on.enter={session.change(job => job.design.format.length = value)}
+      />
+      <WholeField
+        label="Wide (mm)"
+        current={session.design.format.width}
+        on.enter={session.change(job => job.design.format.width = value)}
+      />
+      <WholeField
+        label="In a pack"
+        current={session.supplies.pack_size}
+        on.enter={session.change(job => job.supplies.pack_size = value)}
+      />
     </div>
   </fieldset>
 }
@@ -200,40 +181,28 @@ view AllowanceSettings() {
   <fieldset>
     <legend>"Allowances"</legend>
     <div class="fields">
-      <label>
-        "Saw cut (mm)"
-        <input
-          inputmode="numeric"
-          value={session.design.kerf}
-          on.change={session.change(job => job.design.kerf = value)}
-        />
-      </label>
-      <label>
-        "Sliver under (mm)"
-        <input
-          inputmode="numeric"
-          value={session.design.sliver_limit}
-          on.change={session.change(job => job.design.sliver_limit = value)}
-        />
-      </label>
+      <WholeField
+        label="Saw cut (mm)"
+        current={session.design.kerf}
+        on.enter={session.change(job => job.design.kerf = value)}
+      />
+      <WholeField
+        label="Sliver under (mm)"
+        current={session.design.sliver_limit}
+        on.enter={session.change(job => job.design.sliver_limit = value)}
+      />
     </div>
     <div class="fields">
-      <label>
-        "Spares (%)"
-        <input
-          inputmode="numeric"
-          value={session.supplies.spare_percent}
-          on.change={session.change(job => job.supplies.spare_percent = value)}
-        />
-      </label>
-      <label>
-        "Sub-base (mm)"
-        <input
-          inputmode="numeric"
-          value={session.supplies.base_depth}
-          on.change={session.change(job => job.supplies.base_depth = value)}
-        />
-      </label>
+      <WholeField
+        label="Spares (%)"
+        current={session.supplies.spare_percent}
+        on.enter={session.change(job => job.supplies.spare_percent = value)}
+      />
+      <WholeField
+        label="Sub-base (mm)"
+        current={session.supplies.base_depth}
+        on.enter={session.change(job => job.supplies.base_depth = value)}
+      />
     </div>
   </fieldset>
 }

@@ -1,4 +1,4 @@
-import test_tabs { css, open_tab }
+import test_tabs { BrowserTab, css, open_tab, wait }
 import ./helpers { circle, dimensions, enter, figures, open_design, saved_design }
 import ./rules/design { Design }
 import ./rules/piece { Format }
@@ -81,4 +81,76 @@ test "entries that are blank, out of range or not numbers change nothing" {
   }
 
   expect figures(tab) == before and tab.is_disabled("Undo")
+}
+
+// All that's newly written on the page after an entry, which has to leave the job as it was.
+fn told(tab: BrowserTab, label: Str, entry: Str) -> List<Text> {
+  wait(10s)
+  before = tab.screen().lines().map(line => Text(line))
+  enter(tab, label, entry)
+  expect tab.is_disabled("Undo")
+  tab.screen()
+    .lines()
+    .filter(line => not before.has(line))
+    .map(line => line.replace(" [Dismiss: ×]", ""))
+}
+
+data Limits { label: Str, least: Int, most: Int, sentence: Str }
+
+const limits = [
+  Limits { label: "Long (mm)", least: 150, most: 300, sentence: "A paver is 150 to 300 mm long." },
+  Limits { label: "Wide (mm)", least: 50, most: 200, sentence: "A paver is 50 to 200 mm wide." },
+  Limits { label: "In a pack", least: 1, most: 2000, sentence: "A pack holds 1 to 2,000 pavers." },
+  Limits { label: "Saw cut (mm)", least: 1, most: 10, sentence: "A saw cut is 1 to 10 mm wide." },
+  Limits {
+    label: "Sliver under (mm)",
+    least: 10,
+    most: 50,
+    sentence: "The limit for a sliver is 10 to 50 mm.",
+  },
+  Limits { label: "Spares (%)", least: 0, most: 25, sentence: "Allow 0 to 25% for spares." },
+  Limits {
+    label: "Sub-base (mm)",
+    least: 50,
+    most: 300,
+    sentence: "A sub-base is 50 to 300 mm deep.",
+  },
+]
+
+test "a number that's out of range is refused with the range, and the field goes back" {
+  tab = open_design(circle())
+  for field in limits {
+    for entry in [field.least - 1, field.most + 1, field.most * 2, Int.max_value()] {
+      expect told(tab, field.label, "{entry}") == [field.sentence]
+    }
+  }
+}
+
+test "both ends of each range are accepted and saved" {
+  tab = open_design(circle())
+  for field in limits {
+    for entry in [field.least, field.most] {
+      enter(tab, field.label, " {entry.with_commas()} ")
+      tab.reload()
+      expect tab.value(field.label) == "{entry}"
+    }
+  }
+}
+
+test "an entry that isn't a whole number is refused in those words" {
+  tab = open_design(circle())
+  for entry in ["", "lots", "2.5", "0,5"] {
+    expect told(tab, "Saw cut (mm)", entry) == ["Saw cut (mm) needs a whole number."]
+  }
+}
+
+test "a size is refused in words if it's too large or isn't metres, and may have a comma" {
+  tab = open_design(circle())
+  expect told(tab, "Width (m)", "12.01") == ["A patio can be 12 m across at most."]
+  for entry in ["", "lots", "3.456", "3,456"] {
+    expect told(tab, "Width (m)", entry) == ["Width (m) needs a number of metres, such as 4.25."]
+  }
+
+  enter(tab, "Width (m)", "3,5")
+  expect dimensions(tab) == ["3.50 m", "3.00 m"]
 }
