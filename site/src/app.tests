@@ -1,3 +1,4 @@
+import json
 import test_tabs { css, open_tab }
 import ./helpers { circle, dimensions, figures, open_design, whole_pavers_drawn }
 import ./rules/design { Design }
@@ -39,6 +40,17 @@ test "a saved outline that can't be paved is set aside" {
   tab.store(:local, "job", `{"design":{"outline":{"handles":` + handles + "}}}")
   tab.reload()
   expect dimensions(tab) == ["4.81 m", "3.21 m"]
+}
+
+test "a saved job with a setting that's out of range is set aside" {
+  saved = json.encode(session.Job { design: circle() })
+  for (setting, bad) in [(`"kerf":3`, `"kerf":0`), (`"pack_size":100`, `"pack_size":0`)] {
+    tab = open_design(circle())
+    expect dimensions(tab) == ["3.00 m", "3.00 m"] and saved.contains(setting)
+    tab.store(:local, "job", saved.replace(setting, bad))
+    tab.reload()
+    expect dimensions(tab) == ["4.81 m", "3.21 m"]
+  }
 }
 
 test "a patio that's all behind the wall says so" {

@@ -1,3 +1,5 @@
+import ./drawn { Choices }
+import ./geometry { heading }
 import ./shapes { Shape }
 
 fn through(places: [(Int, Int)]) -> Outline { Outline(places.map(((x, y)) => Spot { x, y })) }
@@ -54,4 +56,37 @@ test "a new handle goes on the curve, between its neighbours" {
 
   // The spline only gives an exact circle for evenly spaced handles, so the curve gives a little.
   expect added.curve().all(place => place.length().is_near(1500.0, 5.0))
+}
+
+fn ring_of(count: Int) -> Outline {
+  Outline(List.filled_by(count, i => Spot.near(heading(2.0 * pi * F64(i) / F64(count)) * 3000.0)))
+}
+
+test "an edge may have 24 points, and no more" {
+  expect ring_of(24).handles.size == 24
+  expect ring_of(24).with_handle_after(0) fails Flaw.too_many_handles
+}
+
+// An outline's claim goes through `flaw_of`, so this measures the limits in other ways.
+test "however an edge is drawn, it keeps to its limits" (choices: Choices) {
+  set_time_limit(4m)
+  curve = choices.design().outline.curve()
+  var reached: List<F64> = [0.0]
+  for i, here in curve {
+    // The circle through three points has a radius of their triangle's sides over four areas.
+    (behind, ahead) = (around(curve, i - 1), around(curve, i + 1))
+    sides = distance(behind, here) * distance(here, ahead) * distance(ahead, behind)
+    expect sides >= 399.0 * 4.0 * geometry.area([behind, here, ahead]).abs()
+    reached.push(reached[i] + distance(here, ahead))
+  }
+
+  for i, here in curve {
+    for j in 0..i {
+      expect (here.x - curve[j].x).abs() < 12_005.0 and (here.y - curve[j].y).abs() < 12_005.0
+
+      // Points that are less than half a turn of the tightest bend apart are just neighbours.
+      walk = min(reached[i] - reached[j], reached[curve.size] - reached[i] + reached[j])
+      if walk > 1260.0 { expect distance(here, curve[j]) >= 750.0 }
+    }
+  }
 }
