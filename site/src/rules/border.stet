@@ -19,6 +19,9 @@ pub Course is Json
 // A joint may fan out to this many millimetres before its pavers are tapered.
 pub const widest_joint = 12
 
+// Each of the pavers beside a joint may add half of that, less a margin for the error in its step.
+const widest_fan = F64(widest_joint - joint) / 2.0 - 0.25
+
 // A whole paver may take this much out of its two joints, rather than be shaved.
 const squeeze = 1.0
 
@@ -86,6 +89,11 @@ fn Bay.reach(self) -> (F64, F64) {
   (min(@corners[0].x, @corners[3].x), max(@corners[1].x, @corners[2].x))
 }
 
+// How much a whole paver would widen the worse of its two joints. They differ where a bend changes.
+fn Bay.fan(self) -> F64 {
+  max((@corners[0].x - @corners[3].x).abs(), (@corners[1].x - @corners[2].x).abs())
+}
+
 fn length_of(span: (F64, F64)) -> F64 { span.1 - span.0 }
 
 // Where the joints go, all the way round.
@@ -107,10 +115,19 @@ fn Stance.stations(self, track: Track) -> List<Station> {
 
 // How much of the edge the paver that starts here takes up.
 fn Stance.step_from(self, track: Track, mark: F64) -> F64 {
+  start = track.at(mark)
+  tapered = @step_to_fit(track, mark, false)
+
+  // On a tight bend, the search for a whole paver's step might never settle.
+  if @bay(start, track.at(mark + tapered)).fan() > widest_fan { return tapered }
+  whole = @step_to_fit(track, mark, true)
+  if @bay(start, track.at(mark + whole)).fan() > widest_fan { tapered } else { whole }
+}
+
+// The step that gives a bay just room for a whole paver, or else one that a taper just fills.
+fn Stance.step_to_fit(self, track: Track, mark: F64, stays_whole: Bool) -> F64 {
   pitch = @face() + F64(joint)
   start = track.at(mark)
-  trial = @bay(start, track.at(mark + pitch))
-  stays_whole = length_of(trial.reach()) - length_of(trial.room()) <= F64(widest_joint - joint - 1)
   var step = pitch
   for _ in 0..4 {
     bay = @bay(start, track.at(mark + step))

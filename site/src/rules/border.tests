@@ -1,6 +1,9 @@
 import math { pi }
+import ./design { Design }
+import ./drawn { Choices, distance_to }
 import ./geometry { distance, heading }
 import ./samples { block }
+import ./shapes { Shape }
 
 fn circle(radius: F64) -> Ring {
   List.filled_by(720, i => heading(F64(i) * pi / 360.0) * radius)
@@ -58,4 +61,43 @@ test "a closing paver sits in the middle of its bay" {
   middles = pieces.map(piece => geometry.centroid(piece.ring()))
   closer = around(middles, -1)
   expect distance(closer, middles[0]).is_near(distance(closer, around(middles, -2)), 0.5)
+}
+
+// How far one piece's second nearest corner is from another, which is a joint's wider end.
+fn gap_from(piece: Piece, neighbour: Piece) -> F64 {
+  var gaps = piece.ring().map(corner => distance_to(neighbour.ring(), corner))
+  gaps.sort_with((a, b) => a < b)
+  gaps[1]
+}
+
+// One side of a joint can run on past the other, so it's measured from the shorter one.
+fn widest_joint_of(design: Design) -> F64 {
+  pieces = Border(design.outline.curve(), design.course, design.format).pieces
+  var widest = 0.0
+  for i, piece in pieces {
+    next = around(pieces, i + 1)
+    widest = max(widest, min(gap_from(piece, next), gap_from(next, piece)))
+  }
+
+  widest
+}
+
+test "on a drawn patio, no joint in the border is over 12 mm wide" (choices: Choices) {
+  set_time_limit(4m)
+  expect widest_joint_of(choices.design()) <= 12.0
+}
+
+test "narrow soldiers stay whole only as far as their joints allow, where a bend changes" {
+  for shape in Shape.all {
+    for length in [150, 200, 300] {
+      format = Format { length, width: 50 }
+      expect widest_joint_of(Design { outline: shape.outline(), format }) <= 12.0
+    }
+  }
+}
+
+// At a radius of 3 m a joint would fan out to 3 + 103 x 200 / 2800 = 10.4 mm, and at 2.3 m to 12.8.
+test "soldiers aren't tapered until their joints would be too wide" {
+  expect cut_count(Border(circle(3000), :soldier, block)) <= 2
+  expect Border(circle(2300), :soldier, block).pieces.all(piece => not piece.is_whole())
 }
