@@ -1,3 +1,4 @@
+import ./drawn { Choices }
 import ./shapes { Shape }
 
 type Centimetres = Int where -100 <= it <= 1300
@@ -38,4 +39,33 @@ test "resizing gives the size that was asked for" {
   }
 
   expect resized(Design { outline: Shape.kidney.outline() }, 9000.0, 1000.0) fails Flaw.tight_bend
+}
+
+// Each round stretches this further behind the wall. Left to run, it takes over 10 GB.
+test "a resize that runs away is refused" {
+  handles = [
+    (593, 932), (1329, -31), (2450, 650), (4142, 317), (4601, -87), (3850, 2850), (2259, 2341),
+  ]
+  outline = Outline(handles.map(((x, y)) => Spot { x, y }))
+  expect resized(Design { outline, wall: 2850 }, 1500.0, 800.0) fails Flaw.too_big
+  circle = Design { outline: Shape.circle.outline(), wall: 2400 }
+  expect resized(circle, 2400.0, 12_000.0) fails Flaw.too_big
+}
+
+test "a drawn patio is resized to the nearest centimetre, or not at all, wherever its wall is" (
+  choices: Choices,
+  width: Centimetres,
+  depth: Centimetres,
+) {
+  set_time_limit(4m)
+  stretched = resized(choices.design(), F64(width * 10), F64(depth * 10)) catch _ { return }
+  paved = paved_bounds(stretched) else panic("nothing is left")
+  expect paved.width().is_near(F64(width * 10), 5.0)
+    and paved.height().is_near(F64(depth * 10), 5.0)
+}
+
+test "a size is still right once two close handles have been rounded" {
+  handles = [(326, 60), (656, 52), (2868, 1864), (2258, 3942)].map(((x, y)) => Spot { x, y })
+  paved = paved_bounds(resized(Design { outline: Outline(handles) }, 3980.0, 4580.0))
+  expect paved?.width().is_near(3980.0, 5.0) == true
 }
