@@ -107,23 +107,14 @@ proof fn steps_cross(
   claim level(strip, (total_x(strip, second, corners), total_y(strip, second, corners)))
     >= (strip.far - strip.near) * corners.size
 
-  if corners.last() is some((a, b)) {
-    spec rest = corners[..corners.size - 1]
-    steps_cross(strip, first, second, kerf, rest)
-    spec placed = on_shared_paver(strip, second, b)
-    prove level(strip, (a.x, a.y)) <= strip.near
-    prove level(strip, placed) >= strip.far
-    prove total_x(strip, second, corners) == total_x(strip, second, rest) + placed.0 - a.x
-    prove total_y(strip, second, corners) == total_y(strip, second, rest) + placed.1 - a.y
+  if corners.size > 0 {
+    steps_cross(strip, first, second, kerf, corners[..corners.size - 1])
   }
 }
 
 proof fn widths_add_up(gap: Int, kerf: Int, unit: Int, count: Int) {
   require gap * gap >= kerf * kerf * unit
   claim (gap * count) * (gap * count) >= (kerf * count) * (kerf * count) * unit
-
-  prove count * count >= 0
-  prove (gap * gap - kerf * kerf * unit) * (count * count) >= 0
 }
 
 // Any step that crosses a strip is at least as long as the strip is wide.
