@@ -50,3 +50,11 @@ test "a sliver says how thin it is, and a change of design puts it away" {
   tab.click("Brick")
   expect tab.count(css(".inspector")) == 0
 }
+
+test "a shared piece gives the job's own saw cut" {
+  design = Design { ..circle(), kerf: 8 }
+  tab = open_design(design)
+  shared = cutting_list(Plan(design)).first_where(paver => paver.second is not none)
+  click_piece(tab, shared?.first else panic("no paver is shared"))
+  expect tab.has_text(css(".inspector p"), "leaves room for the 8 mm saw cut.")
+}

@@ -6,6 +6,7 @@ import ./rules/cutting { cutting_list }
 import ./rules/design { Design }
 import ./rules/geometry { encloses, point }
 import ./rules/pattern { Shift }
+import ./rules/piece { Format }
 import ./rules/plan { Plan }
 
 with test_tabs
@@ -28,6 +29,19 @@ test "the sheet has the same figures, order and paving as the design" {
     == (figures(tab), tab.texts(css(".order td")), whole_pavers_drawn(tab), tab.count(css(".cut")))
   expect tab.is_visible("Brick at 0° with a stretcher border, in 200 × 100 mm pavers")
   expect tab.has_text(css(".assumptions"), "The sub-base is 150 mm deep")
+}
+
+test "the sheet states the job's own paver and allowances" {
+  format = Format { length: 215, width: 65 }
+  tab = open_sheet(Design { ..circle(), format, kerf: 5, sliver_limit: 20 })
+  expect tab.is_visible("Herringbone at 45° with a soldier border, in 215 × 65 mm pavers")
+  expect tab.texts(css(".assumptions li")) == [
+    "Joints are 3 mm. A gap too narrow for a 5 mm piece is filled with sand.",
+    "A sliver is a piece under 20 mm across. The saw cut is 5 mm.",
+    "The sub-base is 100 mm deep at 2,100 kg/m³, and spreads 150 mm past the edging.",
+    "The bed is 30 mm deep and the joints 60 mm, with sand at 1,700 kg/m³.",
+    "The edging has a spike every 300 mm and at each end. There's none along a wall.",
+  ]
 }
 
 test "pegs are measured from the wall and the left string line" {
@@ -100,6 +114,7 @@ test "the lists count their pavers, and a patio with no border has one list" {
 test "each shared paver is drawn with a piece on each side of the saw, and clear of it" {
   tab = open_sheet(Design { ..circle(), course: :bare, kerf: 8 })
   expect tab.count(css(".saw")) > 20
+  expect tab.count(css(`.saw[stroke-width="8"]`)) == tab.count(css(".saw"))
   for card in 1..=tab.count(css(".cutting-list li")) {
     paver = ".cutting-list li:nth-of-type({card})"
     if tab.count(css("{paver} .saw")) == 0 { continue }

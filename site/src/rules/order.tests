@@ -1,6 +1,7 @@
 import ./design { Design }
 import ./drawn { Choices }
 import ./geometry { Bounds, Point, around, distance }
+import ./outline { Outline, Spot }
 import ./piece { Format }
 import ./shapes { Shape }
 
@@ -184,6 +185,11 @@ test "a patio that a wall cuts in two has materials for both parts" {
     design = Design { outline: Shape.peanut.outline(), wall }
     expect Plan(design).patio.size == 2
     expect_materials_to_suit(design, 300)
+
+    // Each part has its own band of sub-base, and its own disc of 0.0707 m2 for the corners.
+    edge = runs_past(design.outline.curve(), F64(wall)).sum(run => run) / 1000.0
+    area = ground_area(design, 0.0) + 0.15 * edge + 2.0 * 0.0707
+    expect F64(bought(:sub_base, design).0).is_near(area * 210.0, 1.5)
   }
 }
 
@@ -197,4 +203,20 @@ test "a wall that just grazes the top or the bottom of the patio leaves a sound 
   for wall in [-3, 0, 1, 2990, 2997, 2999, 3000] {
     expect_materials_to_suit(Design { ..round_patio(), wall }, 100)
   }
+}
+
+// A circle of 12 m has an edge of 37.70 m and an area of 113.1 m2. With its spread it's 118.8 m2.
+test "the largest order is as worked out by hand" {
+  set_time_limit(2m)
+  handles = [(-6000, 0), (0, -6000), (6000, 0), (0, 6000)].map(((x, y)) => Spot { x, y })
+  plan = Plan(Design { outline: Outline(handles), format: Format { length: 150, width: 50 } })
+  supplies = Supplies { border_colour: :buff, pack_size: 1, spare_percent: 25, base_depth: 300 }
+  packs =
+    [Material.edging, :spikes, :sub_base, :bedding].map(it => it.purchase(plan, supplies).packs)
+  expect packs == [19, 3, 89, 7]
+
+  // Each paver covers 153 x 53 mm, which makes 13,947 before any is wasted in cutting.
+  expect 13_947 < plan.paver_count() < 14_200
+  expect paver_lines(plan, supplies).map(line => line.purchase.packs)
+    == [(plan.paver_count() * 5).ceil_div(4)]
 }

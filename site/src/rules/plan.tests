@@ -66,7 +66,8 @@ fn expect_a_tidy_fit(design: Design) {
       expect ring.all(corner => distance_to(curve, corner) < 30.0)
     }
 
-    if design.wall is some(level) { expect ring.all(corner => corner.y > F64(level)) }
+    // There's a 3 mm joint along a wall, less what's lost in marking out to the millimetre.
+    if design.wall is some(level) { expect ring.all(corner => corner.y > F64(level) + 2.25) }
   }
 }
 
