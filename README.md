@@ -26,15 +26,51 @@ tried in Chromium.
 
 The rules are in site/src/rules, which has no vars or views.
 
-| Rule | Proved | Only tested |
-|-|-|-|
-| Every piece comes from a counted paver. | Each of a plan's pieces comes from exactly one of its pavers, and each paver gives one piece or two (batch.stet). That a piece fits on a paver is checked as each is made (piece.stet). | That the pieces fill the patio without overlapping, and that the drawings and the cutting list show just those pieces. |
-| A shared paver leaves room for the saw. | A straight strip as wide as the design's saw cut lies between the two pieces, so no corner of one is that close to a corner of the other (saw.stet). This is checked on every pair, and one that failed would get two pavers. | That pairs are found at all, and that a piece is only turned, and never flipped face down. |
-| A suggested shift never adds slivers. | A shift is offered just if the whole plan, laid again, has fewer slivers, which is checked for every offer. Taking an offer never adds a sliver, even if the design has changed since (suggestion.stet). | Measuring a sliver, and finding the best of the 180 positions. |
-| Orders round up to whole packs. | Every purchase covers what's needed, and one pack fewer wouldn't (packs.stet). The pavers ordered in each colour cover the plan's count and the spares (order.stet). | How much edging, sub-base and sand is needed, and what the order's table shows. |
+### Every piece comes from a counted paver
 
-The proofs are about calls that return, and don't rule out a panic in the geometry. That's tested on
-generated patios, against plain measures of overlap, holes and distance.
+- **Proved:** A plan holds just the pieces that were laid, each marked on the size of paver that the
+  design asks for (plan.stet). Each comes from exactly one paver, and each paver gives one piece or
+  two (batch.stet). "Pavers used" counts them all, in the pattern and the border, and the order's
+  lines add up to it (order.stet). The cutting list has every cut piece once, and splits no pair
+  (cutting.stet).
+- **Checked on every call:** A piece that ran off its paver would be a panic (piece.stet).
+- **Only tested:** That the pieces which are laid fill the patio without overlapping, telling a
+  whole paver from a cut one, and that the page draws and prints just those pieces and figures.
+
+### A shared paver leaves room for the saw
+
+- **Proved:** In a plan and on its cutting list, a straight strip as wide as the design's saw cut
+  lies between the two pieces. So no point of one is closer than that to the other. A piece that's
+  turned stays on the paver, keeps its size and isn't flipped face down. clearance.stet states all
+  this without calling the code.
+- **Checked on every call:** The search for pairs isn't trusted. Each pair goes through a check,
+  which is proved to match that statement, and one that failed would get two pavers.
+- **Only tested:** That pairs are found at all, and that the diagrams show them as they were checked.
+
+### A suggested shift never adds slivers
+
+- **Proved:** A shift is offered just if the plan would have fewer slivers. Taking an offer never
+  adds one, even if the design has changed since (suggestion.stet). Every piece that measures under
+  the design's limit is counted, in the pattern and the border (plan.stet).
+- **Checked on every call:** The search isn't trusted. The whole plan is laid again for each offer.
+- **Only tested:** Measuring a piece, finding the best of the 180 positions, and that the button
+  takes the offer that's shown.
+
+### Orders round up to whole packs
+
+- **Proved:** The packs of each colour cover the plan's count and the spares, and one pack fewer
+  wouldn't. The same goes for edging, spikes, sub-base and both sands, given the plan's lengths and
+  areas (order.stet, packs.stet).
+- **Only tested:** Those lengths and areas, and what the order's table shows. They're compared with
+  figures worked out by hand, and with plain measures of drawn patios, some cut in two by a wall.
+
+### Where the proofs stop
+
+They're about calls that return, and don't rule out a panic or a hang in the geometry. That's tested
+on generated patios with up to 24 points, against plain measures of overlap, holes and distance.
+Nothing is proved about the views, or about the list below, unless it's said above. An edge's limits
+are checked whenever one is made or loaded, and so is the range of each setting. That check of an
+edge, and the words of a refusal, are only tested.
 
 ## What it decides for you
 
@@ -46,6 +82,10 @@ generated patios, against plain measures of overlap, holes and distance.
 - Border pavers stay whole while their joints fan out to 12 mm or less, and are tapered otherwise.
 - An edge can't bend tighter than a 400 mm radius, come within 750 mm of itself, or be over 12 m
   across. A point that's pulled too far stops short, and the page says why.
+- A typed entry that's out of range, or isn't a number, changes nothing, and the page says why.
+- Each run of edging has a spike every 300 mm, and one at both ends if it stops at a wall.
+- Jointing sand fills all of the patio that the pieces don't cover. The sub-base allows for a full
+  spread at each corner by a wall, so there it's a little generous.
 - A border of the pattern's colour comes out of the same packs.
 - The densities, the depth of the bed, and the sizes of bags and edging are typical figures, which
   are set in order.stet and printed on the plan. Check them against your own stock.
