@@ -77,6 +77,14 @@ test "the browser's own Print gets the sheet, without the page's controls" {
   expect tab.is_visible("Setting out") and not tab.is_visible("Print")
 }
 
+test "the browser's own Print takes in an entry that's still being typed" {
+  tab = open_design(circle())
+  tab.type("Sub-base (mm)", "200")
+  tab.set_printing(true)
+  expect tab.has_text(css(".assumptions"), "The sub-base is 200 mm deep")
+  expect tab.is_visible("5 bulk bags")
+}
+
 test "the Print button turns to the sheet" {
   tab = open_tab("/")
   tab.click("Print")
