@@ -154,3 +154,30 @@ test "a size is refused in words if it's too large or isn't metres, and may have
   enter(tab, "Width (m)", "3,5")
   expect dimensions(tab) == ["3.50 m", "3.00 m"]
 }
+
+type WayOut = sheet_tab | print_button | browser_print
+
+// The fields are found on the page, so that one which is added later is tried too.
+test "no field loses what's typed in it, however the sheet is reached" {
+  set_time_limit(3m)
+  way = each(WayOut.all)
+  tab = open_design(circle())
+  labels = tab.texts(css(".settings label:has(input:not([type=checkbox]))"))
+  expect labels.size >= 9
+  for label in labels {
+    entry = (tab.value(label).to_float() else panic("not a number")) + 1.0
+    tab.type(label, entry.to_fixed(0))
+    match way {
+      :sheet_tab => tab.click("Laying plan")
+      :print_button => tab.click("Print")
+      :browser_print => {
+        tab.set_printing(true)
+        tab.set_printing(false)
+      }
+    }
+
+    expect tab.is_visible("Setting out")
+    tab.click("Design")
+    expect tab.value(label).to_float() == entry
+  }
+}
