@@ -51,6 +51,10 @@ fn show(next: Screen) {
 task print_the_sheet {
   loop {
     await Window.wait_for(["beforeprint"])
+
+    // A field hands in its entry as it loses the focus, but not if it's removed first.
+    Window.focus("main")
+    await next_draw()
     show(:sheet)
   }
 }
@@ -71,7 +75,7 @@ view Page() {
     on.keydown={if @listener.press(event, commands) is some(command) { run(command) }}
   >
     <Bar/>
-    <main>
+    <main id="main" tabindex="-1">
       <tabs.Panel id="screens" class="screen">
         match @screen {
           :design => <Bench/>

@@ -13,6 +13,7 @@
 .tools { display: flex; gap: 0.25rem; margin-inline-start: auto }
 
 .bar [role="tablist"] { margin: 0; border: 0; box-shadow: none }
+#main { outline: none }
 .screen { margin: 0; padding: 0 }
 
 .bench { display: flex; flex-direction: column }
