@@ -1,4 +1,7 @@
+import ./drawn { distance_to_edge }
+import ./outline { Outline, Spot }
 import ./shapes { Shape }
+import ./spline
 
 fn circle() -> Design { Design { outline: Shape.circle.outline() } }
 
@@ -16,6 +19,16 @@ test "pegs stop at the wall, with one at each end of it" {
   design = Design { ..circle(), wall: 600 }
   measured = pegs(design).map(peg => measure(peg, Plan(design).bounds()))
   expect measured.filter(((_, down)) => down <= 0) == [(300, 0), (2700, 0)]
+}
+
+test "a hose through the pegs finds a small bay in a large patio" {
+  handles = [
+    (937, 4440), (3718, 844), (10_405, 424), (10_459, 947), (10_260, 1475), (10_505, 2177),
+    (8554, 5148), (1903, 5187), (1295, 4840),
+  ].map(((x, y)) => Spot { x, y })
+  design = Design { outline: Outline(handles) }
+  hose = spline.curve(pegs(design))
+  for place in design.outline.curve() { expect distance_to_edge(hose, place) < 35.0 }
 }
 
 test "the first paver is a whole one near the middle, if there's any" {
