@@ -1,4 +1,4 @@
-import ./drawn { distance_to_edge }
+import ./drawn { Choices, distance_to_edge }
 import ./outline { Outline, Spot }
 import ./shapes { Shape }
 import ./spline
@@ -29,6 +29,20 @@ test "a hose through the pegs finds a small bay in a large patio" {
   design = Design { outline: Outline(handles) }
   hose = spline.curve(pegs(design))
   for place in design.outline.curve() { expect distance_to_edge(hose, place) < 35.0 }
+}
+
+test "the pegs are on the edge, and a string round them is within 35 mm of it" (choices: Choices) {
+  set_time_limit(4m)
+  design = choices.design()
+  (curve, string) = (design.outline.curve(), pegs(design))
+  wall = design.wall.map(level => F64(level)) else -1e6
+  for peg in string {
+    expect distance_to_edge(curve, peg) < 0.001 and peg.y > wall - 0.001
+  }
+
+  for place in curve {
+    if place.y > wall { expect distance_to_edge(string, place) <= 35.0 }
+  }
 }
 
 test "the first paver is a whole one near the middle, if there's any" {
