@@ -83,6 +83,8 @@ edge, and the words of a refusal, are only tested.
 - An edge can't bend tighter than a 400 mm radius, come within 750 mm of itself, or be over 12 m
   across. A point that's pulled too far stops short, and the page says why.
 - A typed entry that's out of range, or isn't a number, changes nothing, and the page says why.
+- Pegs are about 600 mm apart, or further on a large patio. Bends get more, so that a string from
+  peg to peg is never over 35 mm from the edge.
 - Each run of edging has a spike every 300 mm, and one at both ends if it stops at a wall.
 - Jointing sand fills all of the patio that the pieces don't cover. The sub-base allows for a full
   spread at each corner by a wall, so there it's a little generous.

@@ -5,6 +5,7 @@ import ./helpers {
 import ./rules/cutting { cutting_list }
 import ./rules/design { Design }
 import ./rules/geometry { encloses, point }
+import ./rules/outline { Outline, Spot }
 import ./rules/pattern { Shift }
 import ./rules/piece { Format }
 import ./rules/plan { Plan }
@@ -153,4 +154,18 @@ test "the pegs are drawn where their table puts them" {
     peg = point_in(tab, ".overview svg > circle:nth-of-type({i + 1})", "cx", "cy")
     expect [row[1].to_float(), row[2].to_float()] == [some(peg.x.round()), some(peg.y.round())]
   }
+}
+
+test "a winding patio's table has every peg, though there are over a hundred" {
+  set_time_limit(2m)
+  handles = [
+    (4559, -660), (2896, 2200), (5101, 2201), (3843, 3455), (2370, 5910), (1237, 2211),
+    (-1031, 4969), (-1629, 6078), (-2024, 4242), (-3758, 2115), (-4567, 3445), (-6011, 1333),
+    (-5618, -578), (-2376, 62), (-5224, -3625), (-2055, -2207), (-2991, -5570), (-512, -4737),
+    (2236, -5476), (-381, -2232), (3347, -3745), (5728, -5138), (4153, -2114), (5853, -1149),
+  ].map(((x, y)) => Spot { x, y })
+  format = Format { length: 300, width: 200 }
+  tab = open_sheet(Design { outline: Outline(handles), format, course: :bare })
+  expect tab.count(css(".pegs tbody tr")) > 100
+  expect tab.count(css(".pegs tbody tr")) == tab.count(css(".overview .tag"))
 }

@@ -132,3 +132,31 @@ pub fn encloses(ring: [Point], spot: Point) -> Bool {
 
   is_inside
 }
+
+// The positions of enough of a ring's corners that straight lines between them come within `slack`
+// of all the rest. They go in order round the ring, and include the `given` ones, which ascend.
+pub fn landmarks(ring: [Point], given: [Int], slack: F64) -> List<Int> {
+  var found = List<Int>()
+  for i, from in given {
+    found += landmarks_from(ring, from, given.get(i + 1) else (given[0] + ring.size), slack)
+  }
+
+  found
+}
+
+// A stretch that strays too far from a straight line is split at its furthest corner.
+fn landmarks_from(ring: [Point], from: Int, to: Int, slack: F64) -> List<Int> {
+  var furthest = from, widest = slack
+  for position in from + 1..to {
+    gap = distance_to_side(around(ring, from), around(ring, to), around(ring, position))
+    if gap > widest { (furthest, widest) = (position, gap) }
+  }
+
+  if furthest == from { return [from.floor_mod(ring.size)] }
+  landmarks_from(ring, from, furthest, slack) + landmarks_from(ring, furthest, to, slack)
+}
+
+fn distance_to_side(start: Point, end: Point, spot: Point) -> F64 {
+  way = (end - start).normalize_or_zero()
+  distance(spot, start + way * (spot - start).dot(way).clamp(0.0, distance(start, end)))
+}

@@ -23,3 +23,11 @@ test "a pose turns a shape without flipping it, and can be undone" {
   expect pose.to_inner(point(95, 70)) == point(20, 5)
   expect area(ell().map(corner => pose.to_outer(corner))) == 500.0
 }
+
+// The L's inner corner is 14.1 mm from the line between the corners on each side of it.
+test "an L's landmarks go round from the first that's given, and skip a corner within the slack" {
+  expect landmarks(ell(), [2, 4], 1.0) == [2, 3, 4, 5, 0, 1]
+  expect landmarks(ell(), [2, 4], 14.0) == [2, 3, 4, 0]
+  expect landmarks(ell(), [2, 4], 15.0) == [2, 4, 0]
+  expect landmarks(ell(), [5], 1.0) == [5, 0, 1, 2, 3, 4]
+}

@@ -7,7 +7,10 @@ import ./plan { Plan }
 
 // Pegs are about this far apart, or further on a patio that would need too many.
 const peg_spacing = 600.0
-const most_pegs = 24.0
+const most_even_pegs = 24.0
+
+// Bends get more pegs, until a string from each to the next is within this far of the edge.
+const string_slack = 35.0
 
 // Places for pegs along the patio's edge, clockwise from where the border starts. There's also one
 // wherever the edge meets the wall.
@@ -15,23 +18,25 @@ pub fn pegs(design: Design) -> List<Point> {
   curve = design.outline.curve()
   wall = design.wall.map(level => F64(level)) else -F64.infinity()
   length = geometry.perimeter(curve)
-  spacing = length / min((length / peg_spacing).round(), most_pegs)
-  var found = List<Point>(), walked = 0.0, due = 0.0
+  spacing = length / min((length / peg_spacing).round(), most_even_pegs)
+  var edge = List<Point>(), pegged = List<Int>(), walked = 0.0, due = 0.0
   for i, from in curve {
     to = around(curve, i + 1)
     if walked >= due {
-      if from.y > wall + spacing / 4.0 { found.push(from) }
+      if from.y > wall + spacing / 4.0 { pegged.push(edge.size) }
       due += spacing
     }
 
+    if from.y > wall { edge.push(from) }
     if (from.y > wall) != (to.y > wall) {
-      found.push(from.mix(to, (wall - from.y) / (to.y - from.y)))
+      pegged.push(edge.size)
+      edge.push(from.mix(to, (wall - from.y) / (to.y - from.y)))
     }
 
     walked += distance(from, to)
   }
 
-  found
+  geometry.landmarks(edge, pegged, string_slack).map(position => edge[position])
 }
 
 // The whole paver that's nearest the middle. Laying it first fixes the pattern's shift.
