@@ -136,6 +136,17 @@ test "each shared paver is drawn with a piece on each side of the saw, and clear
   }
 }
 
+// The wall cuts across both of these soldiers. B19 keeps up to 178 mm of its length, and B23 100.
+test "two tapers that the wall cuts to different lengths don't have the same figures" {
+  tab = open_sheet(Design { ..circle(), wall: 100 })
+  [long, short] = ["B19", "B23"].map(name => {
+    card = css(".cutting-list li:has([aria-label='How to cut {name}'])")
+    tab.texts(card)[0].replace(name, "")
+  }) else panic("there are two names")
+
+  expect long != short
+}
+
 test "a map writes each name on its own piece" {
   tab = open_sheet(circle())
   cuts = cutting_list(Plan(circle())).flat_map(paver => paver.cuts())
