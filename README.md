@@ -79,6 +79,8 @@ edge, and the words of a refusal, are only tested.
 - A sliver is a piece that would pass through a 30 mm gap. You can change that limit.
 - At most two pieces share a paver, and a border piece never shares with one from the pattern. The
   pairing is greedy and the shifts are a grid, so neither is sure to be the best possible.
+- A cut is given by lengths along the paver's sides. Where those aren't enough, its picture has dots
+  too, so that straight cuts from mark to mark are within 6 mm of the piece.
 - Border pavers stay whole while their joints fan out to 12 mm or less, and are tapered otherwise.
 - An edge can't bend tighter than a 400 mm radius, come within 750 mm of itself, or be over 12 m
   across. A point that's pulled too far stops short, and the page says why.

@@ -16,6 +16,8 @@ pub view Diagram(paver: SawnPaver) {
     bottom: face.bottom + 1.3 * lettering,
   }
 
+  dots = marking.shapes(paver).flat_map(((_, shape)) => marking.dots(shape, format))
+
   <svg
     class="diagram"
     role="img"
@@ -52,6 +54,7 @@ pub view Diagram(paver: SawnPaver) {
         />
       </svg>
     }
+    for i, dot in dots key i { <circle class="dot" cx={dot.x} cy={dot.y} r={0.26 * lettering}/> }
     for i, (cut, shape) in marking.shapes(paver) key i {
       // A tiny piece's name is kept on the paver, and so off the measurements round it.
       inset = geometry.point(0.3 * F64(cut.name.size) + 0.2, 0.6) * lettering
@@ -59,4 +62,9 @@ pub view Diagram(paver: SawnPaver) {
       <text class="name" class.of-sliver={cut.is_sliver} x={place.x} y={place.y}>{cut.name}</text>
     }
   </svg>
+  if not dots.is_empty() {
+    <small class="dots">
+      for i, dot in dots key i { <span>"○ {dot.x} across, {dot.y} down"</span> }
+    </small>
+  }
 }

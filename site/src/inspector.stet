@@ -45,7 +45,7 @@ pub view Spotlight() {
 pub view Inspector() {
   if @inspected is some((cut, paver)) {
     <section class="inspector" aria-label="Picked piece">
-      <Diagram paver={paver}/>
+      <div><Diagram paver={paver}/></div>
       <div>
         <h2>"Piece {cut.name}"</h2>
         <p>

@@ -145,6 +145,7 @@ test "two tapers that the wall cuts to different lengths don't have the same fig
   }) else panic("there are two names")
 
   expect long != short
+  expect long.ends_with("○ 22 across, 99 down ○ 52 across, 2 down")
 }
 
 test "a map writes each name on its own piece" {

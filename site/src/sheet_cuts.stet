@@ -64,10 +64,10 @@ view PieceMap(frame: Bounds) {
 
 pub view CuttingList() {
   <SawnPavers title="Cutting list for the pattern" is_border={false}>
-    "Each picture is one paver, face up, with lengths in millimetres along its own sides. Split a shared paver on the dashed line, and then trim each piece."
+    "Each picture is one paver, face up, with lengths in millimetres along its own sides. Cut through any dots, which are measured from its top left corner. Split a shared paver on the dashed line, and then trim each piece."
   </SawnPavers>
   <SawnPavers title="Cutting list for the border" is_border={true}>
-    "Take the same off both sides of a taper, so that the joints point at the middle of the bend."
+    "Take the same off both sides of a taper, unless it has dots to cut to."
   </SawnPavers>
 }
 

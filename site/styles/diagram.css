@@ -24,3 +24,5 @@
 .kept.shared { fill: var(--shared) }
 .kept.sliver { fill: var(--sliver) }
 .saw { stroke: #1b1813; stroke-dasharray: 9 5 }
+.dot { fill: white; stroke: #1b1813; stroke-width: 2.5 }
+.dots { display: grid; justify-content: center; font-size: 0.8em; line-height: 1.25; color: inherit }

@@ -1,6 +1,6 @@
 // How a paver is marked out for the saw.
 import ./cutting { Cut, SawnPaver }
-import ./geometry { Point, Ring, around, point }
+import ./geometry { Point, Ring, around, distance, point }
 import ./piece { Format }
 import ./saw { Strip }
 
@@ -47,3 +47,29 @@ pub fn measures(shape: [Point], format: Format) -> List<Measure> {
 
   found
 }
+
+// A straight cut may miss a piece's curve by this many millimetres.
+const cut_slack = 5.0
+
+// The further spots to cut to, where the measures aren't enough to mark a shape out.
+pub fn dots(shape: [Point], format: Format) -> List<Point> {
+  face = format.face()
+  placed = face + measures(shape, format).flat_map(measure => measure.placed_ends(face))
+  is_placed = shape.map(corner => is_among(placed, corner))
+  given = List.filled_by(shape.size, i => Int(i)).filter(i => is_placed[i])
+  geometry.landmarks(shape, if given.is_empty() { [0] } else { given }, cut_slack)
+    .filter(i => not is_placed[i])
+    .map(i => shape[i])
+}
+
+// A length says where its ends are only if it starts at a corner, or is in the middle of its side.
+fn Measure.placed_ends(self, face: [Point]) -> List<Point> {
+  along = @outward.perpendicular()
+  ends = [-0.5, 0.5].map(share => @middle + along * (share * F64(@length)))
+
+  // What comes off its two ends may differ by a millimetre, since marks are whole ones.
+  is_centred = (@middle * 2.0 - face[2]).dot(along).abs().round() <= 1.0
+  if is_centred or ends.any(end => is_among(face, end)) { ends } else { [] }
+}
+
+fn is_among(spots: [Point], spot: Point) -> Bool { spots.any(other => distance(other, spot) < 0.5) }

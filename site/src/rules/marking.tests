@@ -25,6 +25,28 @@ test "a side with a hollow in it is measured on both sides of the hollow" {
   expect lengths([(0, 0), (50, 0), (90, 8), (130, 0), (200, 0), (200, 100), (0, 100)]) == [50, 70]
 }
 
+fn dots_on(corners: [(Int, Int)]) -> List<Point> {
+  dots(corners.map(((x, y)) => point(F64(x), F64(y))), block)
+}
+
+test "a straight cut, an even taper and a slight curve need no dots" {
+  expect dots_on([(0, 0), (150, 0), (40, 100), (0, 100)]).is_empty()
+  expect dots_on([(0, 0), (200, 7), (200, 94), (0, 100)]).is_empty()
+  expect dots_on([(0, 0), (100, 0), (105, 50), (100, 100), (0, 100)]).is_empty()
+}
+
+test "a deep curve, an uneven taper and a piece that keeps no side have dots" {
+  expect dots_on([(0, 0), (100, 0), (106, 50), (100, 100), (0, 100)]) == [point(106, 50)]
+  expect dots_on([(0, 0), (200, 5), (200, 91), (0, 100)]) == [point(200, 5), point(200, 91)]
+  expect dots_on([(10, 10), (90, 10), (10, 60)]) == [point(10, 10), point(90, 10), point(10, 60)]
+}
+
+// A side of this length has a direction that's a hair short of a unit.
+test "a taper that's a whole millimetre off centre has dots" {
+  shape = [point(0, 0), point(249, 0), point(239, 50), point(8, 50)]
+  expect dots(shape, Format { length: 249, width: 50 }) == [point(239, 50), point(8, 50)]
+}
+
 test "a second piece is turned to the far end, and the saw goes half way between" {
   pieces = [left_end(120, 120), left_end(60, 60)]
   :shared(pair) = Batch(pieces, 3).pavers[0] else panic("they should share")
@@ -38,10 +60,11 @@ test "a second piece is turned to the far end, and the saw goes half way between
 // from the corner that it's drawn at, or else in the middle of its side.
 fn spots_marked(shape: [Point], format: Format) -> List<Point> {
   centre = format.face()[2] / 2.0
-  var spots = format.face()
+  var spots = format.face() + dots(shape, format)
   for measure in measures(shape, format) {
     half = measure.outward.perpendicular() * (F64(measure.length) / 2.0)
-    is_at_corner = format.face().any(corner => distance(corner, measure.middle) == half.length())
+    is_at_corner =
+      format.face().any(corner => distance(corner, measure.middle) < half.length() + 0.1)
     middle = if is_at_corner { measure.middle } else { centre + measure.outward * centre }
     spots.extend([middle - half, middle + half])
   }
