@@ -28,6 +28,11 @@ test "the figures are what you'd get by counting the drawing" {
   expect dimensions(tab) == ["3.00 m", "3.00 m"]
 }
 
+test "the circle's 92 tapered soldiers are marked as cut" {
+  tab = open_design(circle())
+  expect tab.count(css(".shows-cuts .cut.taper")) == 92 and tab.is_visible("Cut border")
+}
+
 test "a patio against a wall is measured from the wall" {
   tab = open_design(Design { ..circle(), wall: 1500 })
   expect figures(tab)[0] == "3.5 m²"
