@@ -1,6 +1,7 @@
 import json
 import test_tabs { css, open_tab }
 import ./helpers { circle, dimensions, figures, open_design, whole_pavers_drawn }
+import ./rules/border { Course }
 import ./rules/design { Design }
 import ./rules/plan { Plan }
 
@@ -31,6 +32,19 @@ test "the figures are what you'd get by counting the drawing" {
 test "the circle's 92 tapered soldiers are marked as cut" {
   tab = open_design(circle())
   expect tab.count(css(".shows-cuts .cut.taper")) == 92 and tab.is_visible("Cut border")
+}
+
+test "every cut piece is of a kind that the key shows, on both screens" {
+  tab = open_design(Design { ..circle(), course: each(Course.all), wall: 100 })
+  for screen in ["Design", "Laying plan"] {
+    tab.click(screen)
+    kinds = List.filled_by(tab.count(css(".swatches li")), i => {
+      swatch = tab.attribute(css(".swatches li:nth-of-type({i + 1})"), "class") else ""
+      swatch.replace("is-", ".")
+    })
+
+    expect "{tab.count(css(".shows-cuts .cut:is({kinds.join(", ")})"))}" == figures(tab)[2]
+  }
 }
 
 test "a patio against a wall is measured from the wall" {

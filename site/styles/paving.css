@@ -14,7 +14,7 @@
 .shade-2 { --tint: #5a3418 5% }
 .shade-3 { --tint: #3a2a20 11% }
 
-.shows-cuts .field .cut { fill: var(--single) }
+.shows-cuts .paving .cut.single { fill: var(--single) }
 .shows-cuts .paving .cut.shared { fill: var(--shared) }
 
 .shows-cuts .paving .cut.sliver {
