@@ -5,6 +5,7 @@ import ./words { metres }
 pub view Key() {
   <ul class="swatches">
     <li class="is-single">"Cut"</li>
+    <li class="is-taper">"Cut border"</li>
     <li class="is-shared">"Shares a paver"</li>
     <li class="is-sliver">"Sliver"</li>
   </ul>

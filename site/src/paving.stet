@@ -67,6 +67,7 @@ view Course(is_border: Bool, on.pick: Text) {
         <path
           class="cut shade-{shade_of(cut.piece, @origin)}"
           class.single={not is_border}
+          class.taper={is_border}
           class.shared={paver.second is not none}
           class.sliver={cut.is_sliver}
           d={svg.path(cut.piece.ring())}

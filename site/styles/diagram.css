@@ -20,7 +20,7 @@
 :is(.diagram, .piece-map) .of-sliver { fill: #c81420 }
 .offcut { fill: #ece8e1; stroke: #8f887c }
 .kept { fill: var(--single); stroke: #1b1813; stroke-linejoin: round }
-.kept.taper { fill: #c4c1bb }
+.kept.taper { fill: var(--taper) }
 .kept.shared { fill: var(--shared) }
 .kept.sliver { fill: var(--sliver) }
 .saw { stroke: #1b1813; stroke-dasharray: 9 5 }

@@ -15,6 +15,7 @@
 .shade-3 { --tint: #3a2a20 11% }
 
 .shows-cuts .paving .cut.single { fill: var(--single) }
+.shows-cuts .paving .cut.taper { fill: var(--taper) }
 .shows-cuts .paving .cut.shared { fill: var(--shared) }
 
 .shows-cuts .paving .cut.sliver {
@@ -44,5 +45,6 @@
 }
 
 .is-single { --swatch: var(--single) }
+.is-taper { --swatch: var(--taper) }
 .is-shared { --swatch: var(--shared) }
 .is-sliver { --swatch: var(--sliver) }
