@@ -73,6 +73,16 @@ test "a size that can't be paved is refused, and the field goes back" {
   expect tab.value("Depth (m)") == "3.21" and tab.is_disabled("Undo")
 }
 
+// A third of the outline is behind the wall, so it would be 13.5 m deep in all.
+test "a depth that's refused for the part behind the wall says so" {
+  tab = open_tab("/")
+  tab.click("Against a house wall")
+  enter(tab, "Depth (m)", "9")
+  expect tab.is_visible(
+    "A patio can be 12 m across at most. The outline behind the wall counts too."
+  )
+}
+
 test "entries that are blank, out of range or not numbers change nothing" {
   tab = open_tab("/")
   before = figures(tab)
