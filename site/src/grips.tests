@@ -1,5 +1,5 @@
 import test_tabs { BrowserTab, css, open_tab, wait }
-import ./helpers { circle, dimensions, figures, open_design, saved_design }
+import ./helpers { circle, dimensions, enter, figures, kidney, open_design, saved_design }
 import ./rules/geometry { Point, point }
 import ./rules/outline { Spot }
 import ./rules/pattern { Shift }
@@ -141,4 +141,20 @@ test "Undo can't wipe out what another tab has done" {
   other = open_tab("/")
   other.press_in("Point 1", "left")
   expect dimensions(tab)[0] == "3.10 m" and tab.is_disabled("Undo")
+}
+
+test "a bend that's behind the wall is owned up to, whether it's typed, pulled or nudged" {
+  tab = open_design(Design { ..kidney(), wall: 1200 })
+  for way in ["typed", "nudged", "pulled"] {
+    wait(10s)
+    expect not tab.screen().contains("behind the wall")
+    match way {
+      "typed" => enter(tab, "Width (m)", "3")
+      "nudged" => for _ in 0..12 { tab.press_in("Point 3", "down") }
+      else => hold_and_pull(tab, point(3750, 0), point(-700, 0))
+    }
+
+    expect tab.screen()
+      .contains("The least radius is 400 mm. The outline behind the wall counts too.")
+  }
 }
