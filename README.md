@@ -83,7 +83,8 @@ edge, and the words of a refusal, are only tested.
   too, so that straight cuts from mark to mark are within 6 mm of the piece.
 - Border pavers stay whole while their joints fan out to 12 mm or less, and are tapered otherwise.
 - An edge can't bend tighter than a 400 mm radius, come within 750 mm of itself, or be over 12 m
-  across. A point that's pulled too far stops short, and the page says why.
+  across, counting any part behind a wall. A point that's pulled too far stops short, and the page
+  says why.
 - A typed entry that's out of range, or isn't a number, changes nothing, and the page says why.
 - Pegs are about 600 mm apart, or further on a large patio. Bends get more, so that a string from
   peg to peg is never over 35 mm from the edge.

@@ -48,7 +48,7 @@ view Hint() {
   <div class="hint" class.is-refusal={session.drag?.refusal is not none}>
     <p role="status">
       if session.drag?.refusal is some(refusal) {
-        {words.explain(refusal.flaw)}
+        {words.explain(refusal.flaw, session.design.wall)}
       } else if session.plan.patio.is_empty() {
         "The patio is all behind the wall. Pull it out, or move the wall."
       } else {

@@ -62,7 +62,9 @@ fn nudge(event: KeyEvent, grip: Grip) {
   session.let_go()
 }
 
-pub fn refuse(flaw: Flaw) { toasts.show(words.explain(flaw), kind: :warning) }
+pub fn refuse(flaw: Flaw) {
+  toasts.show(words.explain(flaw, session.design.wall), kind: :warning)
+}
 
 fn with_handle_after(position: Size) -> Design? {
   outline = session.design.outline.with_handle_after(position) catch flaw {

@@ -150,8 +150,8 @@ test "a bend that's behind the wall is owned up to, whether it's typed, pulled o
     expect not tab.screen().contains("behind the wall")
     match way {
       "typed" => enter(tab, "Width (m)", "3")
-      "nudged" => for _ in 0..12 { tab.press_in("Point 3", "down") }
-      else => hold_and_pull(tab, point(3750, 0), point(-700, 0))
+      "nudged" => for _ in 0..20 { tab.press_in("Point 4", "left") }
+      else => hold_and_pull(tab, point(1150, 150), point(1200, 0))
     }
 
     expect tab.screen()

@@ -7,7 +7,12 @@ pub fn square_metres(square_millimetres: F64) -> Text {
   "{(square_millimetres / 1e6).to_fixed(1)} m²"
 }
 
-pub fn explain(flaw: Flaw) -> Text {
+// The limits are on the whole outline, so a flaw may be in a part that isn't paved.
+pub fn explain(flaw: Flaw, wall: Int?) -> Text {
+  state(flaw) + if wall is none { "" } else { " The outline behind the wall counts too." }
+}
+
+fn state(flaw: Flaw) -> Text {
   match flaw {
     :too_few_handles => "An edge needs at least {outline.fewest_handles} points."
     :too_many_handles => "An edge can have {outline.most_handles} points at most."
