@@ -104,6 +104,13 @@ test "the keys move, add and remove points" {
   expect tab.count(css(".handle")) == 5
 }
 
+test "Delete on the wall's knob doesn't take a point from the edge" {
+  tab = open_design(Design { ..circle(), wall: 500 })
+  tab.focus("Point 2")
+  tab.press_in("Move the wall", "delete")
+  expect tab.count(css(".handle")) == 4
+}
+
 test "the last three points can't be removed" {
   tab = open_design(circle())
   expect not tab.is_visible("Remove point")
