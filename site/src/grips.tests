@@ -111,6 +111,24 @@ test "Delete on the wall's knob doesn't take a point from the edge" {
   expect tab.count(css(".handle")) == 4
 }
 
+test "Delete removes the point that has the focus, and nothing if it's anywhere else" {
+  tab = open_design(kidney())
+  key = each("delete", "backspace")
+  for other in ["Slide the pattern", "Add a point after point 1", "Zoom in", "Show cuts"] {
+    tab.focus("Point 3")
+    tab.press_in(other, key)
+    expect tab.count(css(".handle")) == 7
+  }
+
+  tab.focus("Point 3")
+  for _ in 0..2 {
+    tab.press(key)
+    expect saved_design(tab).outline == kidney().outline.without_handle(2)
+    tab.press("ctrl+z")
+    expect tab.is_focused("Point 3")
+  }
+}
+
 test "the last three points can't be removed" {
   tab = open_design(circle())
   expect not tab.is_visible("Remove point")
