@@ -13,12 +13,7 @@ pub view Garden() {
   var shows_cuts = true
   var zoom = zoomable.Zoom.new()
 
-  <section
-    class="garden"
-    class.shows-cuts={@shows_cuts}
-    aria-label="Garden"
-    on.keydown={if event.key is "Delete" | "Backspace" { grips.remove_chosen() }}
-  >
+  <section class="garden" class.shows-cuts={@shows_cuts} aria-label="Garden">
     <Zoomable label="Patio" zoom={edit @zoom} fills={true} wheel_zooms={true}>
       <svg id="garden" viewBox={svg.view_box(camera.frame)}>
         if session.design.wall is some(level) {
@@ -55,8 +50,8 @@ view Hint() {
         "Drag a point to pull the edge. Click a cut piece to see its paver."
       }
     </p>
-    if session.drag is none and grips.chosen is not none {
-      <button class="small" on.click={grips.remove_chosen()}>"Remove point"</button>
+    if session.drag is none and grips.chosen is some(position) {
+      <button class="small" on.click={grips.remove_handle(position)}>"Remove point"</button>
     }
   </div>
 }

@@ -40,7 +40,18 @@ fn follow(event: PointerEvent) {
 fn release(event: PointerEvent, is_cancelled: Bool) {
   if @holder?.0 != event.id { return }
   @holder = none
-  if is_cancelled { session.abandon_drag() } else { session.let_go() }
+  if is_cancelled { return session.abandon_drag() }
+  session.let_go()
+
+  // A handle that was pulled out of a + takes the keys from here on.
+  if @chosen is some(position) { Window.focus("handle-{position}") }
+}
+
+fn press_key(event: KeyEvent, grip: Grip) {
+  if event.key is not "Delete" | "Backspace" { return nudge(event, grip) }
+
+  // The focus passes to the next handle, which a key that's held down mustn't remove as well.
+  if grip is :handle(position) and not event.repeat { remove_handle(position) }
 }
 
 fn nudge(event: KeyEvent, grip: Grip) {
@@ -82,9 +93,8 @@ fn add_handle_after(position: Size) {
   Window.focus("handle-{position + 1}")
 }
 
-pub fn remove_chosen() {
+pub fn remove_handle(position: Size) {
   if session.drag is not none { return }
-  position = @chosen else return
   outline = session.design.outline.without_handle(position) catch flaw { return refuse(flaw) }
   session.change(job => job.design.outline = outline)
   @touched = none
@@ -154,7 +164,7 @@ view Knob(grip: Grip, place: Point, size: F64, children: view() = view() {}, ...
     transform="translate({place.x} {place.y}) scale({size / 10.0})"
     on.pointerdown={press(event, grip, session.design)}
     on.pointermove={}
-    on.keydown={nudge(event, grip)}
+    on.keydown={press_key(event, grip)}
     ...
   >
     <circle class="reach" r="10"/>

@@ -129,6 +129,17 @@ test "Delete removes the point that has the focus, and nothing if it's anywhere 
   }
 }
 
+test "a point that's pulled out of a + has the focus, and a held Delete removes only that one" {
+  tab = open_design(circle())
+  hold_and_pull(tab, circle().outline.midpoints()[1], point(100, -100))
+  tab.pointer_up()
+  expect tab.is_focused("Point 3")
+  tab.key_down("delete")
+  tab.key_repeat("delete")
+  tab.key_up("delete")
+  expect saved_design(tab) == circle()
+}
+
 test "the last three points can't be removed" {
   tab = open_design(circle())
   expect not tab.is_visible("Remove point")
