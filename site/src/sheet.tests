@@ -71,6 +71,13 @@ test "the customer's name is kept" {
   expect tab.value("Customer") == "Mr Okafor"
 }
 
+test "a long name isn't cut short on paper" {
+  tab = open_sheet(circle())
+  tab.type("Customer", "Mr and Mrs Okafor-Williams, 14 Acacia Avenue")
+  tab.set_printing(true)
+  expect not tab.overflows_horizontally(css(".sheet > header *"))
+}
+
 test "the browser's own Print gets the sheet, without the page's controls" {
   tab = open_tab("/")
   expect tab.is_visible("Print")
