@@ -78,6 +78,17 @@ test "a long name isn't cut short on paper" {
   expect not tab.overflows_horizontally(css(".sheet > header *"))
 }
 
+// A4 is 703 pixels wide inside its margins.
+test "none of the sheet's text is cut off on paper, whatever the name" {
+  name = each("Okafor & Daughters ".repeat(12) + "Ltd", "W".repeat(150))
+  tab = open_sheet(Design { ..circle(), wall: 100 })
+  tab.type("Customer", name)
+  tab.resize(703, 1032)
+  tab.set_printing(true)
+  expect not tab.overflows_horizontally(css("html, .sheet :is(header, header *, p, li, dl, tbody)"))
+  expect tab.screen().contains(name)
+}
+
 test "the browser's own Print gets the sheet, without the page's controls" {
   tab = open_tab("/")
   expect tab.is_visible("Print")
