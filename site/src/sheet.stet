@@ -24,6 +24,8 @@ pub view Sheet() {
         "Customer"
         <input autocomplete="off" value={@customer.value} on.input={@customer.set(value)}/>
       </label>
+      // A field hides whatever doesn't fit in it, so on paper the name is plain text.
+      <p class="printed-name">"Customer" <span>{@customer.value}</span></p>
       if @today is some(day) { <time>{locale.date(day)}</time> }
     </header>
     if session.plan.patio.is_empty() {

@@ -25,6 +25,15 @@
 
 .sheet > header div { flex: 1 1 16rem }
 .sheet > header label { gap: 0; font-size: 0.85em }
+.printed-name { display: none; min-width: 10rem; max-width: 100%; font-size: 0.85em }
+
+.printed-name span {
+  display: block;
+  min-height: 1lh;
+  border-bottom: 1px solid;
+  overflow-wrap: anywhere;
+}
+
 .sheet :is(h2, h3) { font-family: var(--font-heading) }
 .sheet h2 { margin: 0; font-size: 2em }
 .sheet h3 { margin: 0 0 0.5rem; font-size: 1.3em; break-after: avoid }
@@ -104,7 +113,9 @@
   .screen:has(.sheet) { background: none }
   .sheet { display: block; max-width: none; padding: 0; font-size: 9.5pt }
   .sheet > :is(header, figure, div, section) { margin-bottom: 5mm }
-  .sheet input { padding: 0; border: 0; border-bottom: 1px solid; border-radius: 0 }
+  .sheet > header label { display: none }
+  .printed-name { display: block }
+  .sheet .pegs { margin-inline: 0; padding-inline: 0 }
   .overview svg { max-height: 135mm }
   .piece-map svg { max-height: 235mm }
 }
