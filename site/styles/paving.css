@@ -15,7 +15,7 @@
 .shade-3 { --tint: #3a2a20 11% }
 
 .shows-cuts .paving .cut.single { fill: var(--single) }
-.shows-cuts .paving .cut.taper { fill: var(--taper) }
+.shows-cuts .paving .cut.taper { fill: var(--taper); --joint: #1b1813 }
 .shows-cuts .paving .cut.shared { fill: var(--shared) }
 
 .shows-cuts .paving .cut.sliver {
