@@ -1,4 +1,4 @@
-import test_tabs { BrowserTab, css, open_tab }
+import test_tabs { BrowserTab, css, open_tab, wait }
 import ./helpers {
   circle, enter, figures, kidney, open_design, point_in, ring_in, whole_pavers_drawn,
 }
@@ -102,6 +102,13 @@ test "the browser's own Print takes in an entry that's still being typed" {
   tab.set_printing(true)
   expect tab.has_text(css(".assumptions"), "The sub-base is 200 mm deep")
   expect tab.is_visible("5 bulk bags")
+}
+
+test "a sheet that was left open is printed with today's date" {
+  tab = open_sheet(circle())
+  wait(48h)
+  tab.set_printing(true)
+  expect tab.texts(css("time")) == ["Mar 3, 2027"]
 }
 
 test "the Print button turns to the sheet" {
