@@ -14,6 +14,13 @@ live customer = storage.slot("customer", Text())
 pub view Sheet() {
   var today = locale.local_date(Clock.now())
 
+  task date_each_printout {
+    loop {
+      await Window.wait_for(["beforeprint"])
+      @today = locale.local_date(Clock.now())
+    }
+  }
+
   <article class="sheet light shows-cuts">
     <header>
       <div>
