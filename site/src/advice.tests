@@ -76,3 +76,10 @@ test "a plan with no slivers needs no advice" {
   tab.click("Shift the pattern")
   expect advice(tab) == "There are no slivers on this plan." and figure(tab, 3) == 0
 }
+
+test "the keys can read a bar's count" {
+  tab = open_design(circle())
+  wait(1s)
+  tab.press_in("Shift the pattern", "shift+tab")
+  expect tab.is_focused(css(".is-now"))
+}

@@ -58,3 +58,9 @@ test "a shared piece gives the job's own saw cut" {
   click_piece(tab, shared?.first else panic("no paver is shared"))
   expect tab.has_text(css(".inspector p"), "leaves room for the 8 mm saw cut.")
 }
+
+test "the keys can pick a cut piece" {
+  tab = open_design(circle())
+  tab.press_in("Next cut piece", "enter")
+  expect tab.texts(css(".inspector h2")) == ["Piece 1"] and tab.count(css(".spotlight")) == 1
+}
