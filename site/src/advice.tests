@@ -83,3 +83,16 @@ test "the keys can read a bar's count" {
   tab.press_in("Shift the pattern", "shift+tab")
   expect tab.is_focused(css(".is-now"))
 }
+
+test "the arrow keys go along the bars, and whatever has a tip can take the focus" {
+  tab = open_design(circle())
+  wait(1s)
+  expect tab.count(css("[data-tip]:not(button, [tabindex])")) == 0
+  bars = tab.count(css(".bars div"))
+  tab.focus(css(".is-now"))
+  for _ in 0..bars { tab.press("left") }
+  for bar in 1..=bars {
+    expect tab.is_focused(css(".bars div:nth-of-type({bar})"))
+    tab.press("right")
+  }
+}

@@ -64,3 +64,19 @@ test "the keys can pick a cut piece" {
   tab.press_in("Next cut piece", "enter")
   expect tab.texts(css(".inspector h2")) == ["Piece 1"] and tab.count(css(".spotlight")) == 1
 }
+
+// The circle has 72 cut pieces in its pattern, and 92 in its border.
+test "the keys reach every cut piece in order, and go round both ways" {
+  set_time_limit(2m)
+  tab = open_design(circle())
+  tab.press_in("Previous cut piece", "enter")
+  expect tab.texts(css(".inspector h2")) == ["Piece B92"]
+  tab.focus("Next cut piece")
+  for name in List.filled_by(72, i => "{i + 1}") + List.filled_by(92, i => "B{i + 1}") {
+    tab.press("enter")
+    expect tab.texts(css(".inspector h2")) == ["Piece {name}"]
+  }
+
+  tab.press_in("Previous cut piece", "enter")
+  expect tab.texts(css(".inspector h2")) == ["Piece B91"]
+}
