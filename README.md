@@ -18,7 +18,8 @@ tried in Chromium.
    up against a house wall.
 3. Slivers are ringed in red. The page tries the pattern in 180 positions, and **Shift the
    pattern** takes the best. You can also slide it by the knob in the middle.
-4. Click a cut piece to see the paver that it comes from, and the piece that shares it.
+4. Click a cut piece to see the paver that it comes from, and the piece that shares it. The arrows
+   under the garden step through them all.
 5. **Print** gives the laying plan: the order, pegs for setting out, the paver to lay first,
    numbered maps of the cut pieces, and a picture of each paver to be sawn.
 

@@ -107,13 +107,23 @@ view Histogram(tally: [Int], now: Int) {
   tallest = tally.max() else 0
 
   <figure class="histogram">
-    <div class="bars" aria-hidden="true">
+    <div class="bars">
       for slivers in fewest..=most {
         count = tally.get(slivers) else 0
+        label =
+          "{count.with_noun("position", "positions")} with {slivers.with_noun("sliver", "slivers")}"
+
+        // Tab stops at one bar, and the arrow keys go along the rest.
         <div
+          id="bar-{slivers}"
+          role="img"
+          aria-label={label}
+          tabindex={if slivers == now { 0 } else { -1 }}
           class.is-now={slivers == now}
           class.is-better={slivers < now}
-          data-tip="{count.with_noun("position", "positions")} with {slivers.with_noun("sliver", "slivers")}"
+          data-tip={label}
+          on.keydown.left.prevent={Window.focus("bar-{max(slivers - 1, fewest)}")}
+          on.keydown.right.prevent={Window.focus("bar-{min(slivers + 1, most)}")}
         >
           <span style.height="{(100 * count).ceil_div(max(tallest, 1))}%"></span>
         </div>

@@ -3,7 +3,7 @@ import extra/zoomable { Zoomable }
 import ./annotations { Dimensions, House, Key }
 import ./camera
 import ./grips { Grips }
-import ./inspector { Spotlight }
+import ./inspector { PieceStepper, Spotlight }
 import ./paving { Paving }
 import ./session
 import ./svg
@@ -34,6 +34,7 @@ pub view Garden() {
     <Hint/>
     <div class="key">
       <label><input type="checkbox" role="switch" checked={edit @shows_cuts}/>"Show cuts"</label>
+      <PieceStepper/>
       if @shows_cuts { <Key/> }
     </div>
   </section>

@@ -1,4 +1,4 @@
-// Shows where a cut piece comes from, when it's clicked.
+// Shows where a cut piece comes from, when it's clicked or stepped to.
 import icons { Icon }
 import ./diagram { Diagram }
 import ./rules/cutting { Cut, SawnPaver }
@@ -27,6 +27,35 @@ fn find(pavers: [SawnPaver], name: Str) -> (Cut, SawnPaver)? {
 pub fn pick(name: Str) { @picked = (session.design, name) }
 
 pub fn close() { @picked = none }
+
+// Picks the piece after the one that's picked, or the one before. The border's follow the
+// pattern's.
+fn step(is_forward: Bool) {
+  var names = session.sawn_pavers
+    .flat_map(paver => paver.cuts().map(cut => (paver.is_border, cut.position, cut.name)))
+    .sorted()
+    .map(((_, _, name)) => name)
+  if not is_forward { names.reverse() }
+  position = names.find_where(name => @inspected is some((cut, _)) and cut.name == name) else -1
+  pick(geometry.around(names, position + 1))
+}
+
+pub view PieceStepper() {
+  <div class="piece-stepper">
+    for is_forward in [false, true] {
+      label = if is_forward { "Next cut piece" } else { "Previous cut piece" }
+      <button
+        class="ghost icon small"
+        aria-label={label}
+        data-tip={label}
+        disabled={session.sawn_pavers.is_empty()}
+        on.click={step(is_forward)}
+      >
+        <Icon name={if is_forward { icons.chevron_right } else { icons.chevron_left }}/>
+      </button>
+    }
+  </div>
+}
 
 // Outlines the picked paver's pieces on the paving, and ties them together.
 pub view Spotlight() {

@@ -28,6 +28,8 @@
   font-size: 0.85em;
 }
 
+.piece-stepper { display: flex; margin-inline-end: auto }
+
 .hint {
   position: absolute;
   top: 0.75rem;
