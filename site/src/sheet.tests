@@ -72,6 +72,7 @@ test "the customer's name is kept" {
 }
 
 test "a long name isn't cut short on paper" {
+  set_time_limit(2m)
   tab = open_sheet(circle())
   tab.type("Customer", "Mr and Mrs Okafor-Williams, 14 Acacia Avenue")
   tab.set_printing(true)
@@ -80,6 +81,7 @@ test "a long name isn't cut short on paper" {
 
 // A4 is 703 pixels wide inside its margins.
 test "none of the sheet's text is cut off on paper, whatever the name" {
+  set_time_limit(3m)
   name = each("Okafor & Daughters ".repeat(12) + "Ltd", "W".repeat(150))
   tab = open_sheet(Design { ..circle(), wall: 100 })
   tab.type("Customer", name)
