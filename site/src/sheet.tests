@@ -63,6 +63,13 @@ test "the first paver's place includes the shift" {
   expect tab.attribute(css(".first-paver"), "d") == "M1461 1467L1661 1467L1661 1567L1461 1567Z"
 }
 
+// Row 7 starts at 7 x 203 = 1421, and its tenth paver at 9.5 x 153 = 1453.5. It's 150 mm along.
+test "a paver that's entered wider than it's long is set out by its short side" {
+  format = Format { length: 150, width: 200 }
+  tab = open_sheet(Design { ..circle(), bond: :brick, angle: 0, format })
+  expect tab.has_text(css(".start"), "and that short side ends 1604 mm across and 1421 mm down.")
+}
+
 test "the customer's name is kept" {
   tab = open_sheet(circle())
   tab.type("Customer", "Mr Okafor")
