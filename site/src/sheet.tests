@@ -6,7 +6,7 @@ import ./rules/cutting { cutting_list }
 import ./rules/design { Design }
 import ./rules/geometry { encloses, point }
 import ./rules/outline { Outline, Spot }
-import ./rules/pattern { Shift }
+import ./rules/pattern { Bond, Shift }
 import ./rules/piece { Format }
 import ./rules/plan { Plan }
 
@@ -68,6 +68,17 @@ test "a paver that's entered wider than it's long is set out by its short side" 
   format = Format { length: 150, width: 200 }
   tab = open_sheet(Design { ..circle(), bond: :brick, angle: 0, format })
   expect tab.has_text(css(".start"), "and that short side ends 1604 mm across and 1421 mm down.")
+}
+
+test "the two spots for the first paver are as far apart as the side that's named" {
+  (length, width) = each((200, 100), (160, 200), (200, 200))
+  format = Format { length, width }
+  tab = open_sheet(Design { ..circle(), bond: each(Bond.all), course: :bare, format })
+  text = tab.texts(css(".start"))[0]
+  [x1, y1, x2, y2] =
+    text.words().list().filter_map(word => word.to_float()) else panic("not two spots")
+  side = if text.contains("long side") { max(length, width) } else { min(length, width) }
+  expect (x2 - x1).hypot(y2 - y1).is_near(F64(side), 1.5)
 }
 
 test "the customer's name is kept" {
