@@ -45,6 +45,7 @@
 }
 
 .bars div { position: relative; flex: 1; display: flex; align-items: end }
+.bars div:focus-visible { outline: 2px solid var(--primary) }
 .bars span { width: 100%; border-radius: 2px 2px 0 0; background: light-dark(#d6cec3, #57514a) }
 .bars .is-better span { background: #5d9a52 }
 .bars .is-now span { background: var(--sliver) }
