@@ -66,6 +66,10 @@ fn expect_a_tidy_fit(design: Design) {
       expect ring.all(corner => distance_to(curve, corner) < 30.0)
     }
 
+    // No claim stops a pose from stretching a piece, so that it would cover more than its paver
+    // can.
+    expect geometry.area(ring).is_near(pieces[i].area(), 0.01)
+
     // There's a 3 mm joint along a wall, less what's lost in marking out to the millimetre.
     if design.wall is some(level) { expect ring.all(corner => corner.y > F64(level) + 2.25) }
   }

@@ -37,6 +37,7 @@ pub fn Suggestion.apply(self, edit design: Design) {
   claim slivers_in(design) <= slivers_in(old design)
   claim design == Design { ..old design, shift: design.shift }
   claim if old design == @design { slivers_in(design) == @slivers_after }
+  claim design.shift == if old design == @design { @shift } else { old design.shift }
 
   if design == @design { design.shift = @shift }
 }
