@@ -10,6 +10,24 @@ tried in Chromium.
     stet test           # runs the tests, some of them in Chromium
     stet release        # writes the site to site/dist
 
+## Questions for the owner
+
+The spec is silent on each of these.
+
+1. **Is a piece with a thin waist a sliver?** Now it's one only if all of it would pass through the
+   gap. On the kidney's hollow, a 200 mm piece that's 18 mm in the middle isn't counted, nor is a
+   300 mm one that narrows to nothing, so a shift can leave one. The waist could be measured too.
+2. **Should the border be cut to the curve?** Now a paver's outer side stays straight, so across a
+   hollow it's over the edging's line. That's 1 mm for the first kidney's soldiers, 6 mm for its
+   stretchers, and up to 30 mm for long ones on a tight bend. They could be set back or sawn.
+3. **Should the limits apply behind a wall?** Now they do, so a stock shape against a new wall can
+   be only about 8 m deep, and a kidney of 3 by 2 m is refused for a bend that's inside the house.
+4. **Should a paver that's wider than it's long be refused?** Now it's laid as entered, so its
+   soldier and stretcher borders change places.
+5. **Is one saved job enough?** Every tab shares it, so the next customer's replaces it, and Undo
+   doesn't outlast a reload. A job that can't be read gives way to the kidney without a word, and a
+   browser that's killed can lose its last minute. Jobs could be kept by name, or in files.
+
 ## Using it
 
 1. Pick a shape and drag its points, or type a size. Drag a **+** to add a point. The arrow keys
@@ -35,8 +53,9 @@ The rules are in site/src/rules, which has no vars or views.
   lines add up to it (order.stet). The cutting list has every cut piece once, and splits no pair
   (cutting.stet).
 - **Checked on every call:** A piece that ran off its paver would be a panic (piece.stet).
-- **Only tested:** That the pieces which are laid fill the patio without overlapping, telling a
-  whole paver from a cut one, and that the page draws and prints just those pieces and figures.
+- **Only tested:** That the pieces are laid at the size that they're marked, and fill the patio
+  without overlapping. So is telling a whole paver from a cut one, and that the page draws and
+  prints just those pieces and figures.
 
 ### A shared paver leaves room for the saw
 
@@ -50,9 +69,9 @@ The rules are in site/src/rules, which has no vars or views.
 
 ### A suggested shift never adds slivers
 
-- **Proved:** A shift is offered just if the plan would have fewer slivers. Taking an offer never
-  adds one, even if the design has changed since (suggestion.stet). Every piece that measures under
-  the design's limit is counted, in the pattern and the border (plan.stet).
+- **Proved:** A shift is offered just if the plan would have fewer slivers. Taking an offer makes
+  that very shift, or does nothing if the design has changed since (suggestion.stet). Every piece
+  that measures under the design's limit is counted, in the pattern and the border (plan.stet).
 - **Checked on every call:** The search isn't trusted. The whole plan is laid again for each offer.
 - **Only tested:** Measuring a piece, finding the best of the 180 positions, and that the button
   takes the offer that's shown.
