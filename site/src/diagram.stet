@@ -54,7 +54,9 @@ pub view Diagram(paver: SawnPaver) {
         />
       </svg>
     }
-    for i, dot in dots key i { <circle class="dot" cx={dot.x} cy={dot.y} r={0.26 * lettering}/> }
+    for i, dot in dots key i {
+      <circle class="dot" cx={dot.x} cy={dot.y} r={0.26 * lettering}/>
+    }
     for i, (cut, shape) in marking.shapes(paver) key i {
       // A tiny piece's name is kept on the paver, and so off the measurements round it.
       inset = geometry.point(0.3 * F64(cut.name.size) + 0.2, 0.6) * lettering

@@ -101,8 +101,9 @@ view PegTable() {
     column("across", "Across (mm)", sortable: false, numeric: true),
     column("down", "Down (mm)", sortable: false, numeric: true),
   ]
-  live table =
-    data_table.table(@rows, peg => peg.name, @columns, data_table.Query { page_size: max(@rows.size, 1) })
+  live table = data_table.table(@rows, peg => peg.name, @columns, data_table.Query {
+    page_size: max(@rows.size, 1),
+  })
 
   <data_table.Table table={@table} label="Pegs" cards={false} class="pegs"/>
 }
