@@ -14,9 +14,6 @@ tried in Chromium.
 
 The spec is silent on each of these.
 
-1. **Is a piece with a thin waist a sliver?** Now it's one only if all of it would pass through the
-   gap. On the kidney's hollow, a 200 mm piece that's 18 mm in the middle isn't counted, nor is a
-   300 mm one that narrows to nothing, so a shift can leave one. The waist could be measured too.
 2. **Should the border be cut to the curve?** Now a paver's outer side stays straight, so across a
    hollow it's over the edging's line. That's 1 mm for the first kidney's soldiers, 6 mm for its
    stretchers, and up to 30 mm for long ones on a tight bend. They could be set back or sawn.
@@ -71,10 +68,13 @@ The rules are in site/src/rules, which has no vars or views.
 
 - **Proved:** A shift is offered just if the plan would have fewer slivers. Taking an offer makes
   that very shift, or does nothing if the design has changed since (suggestion.stet). Every piece
-  that measures under the design's limit is counted, in the pattern and the border (plan.stet).
+  that measures under the design's limit, all over or at a waist, is counted once, in the pattern
+  and the border, before the shift and after it (plan.stet). The cutting list marks just those
+  pieces (cutting.stet).
 - **Checked on every call:** The search isn't trusted. The whole plan is laid again for each offer.
-- **Only tested:** Measuring a piece, finding the best of the 180 positions, and that the button
-  takes the offer that's shown.
+- **Only tested:** Measuring a piece and its waist, which are compared with a calliper and a tape.
+  So are the bars, finding the best of the 180 positions, and that the button takes the offer
+  that's shown.
 
 ### Orders round up to whole packs
 
@@ -96,7 +96,11 @@ edge, and the words of a refusal, are only tested.
 
 - Joints are 3 mm, and pieces are marked out to the millimetre. A gap too narrow for a 5 mm piece
   is left to the jointing sand, and isn't counted as a piece or a sliver.
-- A sliver is a piece that would pass through a 30 mm gap. You can change that limit.
+- A sliver is a piece that would pass through a gap of under 30 mm, or whose narrowest waist is
+  under 30 mm. You can change that limit, and a piece that's just at it isn't a sliver.
+- A piece's width is measured square across its paver, and likewise along it. It has a waist
+  wherever it's at least 3 mm wider somewhere on each side. So a point or a tapering tail isn't a
+  waist, however thin it gets, and doesn't make its piece a sliver.
 - At most two pieces share a paver, and a border piece never shares with one from the pattern. The
   pairing is greedy and the shifts are a grid, so neither is sure to be the best possible.
 - A cut is given by lengths along the paver's sides. Where those aren't enough, its picture has dots

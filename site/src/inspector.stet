@@ -4,6 +4,7 @@ import ./diagram { Diagram }
 import ./rules/cutting { Cut, SawnPaver }
 import ./rules/design { Design }
 import ./rules/geometry
+import ./rules/piece { Piece }
 import ./session
 import ./svg
 
@@ -71,6 +72,15 @@ pub view Spotlight() {
   }
 }
 
+// A sliver's waist is named only if nothing else makes it one.
+fn thinness(sliver: Piece) -> Text {
+  if not sliver.is_thinner_than(session.design.sliver_limit) and sliver.waist() is some(width) {
+    return "{width} mm across at its waist"
+  }
+
+  "{sliver.thickness().floor().to_fixed(0)} mm across"
+}
+
 pub view Inspector() {
   if @inspected is some((cut, paver)) {
     <section class="inspector" aria-label="Picked piece">
@@ -83,9 +93,7 @@ pub view Inspector() {
           } else {
             "It has a paver to itself."
           }
-          if cut.is_sliver {
-            " It's a sliver, just {cut.piece.thickness().floor().to_fixed(0)} mm across."
-          }
+          if cut.is_sliver { " It's a sliver, just {thinness(cut.piece)}." }
         </p>
       </div>
       <button class="ghost icon small" aria-label="Close" on.click={close()}>

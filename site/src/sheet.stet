@@ -62,7 +62,7 @@ view Assumptions() {
       "Joints are {joint} mm. A gap too narrow for a {thinnest_piece} mm piece is filled with sand."
     </li>
     <li>
-      "A sliver is a piece under {session.design.sliver_limit} mm across. The saw cut is {session.design.kerf} mm."
+      "A sliver is a piece under {session.design.sliver_limit} mm across, all over or at a waist. The saw cut is {session.design.kerf} mm."
     </li>
     <li>
       "The sub-base is {session.supplies.base_depth} mm deep at {order.base_density.with_commas()} kg/m³, and spreads {order.base_spread} mm past the edging."

@@ -38,7 +38,7 @@ test "the sheet states the job's own paver and allowances" {
   expect tab.is_visible("Herringbone at 45° with a soldier border, in 215 × 65 mm pavers")
   expect tab.texts(css(".assumptions li")) == [
     "Joints are 3 mm. A gap too narrow for a 5 mm piece is filled with sand.",
-    "A sliver is a piece under 20 mm across. The saw cut is 5 mm.",
+    "A sliver is a piece under 20 mm across, all over or at a waist. The saw cut is 5 mm.",
     "The sub-base is 100 mm deep at 2,100 kg/m³, and spreads 150 mm past the edging.",
     "The bed is 30 mm deep and the joints 60 mm, with sand at 1,700 kg/m³.",
     "The edging has a spike every 300 mm and at each end. There's none along a wall.",

@@ -34,7 +34,7 @@ spec fn lists_each_cut(list: [SawnPaver], batch: Batch, is_border: Bool) -> Bool
 spec fn Cut.is_from(self, batch: Batch, sliver_limit: Int) -> Bool {
   @position < batch.pieces.size
     and identical(@piece, batch.pieces[@position])
-    and @is_sliver == @piece.is_thinner_than(sliver_limit)
+    and @is_sliver == @piece.is_sliver(sliver_limit)
 }
 
 // The pieces are the batch's own, and two that share are in the order that leaves room for the saw.
@@ -102,14 +102,14 @@ fn named_cuts(pieces: [Piece], sliver_limit: Int, prefix: Str) -> Map<Size, Cut>
     position < pieces.size
       and cut.position == position
       and identical(cut.piece, pieces[position])
-      and cut.is_sliver == cut.piece.is_thinner_than(sliver_limit)
+      and cut.is_sliver == cut.piece.is_sliver(sliver_limit)
   }
 
   var cuts = Map<Size, Cut>()
   for position, piece in pieces {
     if piece.is_whole() { continue }
     name = "{prefix}{cuts.size + 1}"
-    cuts[position] = Cut { name, position, piece, is_sliver: piece.is_thinner_than(sliver_limit) }
+    cuts[position] = Cut { name, position, piece, is_sliver: piece.is_sliver(sliver_limit) }
   }
 
   cuts

@@ -1,6 +1,7 @@
 // A piece of paving: a whole paver, or the part of one that's left after cutting.
 import json { Json }
 import ./geometry { Point, Pose, Ring, point }
+import ./waist
 
 // The gap between neighbouring pieces, in millimetres.
 pub const joint = 3
@@ -74,6 +75,18 @@ pub fn Piece.is_whole(self) -> Bool { @area() == F64(@format.length * @format.wi
 
 // The piece's corners in the garden.
 pub fn Piece.ring(self) -> Ring { @marks.map(mark => @pose.to_outer(mark.point())) }
+
+// This is the one rule for slivers, wherever they're counted or marked.
+pub fn Piece.is_sliver(self, limit: Int) -> Bool {
+  @is_thinner_than(limit) or @waist() is some(width) and width < limit
+}
+
+// The width of the piece's narrowest waist, in whole millimetres, if it has one.
+pub fn Piece.waist(self) -> Int? {
+  // Most pieces are whole, and measuring them would slow every redraw.
+  if @is_whole() { return none }
+  waist.narrowest(@marks.map(mark => mark.point()))
+}
 
 // Whether the piece would pass through a gap that's narrower than the limit.
 pub fn Piece.is_thinner_than(self, limit: Int) -> Bool { @thickness() < F64(limit) }

@@ -52,13 +52,15 @@ pub fn Plan.new(design: Design) -> Plan {
 }
 
 pub fn count_slivers(pieces: [Piece], limit: SliverLimit) -> Size {
-  pieces.count(piece => piece.is_thinner_than(limit))
+  pieces.count(piece => piece.is_sliver(limit))
 }
 
 pub fn Plan.slivers(self) -> Int {
-  // A sliver counts wherever it's laid, and a piece that's just at the limit isn't one.
-  claim result
-    == (@field.pieces + @border.pieces).count(piece => piece.thickness() < F64(@sliver_limit))
+  // A sliver counts once, wherever it's laid, whether it's thin all over or at a waist. A piece
+  // that's just at the limit isn't one.
+  claim result == (@field.pieces + @border.pieces).count(piece => {
+    piece.thickness() < F64(@sliver_limit) or piece.waist() is some(width) and width < @sliver_limit
+  })
 
   count_slivers(@field.pieces, @sliver_limit) + count_slivers(@border.pieces, @sliver_limit)
 }

@@ -1,9 +1,51 @@
 import ./cutting { cutting_list }
 import ./design { Design, SliverLimit }
 import ./drawn { Choices }
-import ./geometry { Point, around, point }
 import ./piece { Piece }
 import ./plan { Plan }
+import ./samples { block, left_end, shaped, unmoved }
+
+// A piece along one side of a block, which is this wide at each of these lengths.
+fn strip(widths: [(Int, Int)]) -> Piece {
+  shaped([(0, 0), (200, 0)] + widths.reversed()) else panic("that's too thin to be a piece")
+}
+
+test "a waist needs somewhere that's 3 mm wider on each side of it" {
+  expect strip([(0, 32), (90, 29), (200, 32)]).waist() == 29
+  expect strip([(0, 31), (90, 29), (200, 80)]).waist() is none
+  expect strip([(0, 80), (90, 29), (200, 31)]).waist() is none
+
+  // The wider places needn't be next to it, or at the ends.
+  expect strip([(0, 9), (20, 40), (50, 21), (90, 20), (120, 21), (170, 23), (200, 1)]).waist() == 20
+}
+
+test "a point, a tapering tail and a bulge aren't waists" {
+  for piece in [
+    Piece.whole(block, unmoved),
+    left_end(200, 0),
+    strip([(0, 60), (60, 20), (120, 5), (170, 0)]),
+    strip([(0, 2), (100, 60), (200, 2)]),
+  ] {
+    expect piece.waist() is none and not piece.is_sliver(50)
+  }
+}
+
+test "the narrowest waist counts, even one that pinches to nothing" {
+  expect strip([(0, 60), (50, 25), (100, 60), (150, 12), (200, 60)]).waist() == 12
+  expect strip([(0, 60), (100, 0), (200, 60)]).waist() == 0
+}
+
+// The slanting side is at 10 1/3, 13 1/3 and 16 1/3 mm, so the widths are 32 2/3, 29 2/3 and 32
+// 2/3.
+test "widths that aren't whole millimetres are compared exactly, and then rounded down" {
+  piece = shaped([(0, 10), (21, 17), (19, 49), (10, 43), (1, 43)]) else panic("too thin")
+  expect piece.waist() == 29
+}
+
+test "a piece is a sliver once, whether it's thin all over, at a waist, or both" {
+  waisted = strip([(0, 40), (90, 16), (200, 35)])
+  expect [16, 17, 41].map(limit => plan.count_slivers([waisted], limit)) == [0, 1, 1]
+}
 
 // How much stone a tape lies on, when it's held square across the x axis.
 fn tape_reading(shape: [Point], x: F64) -> F64 {
@@ -64,4 +106,25 @@ test "a drawn patio's slivers are the pieces that are thin all over, or at a wai
 
     expect plan.slivers() == cuts.count(cut => cut.is_sliver)
   }
+}
+
+type Across = Int where 0 <= it <= 100
+
+// Both of its long sides are cut, and their bends needn't face each other.
+test "a waist is what the tape would read" (
+  lower: (Across, Across, Across),
+  upper: (Across, Across, Across, Across),
+  middle: Across,
+) {
+  piece = shaped([
+    (0, lower.0 / 2),
+    (50 + middle, lower.1 / 2),
+    (200, lower.2 / 2),
+    (200, 50 + upper.0 / 2),
+    (130, 50 + upper.1 / 2),
+    (70, 50 + upper.2 / 2),
+    (0, 50 + upper.3 / 2),
+  ]) else return
+
+  expect piece.waist() == taped_waist(piece)
 }
