@@ -1,4 +1,8 @@
-import test_tabs { css, open_tab }
+import test_tabs { BrowserTab, css, open_tab }
+import ./helpers { kidney, open_design }
+import ./rules/border { Course }
+import ./rules/design { Design }
+import ./rules/order { Colour }
 
 with test_tabs
 
@@ -11,4 +15,43 @@ test "the border keeps its colour, and its cut pavers are marked while cuts are 
   expect tab.count(css("#garden .cut-mark")) == 106
   tab.click("Show cuts")
   expect tab.count(css(".cut-mark")) == 0
+}
+
+const top_styles: Str = embed "../style.css"
+const paving_styles: Str = embed "../styles/paving.css"
+const garden_styles: Str = embed "../styles/garden.css"
+const diagram_styles: Str = embed "../styles/diagram.css"
+const sheet_styles: Str = embed "../styles/sheet.css"
+
+// A test can't read a colour off a drawing. So this gives the rules that colour some elements.
+fn rules_that_colour(tab: BrowserTab, elements: Str) -> List<Text> {
+  var rules = List<Text>()
+  for styles in [top_styles, paving_styles, garden_styles, diagram_styles, sheet_styles] {
+    for rule in styles.split('}') {
+      (head, some(body)) = rule.cut_last('{') else continue
+      if not ["fill:", "--stone:"].any(property => body.contains(property)) { continue }
+      selector = head.trim().lines().last() else panic("a rule has no selector")
+      if tab.count(css("{elements}:is({selector})")) > 0 { rules.push("{selector}: {body.trim()}") }
+    }
+  }
+
+  rules
+}
+
+test "in the garden, a cut border paver is coloured just as a whole one is" {
+  set_time_limit(2m)
+  tab = open_design(Design {
+    ..kidney(),
+    course: each(Course.soldier, Course.stretcher),
+    wall: 400,
+  })
+
+  for colour in Colour.all {
+    tab.click("Border in {colour.name}")
+    whole = rules_that_colour(tab, ".border .whole")
+    expect rules_that_colour(tab, ".border .cut:not(.shared, .sliver)") == whole
+    expect whole.size == 1 and whole[0].contains("var(--stone)")
+    [stone] = rules_that_colour(tab, ".border") else panic("the border needs just one colour")
+    expect stone.contains(colour.name)
+  }
 }
