@@ -103,6 +103,9 @@ edge, and the words of a refusal, are only tested.
   waist, however thin it gets, and doesn't make its piece a sliver.
 - At most two pieces share a paver, and a border piece never shares with one from the pattern. The
   pairing is greedy and the shifts are a grid, so neither is sure to be the best possible.
+- In the garden, a cut border paver keeps its colour, and **Show cuts** puts a white dot on it. A
+  sliver is still red, and a piece that shares a paver is blue. The laying plan and the pictures of
+  pavers have no chosen colours, so there a cut border paver is ochre.
 - A cut is given by lengths along the paver's sides. Where those aren't enough, its picture has dots
   too, so that straight cuts from mark to mark are within 6 mm of the piece.
 - Border pavers stay whole while their joints fan out to 12 mm or less, and are tapered otherwise.

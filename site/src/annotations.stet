@@ -1,11 +1,21 @@
 // What's drawn round the paving, in the garden and on the printed plan.
-import ./rules/geometry { Bounds }
+import ./rules/geometry { Bounds, Point }
 import ./words { metres }
 
-pub view Key() {
+// It's white with a dark rim, so that one or the other stands out on any colour of paver.
+pub view CutMark(middle: Point, size: F64) {
+  <circle class="cut-mark" cx={middle.x} cy={middle.y} r={0.4 * size} stroke-width={0.2 * size}/>
+}
+
+pub view Key(marks_border: Bool = false) {
   <ul class="swatches">
     <li class="is-single">"Cut"</li>
-    <li class="is-taper">"Cut border"</li>
+    <li class="is-taper">
+      if marks_border {
+        <svg viewBox="-5 -5 10 10" aria-hidden="true"><CutMark middle={Point.zero()} size={8.0}/></svg>
+      }
+      "Cut border"
+    </li>
     <li class="is-shared">"Shares a paver"</li>
     <li class="is-sliver">"Sliver"</li>
   </ul>

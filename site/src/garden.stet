@@ -4,7 +4,7 @@ import ./annotations { Dimensions, House, Key }
 import ./camera
 import ./grips { Grips }
 import ./inspector { PieceStepper, Spotlight }
-import ./paving { Paving }
+import ./paving { BorderMarks, Paving }
 import ./session
 import ./svg
 import ./words
@@ -21,6 +21,7 @@ pub view Garden() {
           <path class="unpaved" d={svg.path(session.design.outline.curve())}/>
         }
         <Paving on.pick={inspector.pick(value)}/>
+        if @shows_cuts { <BorderMarks/> }
         <Spotlight/>
         if not session.plan.patio.is_empty() {
           <Dimensions bounds={session.plan.bounds()} unit={camera.unit}/>
@@ -35,7 +36,7 @@ pub view Garden() {
     <div class="key">
       <label><input type="checkbox" role="switch" checked={edit @shows_cuts}/>"Show cuts"</label>
       <PieceStepper/>
-      if @shows_cuts { <Key/> }
+      if @shows_cuts { <Key marks_border={true}/> }
     </div>
   </section>
 }

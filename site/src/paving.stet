@@ -1,4 +1,5 @@
 // Draws the paving, for the garden and for the printed plan.
+import ./annotations { CutMark }
 import ./rules/geometry { Point, heading }
 import ./rules/piece { Piece }
 import ./session
@@ -75,6 +76,18 @@ view Course(is_border: Bool, on.pick: Text) {
           on.click={on.pick(cut.name)}
         />
       }
+    }
+  </g>
+}
+
+// A cut border paver keeps its colour in the garden, so it's marked instead. Slivers and pieces
+// that share a paver have colours of their own.
+pub view BorderMarks() {
+  <g>
+    for i, paver in session.sawn_pavers key i {
+      if not paver.is_border or paver.second is not none or paver.first.is_sliver { continue }
+      piece = paver.first.piece
+      <CutMark middle={geometry.centroid(piece.ring())} size={piece.thickness() / 2.0}/>
     }
   </g>
 }

@@ -1,8 +1,10 @@
 import test_tabs { BrowserTab, css, open_tab }
-import ./helpers { kidney, open_design }
+import ./helpers { circle, kidney, open_design, point_in }
 import ./rules/border { Course }
+import ./rules/cutting
 import ./rules/design { Design }
 import ./rules/order { Colour }
+import ./rules/plan { Plan }
 
 with test_tabs
 
@@ -15,6 +17,33 @@ test "the border keeps its colour, and its cut pavers are marked while cuts are 
   expect tab.count(css("#garden .cut-mark")) == 106
   tab.click("Show cuts")
   expect tab.count(css(".cut-mark")) == 0
+}
+
+// The wall leaves some of these stretchers as slivers, and lets others share.
+test "a mark lies on each cut border paver that has no colour of its own, and not on paper" {
+  design = Design { ..circle(), course: :stretcher, wall: 85 }
+  tab = open_design(design)
+  expect tab.count(css(".border .sliver")) > 0
+    and tab.count(css(".border .shared:not(.sliver)")) > 0
+  marks = List.filled_by(tab.count(css("#garden .cut-mark")), i => {
+    point_in(tab, "#garden .cut-mark:nth-of-type({i + 1})", "cx", "cy")
+  })
+
+  expect marks.size == tab.count(css(".border .cut:not(.shared, .sliver)"))
+  for paver in cutting.cutting_list(Plan(design)) {
+    for cut in paver.cuts() {
+      is_plain = paver.is_border and paver.second is none and not cut.is_sliver
+      expect marks.count(mark => geometry.encloses(cut.piece.ring(), mark))
+        == if is_plain { 1 } else { 0 }
+    }
+  }
+
+  tab.click("Laying plan")
+  expect tab.count(css(".cut-mark")) == 0
+  expect rules_that_colour(tab, ".border .cut:not(.shared, .sliver)")
+      .last()
+      ?.contains("var(--taper)")
+    == true
 }
 
 const top_styles: Str = embed "../style.css"

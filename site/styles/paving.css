@@ -15,8 +15,9 @@
 .shade-3 { --tint: #3a2a20 11% }
 
 .shows-cuts .paving .cut.single { fill: var(--single) }
-.shows-cuts .paving .cut.taper { fill: var(--taper); --joint: #1b1813 }
+.sheet .paving .cut.taper { fill: var(--taper); --joint: #1b1813 }
 .shows-cuts .paving .cut.shared { fill: var(--shared) }
+.shows-cuts .paving .cut.shared.taper { --joint: #1b1813 }
 
 .shows-cuts .paving .cut.sliver {
   fill: var(--sliver);
@@ -25,6 +26,7 @@
   stroke-width: 5;
 }
 
+.cut-mark { fill: white; stroke: #1b1813; pointer-events: none }
 .sliver-ring { display: none; fill: transparent; stroke: var(--sliver); stroke-width: 8 }
 .shows-cuts .sliver-ring { display: inline }
 
@@ -43,6 +45,9 @@
   border-radius: 2px;
   background: var(--swatch);
 }
+
+.swatches svg { width: 0.8rem; height: 0.8rem }
+.swatches li:has(svg)::before { content: none }
 
 .is-single { --swatch: var(--single) }
 .is-taper { --swatch: var(--taper) }
