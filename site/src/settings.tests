@@ -28,6 +28,23 @@ test "each choice changes its own part of the design, and the plan follows" {
   expect tab.texts(css("[aria-pressed=true]:not([data-colour])")) == ["Brick", "90°", "Stretcher"]
 }
 
+test "a paver that's entered wider than it's long is laid by its longer side, and stays as typed" {
+  tab = open_tab("/")
+  tab.click("Circle")
+  enter(tab, "Long (mm)", "160")
+  enter(tab, "Wide (mm)", "200")
+  for _ in 0..2 {
+    expect figures(tab)[1..] == ["223", "116", "8"]
+    expect tab.has_text(css(".order"), "165 on the plan")
+      and tab.has_text(css(".order"), "58 on the plan")
+    expect tab.value("Long (mm)") == "160" and tab.value("Wide (mm)") == "200"
+    tab.reload()
+  }
+
+  tab.click("Laying plan")
+  expect tab.is_visible("Herringbone at 45° with a soldier border, in 200 × 160 mm pavers")
+}
+
 test "choosing what's already chosen leaves nothing to undo" {
   tab = open_tab("/")
   tab.click("Kidney")
