@@ -81,6 +81,16 @@ test "the two spots for the first paver are as far apart as the side that's name
   expect (x2 - x1).hypot(y2 - y1).is_near(F64(side), 1.5)
 }
 
+test "a saved job's sheet is the same whichever way round its paver was entered" {
+  design = Design { ..circle(), bond: each(Bond.all), wall: 400 }
+  [sheet, swapped] = [(200, 160), (160, 200)].map(((length, width)) => {
+    tab = open_sheet(Design { ..design, format: Format { length, width } })
+    (tab.screen(), tab.attribute(css(".first-paver"), "d"))
+  }) else panic("there are two sheets")
+
+  expect sheet == swapped
+}
+
 test "the customer's name is kept" {
   tab = open_sheet(circle())
   tab.type("Customer", "Mr Okafor")

@@ -38,6 +38,13 @@ pub fn Plan.new(design: Design) -> Plan {
   claim identical(result.border.pieces, Ground(design).border)
   claim all_from(design.format, result.field.pieces)
     and all_from(design.format, result.border.pieces)
+
+  // That paver's length is the larger of the design's two figures, whichever way they're entered.
+  claim every piece in result.field.pieces + result.border.pieces {
+    piece.format.length == max(design.format.length, design.format.width)
+      and piece.format.width == min(design.format.length, design.format.width)
+  }
+
   claim result.field.kerf == design.kerf and result.border.kerf == design.kerf
   claim result.sliver_limit == design.sliver_limit
 

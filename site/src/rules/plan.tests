@@ -8,6 +8,7 @@ import ./outline { Outline, Spot }
 import ./pattern { Pattern, Shift }
 import ./piece { Format }
 import ./shapes { Shape }
+import ./survey { Survey }
 
 test "a round patio has a circle's area and edge" {
   plan = Plan(Design { outline: Shape.circle.outline() })
@@ -34,6 +35,26 @@ test "slivers are counted in the border as well as the field" {
   in_border = plan.border.pieces.count(piece => piece.thickness() < 30.0)
   expect in_border > 0
   expect plan.slivers() == in_border + plan.field.pieces.count(piece => piece.thickness() < 30.0)
+}
+
+// Only figures in this range can be entered either way round.
+type Either = Int where 150 <= it <= 200
+
+test "swapping Long and Wide changes neither the plan nor the search for a shift" (
+  choices: Choices,
+  first: Either,
+  second: Either,
+) {
+  set_time_limit(4m)
+  design = Design { ..choices.design(), format: Format { length: first, width: second } }
+  swapped = Design { ..design, format: Format { length: second, width: first } }
+  expect Plan(swapped) == Plan(design)
+  var surveys = [Survey(design), Survey(swapped)]
+  for edit survey in surveys {
+    for _ in 0..2 { survey.try_next() }
+  }
+
+  expect surveys[0].trials == surveys[1].trials
 }
 
 fn laid_rings(plan: Plan) -> List<(Bounds, Ring)> {
