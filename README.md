@@ -19,8 +19,6 @@ The spec is silent on each of these.
    stretchers, and up to 30 mm for long ones on a tight bend. They could be set back or sawn.
 3. **Should the limits apply behind a wall?** Now they do, so a stock shape against a new wall can
    be only about 8 m deep, and a kidney of 3 by 2 m is refused for a bend that's inside the house.
-4. **Should a paver that's wider than it's long be refused?** Now it's laid as entered, so its
-   soldier and stretcher borders change places.
 5. **Is one saved job enough?** Every tab shares it, so the next customer's replaces it, and Undo
    doesn't outlast a reload. A job that can't be read gives way to the kidney without a word, and a
    browser that's killed can lose its last minute. Jobs could be kept by name, or in files.
@@ -45,7 +43,8 @@ The rules are in site/src/rules, which has no vars or views.
 ### Every piece comes from a counted paver
 
 - **Proved:** A plan holds just the pieces that were laid, each marked on the size of paver that the
-  design asks for (plan.stet). Each comes from exactly one paver, and each paver gives one piece or
+  design asks for, with the larger figure as its length. Swapping Long and Wide gives the very same
+  plan, which is all that the order is made from (plan.stet). Each piece comes from exactly one paver, and each paver gives one piece or
   two (batch.stet). "Pavers used" counts them all, in the pattern and the border, and the order's
   lines add up to it (order.stet). The cutting list has every cut piece once, and splits no pair
   (cutting.stet).
@@ -101,6 +100,8 @@ edge, and the words of a refusal, are only tested.
 - A piece's width is measured square across its paver, and likewise along it. It has a waist
   wherever it's at least 3 mm wider somewhere on each side. So a point or a tapering tail isn't a
   waist, however thin it gets, and doesn't make its piece a sliver.
+- A paver's length is the larger of Long and Wide, in the pattern, the border, the order and the
+  laying plan, and for saved jobs too. Both fields stay as they were typed.
 - At most two pieces share a paver, and a border piece never shares with one from the pattern. The
   pairing is greedy and the shifts are a grid, so neither is sure to be the best possible.
 - In the garden, a cut border paver keeps its colour, and **Show cuts** puts a white dot on it. A

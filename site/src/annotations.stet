@@ -12,7 +12,9 @@ pub view Key(marks_border: Bool = false) {
     <li class="is-single">"Cut"</li>
     <li class="is-taper">
       if marks_border {
-        <svg viewBox="-5 -5 10 10" aria-hidden="true"><CutMark middle={Point.zero()} size={8.0}/></svg>
+        <svg viewBox="-5 -5 10 10" aria-hidden="true">
+          <CutMark middle={Point.zero()} size={8.0}/>
+        </svg>
       }
       "Cut border"
     </li>

@@ -53,7 +53,8 @@ pub view Sheet() {
 fn specification() -> Text {
   design = session.design
   border = if design.course == :bare { "no border" } else { "a {design.course.name} border" }
-  "{design.bond.label} at {design.angle}° with {border}, in {design.format.length} × {design.format.width} mm pavers"
+  paver = design.paver()
+  "{design.bond.label} at {design.angle}° with {border}, in {paver.length} × {paver.width} mm pavers"
 }
 
 view Assumptions() {

@@ -63,11 +63,11 @@ test "the first paver's place includes the shift" {
   expect tab.attribute(css(".first-paver"), "d") == "M1461 1467L1661 1467L1661 1567L1461 1567Z"
 }
 
-// Row 7 starts at 7 x 203 = 1421, and its tenth paver at 9.5 x 153 = 1453.5. It's 150 mm along.
-test "a paver that's entered wider than it's long is set out by its short side" {
+// Row 10 starts at 10 x 153 = 1530, and its eighth paver at 7 x 203 = 1421. It's 200 mm along.
+test "a paver that's entered wider than it's long is set out by its long side" {
   format = Format { length: 150, width: 200 }
   tab = open_sheet(Design { ..circle(), bond: :brick, angle: 0, format })
-  expect tab.has_text(css(".start"), "and that short side ends 1604 mm across and 1421 mm down.")
+  expect tab.has_text(css(".start"), "and that long side ends 1621 mm across and 1530 mm down.")
 }
 
 test "the two spots for the first paver are as far apart as the side that's named" {

@@ -7,8 +7,7 @@ import ./session
 import ./svg
 
 // A piece's name has to fit on it, and still be readable when a section fills the paper's width.
-live lettering =
-  0.4 * F64(min(session.design.format.width, session.design.format.length).clamp(75, 120))
+live lettering = 0.4 * F64(session.design.paver().width.clamp(75, 120))
 
 live cuts = session.sawn_pavers.flat_map(paver => paver.cuts())
 

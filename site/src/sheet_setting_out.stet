@@ -73,9 +73,8 @@ pub view SettingOut() {
         if session.design.course != :bare { <li>"Lay the border clockwise from P1."</li> }
         if @first_paver is some(paver) {
           corners = paver.ring()
-          side = if paver.format.length < paver.format.width { "short" } else { "long" }
           <li class="start">
-            "Start the pattern with the dark paver. Its dotted corner is {describe(corners[0])}, and that {side} side ends {describe(corners[1])}. The count of slivers depends on this."
+            "Start the pattern with the dark paver. Its dotted corner is {describe(corners[0])}, and that long side ends {describe(corners[1])}. The count of slivers depends on this."
           </li>
         }
         <li>

@@ -72,7 +72,7 @@ fn gap_from(piece: Piece, neighbour: Piece) -> F64 {
 
 // One side of a joint can run on past the other, so it's measured from the shorter one.
 fn widest_joint_of(design: Design) -> F64 {
-  pieces = Border(design.outline.curve(), design.course, design.format).pieces
+  pieces = Border(design.outline.curve(), design.course, design.paver()).pieces
   var widest = 0.0
   for i, piece in pieces {
     next = around(pieces, i + 1)

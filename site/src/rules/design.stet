@@ -14,6 +14,7 @@ pub type SliverLimit = Int where 10 <= it <= 50, "The limit for a sliver is 10 t
 pub data Design {
   outline: Outline,
   wall: Coordinate? = none,
+  // These are the figures as they were typed, for the fields. Everything else uses `paver`.
   format: Format = Format { length: 200, width: 100 },
   bond: Bond = :herringbone,
   angle: Angle = 45,
@@ -25,6 +26,11 @@ pub data Design {
 
 pub Design is Json
 
-pub fn Design.pattern(self) -> Pattern { Pattern { bond: @bond, format: @format, shift: @shift } }
+// The size of paver that's laid and ordered. It's the same whichever way round it was entered.
+pub fn Design.paver(self) -> Format {
+  Format { length: max(@format.length, @format.width), width: min(@format.length, @format.width) }
+}
+
+pub fn Design.pattern(self) -> Pattern { Pattern { bond: @bond, format: @paver(), shift: @shift } }
 
 pub fn Design.radians(self) -> F64 { F64(@angle).to_radians() }

@@ -77,7 +77,7 @@ test "straight cuts between the spots that are marked give each piece" (choices:
   set_time_limit(4m)
   design = choices.design()
   for (_, shape) in cutting_list(Plan(design)).flat_map(paver => shapes(paver)) {
-    spots = spots_marked(shape, design.format)
+    spots = spots_marked(shape, design.paver())
     sawn = shape.filter(corner => spots.any(spot => distance(spot, corner) <= 1.0))
     for corner in shape { expect distance_to_edge(sawn, corner) <= 6.0 }
   }

@@ -4,17 +4,17 @@ import ./border { Border }
 import ./design { Design, SliverLimit }
 import ./field { Field }
 import ./geometry { Bounds, Ring }
-import ./piece { Piece, all_from, joint }
+import ./piece { Format, Piece, all_from, joint }
 import ./wall { Run }
 
 // The part of laying a design that doesn't depend on where its pattern has been slid to.
 pub data Ground { patio: List<Ring>, border: List<Piece>, field: Field }
 
 pub fn Ground.new(design: Design) -> Ground {
-  claim all_from(design.format, result.border)
+  claim all_from(design.paver(), result.border)
 
   edge = design.outline.curve()
-  border = Border(edge, design.course, design.format)
+  border = Border(edge, design.course, design.paver())
   paving_line = design.wall.map(level => level + joint)
   Ground {
     patio: wall.trim(edge, design.wall),
@@ -33,13 +33,11 @@ pub type Plan {
 }
 
 pub fn Plan.new(design: Design) -> Plan {
-  // The batches hold just the pieces that were laid, marked on the size of paver that's ordered.
+  // The batches hold just the pieces that were laid.
   claim identical(result.field.pieces, Ground(design).field.pieces(design.pattern()))
   claim identical(result.border.pieces, Ground(design).border)
-  claim all_from(design.format, result.field.pieces)
-    and all_from(design.format, result.border.pieces)
 
-  // That paver's length is the larger of the design's two figures, whichever way they're entered.
+  // They're marked on the size of paver that's ordered, whose length is the larger figure.
   claim every piece in result.field.pieces + result.border.pieces {
     piece.format.length == max(design.format.length, design.format.width)
       and piece.format.width == min(design.format.length, design.format.width)
@@ -55,6 +53,16 @@ pub fn Plan.new(design: Design) -> Plan {
     border: Batch(ground.border, design.kerf),
     patio: ground.patio,
     sliver_limit: design.sliver_limit,
+  }
+}
+
+// Swapping Long and Wide leaves the plan as it was, and so the order that's made from it.
+pub proof fn a_swap_changes_nothing(design: Design, swapped: Format) {
+  require swapped.length == design.format.width and swapped.width == design.format.length
+
+  spec other = Design { ..design, format: swapped }
+  claim if Plan(design) returns plan and Plan(other) returns other_plan {
+    identical(other_plan, plan)
   }
 }
 
