@@ -1,5 +1,6 @@
+import json
 import test_tabs { BrowserTab, open_blank_tab, wait }
-import ./helpers { dimensions }
+import ./helpers { circle, dimensions }
 
 with test_tabs
 
@@ -26,4 +27,21 @@ test "a job that can't be read is owned up to on both screens, until the job is 
   expect not tab.is_visible(notice)
   tab.reload()
   expect dimensions(tab) == ["3.00 m", "3.00 m"] and not tab.is_visible(notice)
+}
+
+// The saved text is cut short, or has a run of its letters taken out or written over.
+test "however a saved job is damaged, it's opened or else the page says that it wasn't" (
+  start: u8,
+  length: u8?,
+  patch: Text,
+  is_already_open: Bool,
+) {
+  set_time_limit(4m)
+  sound = json.encode(Job { design: circle() })
+  from = Int(start) * sound.size / 256
+  to = length.map(it => min(from + Int(it) % 8, sound.size)) else sound.size
+  damaged = "{sound[..from]}{patch.first_bytes(2)}{sound[to..]}"
+  tab = open_saved(if is_already_open { sound } else { damaged })
+  if is_already_open { tab.store(:local, "job", damaged) }
+  expect tab.is_visible(notice) == (dimensions(tab) == kidney_size)
 }
