@@ -19,9 +19,6 @@ The spec is silent on each of these.
    stretchers, and up to 30 mm for long ones on a tight bend. They could be set back or sawn.
 3. **Should the limits apply behind a wall?** Now they do, so a stock shape against a new wall can
    be only about 8 m deep, and a kidney of 3 by 2 m is refused for a bend that's inside the house.
-5. **Is one saved job enough?** Every tab shares it, so the next customer's replaces it, and Undo
-   doesn't outlast a reload. A job that can't be read gives way to the kidney without a word, and a
-   browser that's killed can lose its last minute. Jobs could be kept by name, or in files.
 
 ## Using it
 
@@ -114,6 +111,11 @@ edge, and the words of a refusal, are only tested.
   across, counting any part behind a wall. A point that's pulled too far stops short, and the page
   says why.
 - A typed entry that's out of range, or isn't a number, changes nothing, and the page says why.
+- There's one saved job. Every tab shares it, so the next customer's replaces it. Undo doesn't
+  outlast a reload, and a browser that's killed can lose its last minute.
+- A saved job that can't be read gives way to the kidney, and a notice says so on both screens, but
+  not on paper, until the job is changed or the notice is closed. Closing it saves nothing, so a
+  reload says it again if the job still hasn't been changed.
 - Pegs are about 600 mm apart, or further on a large patio. Bends get more, so that a string from
   peg to peg is never over 35 mm from the edge.
 - Each run of edging has a spike every 300 mm, and one at both ends if it stops at a wall.

@@ -2,6 +2,7 @@
 import json { Json }
 import storage
 import extra/undo
+import widgets/toasts
 import ./rules/cutting
 import ./rules/design { Design }
 import ./rules/drag { Drag, Grip }
@@ -27,6 +28,15 @@ pub live plan = Plan(@design)
 pub live sawn_pavers = cutting.cutting_list(@plan)
 pub live can_undo = @history.can_undo()
 pub live can_redo = @history.can_redo()
+
+// The notice goes when this task stops. A tab that holds a job has lost nothing, even if the saved
+// text is spoilt under it, or its change can't be saved.
+task own_up_to_a_lost_job {
+  run while @saved.is_unreadable and @saved.found is none
+
+  notice = "The saved job couldn't be read, so this is a new one."
+  _ = await toasts.show_with_button(notice, "OK", kind: :warning, duration: 0s)
+}
 
 // Another tab has changed the job, and neither Undo nor a drag from before may wipe that out.
 fn forget_this_tab() {
