@@ -3,7 +3,7 @@ import random
 import ./border { Course }
 import ./design { Angle }
 import ./drawn { Choices, Wall, distance_to, distance_to_edge }
-import ./geometry { point }
+import ./geometry { Point, Pose, point }
 import ./outline { Outline, Spot }
 import ./pattern { Pattern, Shift }
 import ./piece { Format }
@@ -63,11 +63,17 @@ fn laid_rings(plan: Plan) -> List<(Bounds, Ring)> {
   )
 }
 
+// The straight side of a border paver cuts across a hollow in the curve, even one that the wall
+// hides the rest of.
+fn stays_by_the_patio(piece: Piece, design: Design, patio: [Ring]) -> Bool {
+  curve = design.outline.curve()
+  piece.ring().all(corner => distance_to(curve, corner) < 30.0)
+}
+
 fn expect_a_tidy_fit(design: Design) {
   plan = Plan(design)
   pieces = plan.field.pieces + plan.border.pieces
   laid = laid_rings(plan)
-  curve = design.outline.curve()
   for i, (bounds, ring) in laid {
     for j, (other_bounds, other) in laid {
       if i == j or not bounds.overlaps(other_bounds) { continue }
@@ -82,9 +88,7 @@ fn expect_a_tidy_fit(design: Design) {
     if i < plan.field.pieces.size {
       expect ring.all(corner => plan.patio.any(part => distance_to(part, corner) < 1.0))
     } else {
-      // The straight side of a border paver cuts across a hollow in the curve, even one that the
-      // wall hides the rest of.
-      expect ring.all(corner => distance_to(curve, corner) < 30.0)
+      expect stays_by_the_patio(pieces[i], design, plan.patio)
     }
 
     // No claim stops a pose from stretching a piece, so that it would cover more than its paver
@@ -119,14 +123,46 @@ test "a hollow that only just cuts through a paver leaves two pieces" {
   expect_a_tidy_fit(choices.design())
 }
 
-test "a border paver may span a hollow that's just behind the wall" {
+// The wall cuts this patio in two, and just hides the top of the hollow between them.
+fn with_a_hidden_hollow() -> Design {
   handles = [
     (-209, 1741), (41, 1438), (826, 838), (1874, 776), (3324, -334), (4894, -298), (5025, 884),
     (4608, 1562), (4219, 1968), (3622, 2417), (2404, 3213), (1945, 2637), (806, 2644), (50, 3247),
     (-1614, 1858),
   ].map(((x, y)) => Spot { x, y })
   format = Format { length: 209, width: 66 }
-  expect_a_tidy_fit(Design { outline: Outline(handles), format, course: :stretcher, wall: 2438 })
+  outline = Outline(handles) catch _ { panic("it can't be paved") }
+  Design { outline, format, course: :stretcher, wall: 2438 }
+}
+
+// How far the furthest of a piece's corners is from a patio.
+fn reach_from(patio: [Ring], piece: Piece) -> F64 {
+  gaps = piece.ring().filter_map(corner => patio.map(part => distance_to(part, corner)).min())
+  gaps.max() else F64.infinity()
+}
+
+test "a border paver may span a hollow that's just behind the wall" {
+  design = with_a_hidden_hollow()
+  expect_a_tidy_fit(design)
+  plan = Plan(design)
+  expect plan.border.pieces.map(piece => reach_from(plan.patio, piece).round()).max() == 42.0
+}
+
+// A strip of a stretcher that lies along the wall, from this spot to the right.
+fn strip_at(design: Design, spot: Point, length: F64) -> Piece {
+  shape = Bounds { left: 0, top: 0, right: length, bottom: 5 }.corners()
+  Piece.cut(design.paver(), Pose { origin: spot, along: point(1, 0) }, shape) else panic("too thin")
+}
+
+// The wall leaves the circle's last 10 mm, which end 173 mm to each side of its middle.
+test "a border piece that's 36 mm from the patio, and spans no hollow, is a stray" {
+  design = Design { outline: Shape.circle.outline(), course: :stretcher, wall: 2990 }
+  patio = Plan(design).patio
+  stray = strip_at(design, point(1609, 2993), 100.0)
+  expect reach_from(patio, stray).round() == 36.0
+  expect reach_from([design.outline.curve()], stray) < 30.0
+  expect not stays_by_the_patio(stray, design, patio)
+  expect stays_by_the_patio(strip_at(design, point(1609, 2993), 90.0), design, patio)
 }
 
 test "no hole is left in the paving" (choices: Choices) {
