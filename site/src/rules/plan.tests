@@ -165,6 +165,24 @@ test "a border piece that's 36 mm from the patio, and spans no hollow, is a stra
   expect stays_by_the_patio(strip_at(design, point(1609, 2993), 90.0), design, patio)
 }
 
+// None of these strips is from a paver that lies across a hollow, though some are beside one.
+test "all along the wall, a stray is whatever's 30 mm from the patio that the wall leaves" {
+  peanut = Design { outline: Shape.peanut.outline(), course: :stretcher }
+  design = each(
+    with_a_hidden_hollow(),
+    Design { ..peanut, wall: 2355 },
+    Design { ..peanut, wall: 2680 },
+    Design { outline: Shape.circle.outline(), course: :stretcher, wall: 2990 },
+  )
+
+  level = design.wall else panic("there's no wall")
+  patio = Plan(design).patio
+  for x in 0..5500 by 10 {
+    strip = strip_at(design, point(F64(x), F64(level + joint)), 40.0)
+    expect stays_by_the_patio(strip, design, patio) == (reach_from(patio, strip) < 30.0)
+  }
+}
+
 test "no hole is left in the paving" (choices: Choices) {
   set_time_limit(4m)
   plan = Plan(choices.design())
