@@ -3,7 +3,7 @@ import random
 import ./border { Course }
 import ./design { Angle }
 import ./drawn { Choices, Wall, distance_to, distance_to_edge }
-import ./geometry { Point, Pose, point }
+import ./geometry { Point, Pose, around, point }
 import ./outline { Outline, Spot }
 import ./pattern { Pattern, Shift }
 import ./piece { Format }
@@ -63,11 +63,33 @@ fn laid_rings(plan: Plan) -> List<(Bounds, Ring)> {
   )
 }
 
-// The straight side of a border paver cuts across a hollow in the curve, even one that the wall
-// hides the rest of.
-fn stays_by_the_patio(piece: Piece, design: Design, patio: [Ring]) -> Bool {
+// How far the furthest of a piece's corners is from a patio.
+fn reach_from(patio: [Ring], piece: Piece) -> F64 {
+  gaps = piece.ring().filter_map(corner => patio.map(part => distance_to(part, corner)).min())
+  gaps.max() else F64.infinity()
+}
+
+// Whether both ends of the paver's outer side are by the curve, and between them the curve dips
+// into the paver at a hollow that's behind the wall. A taper's uncut ends can be 16 mm off it.
+fn spans_a_hidden_hollow(piece: Piece, design: Design) -> Bool {
+  level = design.wall else return false
   curve = design.outline.curve()
-  piece.ring().all(corner => distance_to(curve, corner) < 30.0)
+  face = piece.format.face().map(corner => piece.pose.to_outer(corner))
+  ends = [face[0], face[if design.course == :soldier { 3 } else { 1 }]]
+  if ends.any(end => distance_to_edge(curve, end) > 20.0) { return false }
+  for i, here in curve {
+    is_hollow = geometry.turn(here - around(curve, i - 1), around(curve, i + 1) - here) < 0.0
+    if is_hollow and here.y < F64(level) and geometry.encloses(face, here) { return true }
+  }
+
+  false
+}
+
+// A border piece stays within 30 mm of the patio that the wall leaves. Only one whose straight side
+// cuts across a hollow behind the wall may be measured from the whole curve.
+fn stays_by_the_patio(piece: Piece, design: Design, patio: [Ring]) -> Bool {
+  reach_from(patio, piece) < 30.0
+    or spans_a_hidden_hollow(piece, design) and reach_from([design.outline.curve()], piece) < 30.0
 }
 
 fn expect_a_tidy_fit(design: Design) {
@@ -135,12 +157,6 @@ fn with_a_hidden_hollow() -> Design {
   Design { outline, format, course: :stretcher, wall: 2438 }
 }
 
-// How far the furthest of a piece's corners is from a patio.
-fn reach_from(patio: [Ring], piece: Piece) -> F64 {
-  gaps = piece.ring().filter_map(corner => patio.map(part => distance_to(part, corner)).min())
-  gaps.max() else F64.infinity()
-}
-
 test "a border paver may span a hollow that's just behind the wall" {
   design = with_a_hidden_hollow()
   expect_a_tidy_fit(design)
@@ -163,6 +179,12 @@ test "a border piece that's 36 mm from the patio, and spans no hollow, is a stra
   expect reach_from([design.outline.curve()], stray) < 30.0
   expect not stays_by_the_patio(stray, design, patio)
   expect stays_by_the_patio(strip_at(design, point(1609, 2993), 90.0), design, patio)
+
+  // Nor is it excused if the rest of its paver would lie over the hidden curve, which bulges there.
+  pose = Pose { origin: point(1709, 2998), along: point(-1, 0) }
+  turned =
+    Piece.cut(stray.format, pose, stray.marks.map(mark => mark.point())) else panic("too thin")
+  expect reach_from(patio, turned).round() == 36.0 and not stays_by_the_patio(turned, design, patio)
 }
 
 // None of these strips is from a paver that lies across a hollow, though some are beside one.
