@@ -10,16 +10,6 @@ tried in Chromium.
     stet test           # runs the tests, some of them in Chromium
     stet release        # writes the site to site/dist
 
-## Questions for the owner
-
-The spec is silent on each of these.
-
-2. **Should the border be cut to the curve?** Now a paver's outer side stays straight, so across a
-   hollow it's over the edging's line. That's 1 mm for the first kidney's soldiers, 6 mm for its
-   stretchers, and up to 30 mm for long ones on a tight bend. They could be set back or sawn.
-3. **Should the limits apply behind a wall?** Now they do, so a stock shape against a new wall can
-   be only about 8 m deep, and a kidney of 3 by 2 m is refused for a bend that's inside the house.
-
 ## Using it
 
 1. Pick a shape and drag its points, or type a size. Drag a **+** to add a point. The arrow keys
@@ -41,14 +31,14 @@ The rules are in site/src/rules, which has no vars or views.
 
 - **Proved:** A plan holds just the pieces that were laid, each marked on the size of paver that the
   design asks for, with the larger figure as its length. Swapping Long and Wide gives the very same
-  plan, which is all that the order is made from (plan.stet). Each piece comes from exactly one paver, and each paver gives one piece or
-  two (batch.stet). "Pavers used" counts them all, in the pattern and the border, and the order's
-  lines add up to it (order.stet). The cutting list has every cut piece once, and splits no pair
-  (cutting.stet).
+  plan to order from (plan.stet). Each piece comes from exactly one paver, and each paver gives one
+  piece or two (batch.stet). "Pavers used" counts them all, in the pattern and the border, and the
+  order's lines add up to it (order.stet). The cutting list has every cut piece once, and splits no
+  pair (cutting.stet).
 - **Checked on every call:** A piece that ran off its paver would be a panic (piece.stet).
 - **Only tested:** That the pieces are laid at the size that they're marked, and fill the patio
   without overlapping. So is telling a whole paver from a cut one, and that the page draws and
-  prints just those pieces and figures.
+  prints just those pieces and figures, whichever way round the paver was entered.
 
 ### A shared paver leaves room for the saw
 
@@ -107,9 +97,15 @@ edge, and the words of a refusal, are only tested.
 - A cut is given by lengths along the paver's sides. Where those aren't enough, its picture has dots
   too, so that straight cuts from mark to mark are within 6 mm of the piece.
 - Border pavers stay whole while their joints fan out to 12 mm or less, and are tapered otherwise.
+- A border paver's outer side stays straight across a hollow, so it overhangs the edging's line.
+  That's 1.3 mm for the first kidney's soldiers, and 5.5 mm for its stretchers. It's under 30 mm
+  even for the longest paver on the tightest bend.
+- A border piece stays within 30 mm of the patio that the wall leaves. Only one that spans a hollow
+  behind the wall is measured from the whole curve.
 - An edge can't bend tighter than a 400 mm radius, come within 750 mm of itself, or be over 12 m
-  across, counting any part behind a wall. A point that's pulled too far stops short, and the page
-  says why.
+  across. A point that's pulled too far stops short, and the page says why.
+- Those limits apply behind a wall too. So a stock shape against a new wall can be only about 8 m
+  deep, and a size can be refused for a bend that's inside the house.
 - A typed entry that's out of range, or isn't a number, changes nothing, and the page says why.
 - There's one saved job. Every tab shares it, so the next customer's replaces it. Undo doesn't
   outlast a reload, and a browser that's killed can lose its last minute.
@@ -118,7 +114,7 @@ edge, and the words of a refusal, are only tested.
   reload says it again if the job still hasn't been changed.
 - Pegs are about 600 mm apart, or further on a large patio. Bends get more, so that a string from
   peg to peg is never over 35 mm from the edge.
-- Each run of edging has a spike every 300 mm, and one at both ends if it stops at a wall.
+- Each run of edging has a spike every 300 mm. Edging that stops at a wall has one at both ends.
 - Jointing sand fills all of the patio that the pieces don't cover. The sub-base allows for a full
   spread at each corner by a wall, so there it's a little generous.
 - A border of the pattern's colour comes out of the same packs.

@@ -101,3 +101,32 @@ test "soldiers aren't tapered until their joints would be too wide" {
   expect cut_count(Border(circle(3000), :soldier, block)) <= 2
   expect Border(circle(2300), :soldier, block).pieces.all(piece => not piece.is_whole())
 }
+
+// How far outside the curve any piece's side gets.
+fn overhang_of(design: Design) -> F64 {
+  curve = design.outline.curve()
+  var furthest = 0.0
+  for piece in Border(curve, design.course, design.paver()).pieces {
+    ring = piece.ring()
+    for i, corner in ring {
+      for tenth in 0..10 {
+        spot = corner.mix(around(ring, i + 1), F64(tenth) / 10.0)
+        furthest = max(furthest, distance_to(curve, spot))
+      }
+    }
+  }
+
+  furthest
+}
+
+test "across the kidney's hollow, soldiers overhang by 1.3 mm and stretchers by 5.5" {
+  kidney = Design { outline: Shape.kidney.outline() }
+  expect overhang_of(kidney).to_fixed(1) == "1.3"
+  expect overhang_of(Design { ..kidney, course: :stretcher }).to_fixed(1) == "5.5"
+}
+
+// A straight side of 300 mm would be 29.2 mm from a bend of 400 mm radius.
+test "on a drawn patio, no border paver overhangs by 30 mm" (choices: Choices) {
+  set_time_limit(4m)
+  expect overhang_of(choices.design()) < 30.0
+}
