@@ -18,6 +18,12 @@ test "slides and costs are put in plain words" {
     == ["2 pavers fewer", "as many pavers as now", "1 paver more"]
 }
 
+test "a first visit has 24 slivers, and is offered a shift to 6" {
+  tab = open_tab("/")
+  wait(1s)
+  expect figures(tab)[1..] == ["578", "222", "24"] and advice(tab).contains("from 24 slivers to 6.")
+}
+
 test "the shift does just what its offer said, and can be undone" {
   tab = open_tab("/")
   expect advice(tab) == "Trying the pattern in 180 positions…"

@@ -37,6 +37,21 @@ test "slivers are counted in the border as well as the field" {
   expect plan.slivers() == in_border + plan.field.pieces.count(piece => piece.thickness() < 30.0)
 }
 
+// None of these has a thin waist. Each row is a shape with no border, soldiers and stretchers.
+test "the stock shapes keep their pavers, cut pieces and slivers" {
+  counts = Shape.all.map(shape => Course.all.map(course => {
+    plan = Plan(Design { outline: shape.outline(), course })
+    (plan.paver_count(), plan.cut_count(), plan.slivers())
+  }))
+
+  expect counts == [
+    [(572, 111, 13), (578, 222, 24), (575, 162, 19)],
+    [(347, 79, 5), (351, 164, 14), (347, 124, 8)],
+    [(508, 104, 18), (510, 183, 20), (506, 141, 22)],
+    [(561, 118, 9), (567, 246, 14), (561, 187, 19)],
+  ]
+}
+
 // Only figures in this range can be entered either way round.
 type Either = Int where 150 <= it <= 200
 
