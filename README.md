@@ -17,11 +17,45 @@ tried in Chromium.
 2. Choose brick or herringbone, a border course, the paver's size and the pack's. A patio can run
    up against a house wall.
 3. Slivers are ringed in red. The page tries the pattern in 180 positions, and **Shift the
-   pattern** takes the best. You can also slide it by the knob in the middle.
+   pattern** takes the best. You can also slide it by the knob in the middle. **Cut back** cures
+   the slivers that are left, and small pieces too if you choose, by cutting back their neighbours.
 4. Click a cut piece to see the paver that it comes from, and the piece that shares it. The arrows
    under the garden step through them all.
 5. **Print** gives the laying plan: the order, pegs for setting out, the paver to lay first,
    numbered maps of the cut pieces, and a picture of each paver to be sawn.
+
+## Cutting back
+
+**Cut back** is Off on a first visit, and for jobs that were saved without it. A small piece is one
+in the pattern that's no sliver, but is under a quarter of a paver's area.
+
+- A cut-back takes a bad piece and one neighbour across a joint, both in the pattern. The
+  neighbour's place is split across its paver's length, or either way if it's square. Half of that
+  length, rounded down, joins the bad piece, then comes a joint, and the rest stays. That joint
+  moves by up to 3 mm, but only to avoid a step.
+- If nothing stays, or only a gap for sand, the new piece replaces both.
+- The new piece and the rest are each marked out on a paver, along or across the rows, where they
+  keep the greatest length of its own sides.
+- Slivers are cured first, and then small pieces. Of the ways to cure a piece, the one whose
+  smallest resulting piece has the most area is taken.
+- **Reading order settles the order and any tie:** the piece whose middle is highest on the plan
+  comes first, and then the one that's furthest left. In a tie, that's the new piece's middle.
+- The figures, the order, the bars and the laying plan all describe the plan after cutting back.
+- The best position has the fewest slivers, then the fewest small pieces if they're chosen, then the
+  fewest cut-backs, and then the least cutting once they're made. It's offered just if it beats the
+  present position on the first three, in that order, and the offer names the first that falls.
+
+These can't be cured, and stay as they were:
+
+- A piece of the border.
+- A piece that wouldn't fit on one paver with any neighbour's half, or would make a notch with it.
+  A strip as long as its paver is the usual case. A step that the moved joint can't take out is a
+  notch, however small, but a hollow in the patio's own edge isn't.
+- A piece whose every cure would leave a sliver. A small piece's cure mustn't leave a small piece
+  either, though a sliver's may.
+- A piece that has come out of a cut-back, or whose only useful neighbours have been taken by
+  others. So a different order might sometimes cure more.
+- A piece whose neighbour's half, or its rest, would be in two parts, as it can be at a hollow.
 
 ## The rules that it keeps
 
@@ -91,9 +125,11 @@ edge, and the words of a refusal, are only tested.
   laying plan, and for saved jobs too. Both fields stay as they were typed.
 - At most two pieces share a paver, and a border piece never shares with one from the pattern. The
   pairing is greedy and the shifts are a grid, so neither is sure to be the best possible.
-- In the garden, a cut border paver keeps its colour, and **Show cuts** puts a white dot on it. A
+- In the garden, a cut border paver keeps its colour, and **Show cuts** puts a white slash on it. A
   sliver is still red, and a piece that shares a paver is blue. The laying plan and the pictures of
   pavers have no chosen colours, so there a cut border paver is ochre.
+- A black bow tie lies across the joint between a cut-back's two pieces. On a piece that replaces
+  two, it's where their joint was. Only what can be dragged has a round white mark.
 - A cut is given by lengths along the paver's sides. Where those aren't enough, its picture has dots
   too, so that straight cuts from mark to mark are within 6 mm of the piece.
 - Border pavers stay whole while their joints fan out to 12 mm or less, and are tapered otherwise.
