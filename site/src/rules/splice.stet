@@ -1,0 +1,150 @@
+// The shape of a cut-back: a bad piece takes half of a neighbour's place, and the rest stays.
+//
+// It's worked out from a corner of the neighbour's paver, with x along a long side. Every piece of
+// the pattern is square to that frame, so its marks are whole millimetres there too.
+import ./clip { Edge }
+import ./geometry { Bounds, Point, Pose, Ring, around, distance, point }
+import ./piece { Format, Piece, joint }
+
+// The split may move this many millimetres to line up with the bad piece's side.
+const leeway = 3.0
+
+// `seam` is the middle of the joint between the two pieces, with its x axis across that joint. If
+// nothing stays, it's in the joint that the new piece has closed.
+pub data Splice { joined: Piece, rest: Piece?, seam: Pose }
+
+pub fn Splice.pieces(self) -> List<Piece> {
+  if @rest is some(rest) { [@joined, rest] } else { [@joined] }
+}
+
+// Each way to join a piece to half of another, so that it has no notch and fits on a paver. There's
+// none unless they face each other across a joint.
+pub fn splices(bad: Piece, neighbour: Piece) -> List<Splice> {
+  // A square paver has four long sides, and so it's split either way.
+  sides_of(neighbour.format.face())
+    .filter(side => side.length == F64(neighbour.format.length))
+    .filter_map(side => splice(bad, neighbour, neighbour.pose.carry(side.frame)))
+}
+
+// The half that's taken is the one at the frame's origin.
+fn splice(bad: Piece, neighbour: Piece, frame: Pose) -> Splice? {
+  format = neighbour.format
+  place = seen_from(frame, bad.pose, format.face())
+  shape = corners_of(seen_from(frame, bad.pose, bad.marks.map(mark => mark.point())))
+  stone = clip.edges_of(seen_from(frame, neighbour.pose, neighbour.marks.map(mark => mark.point())))
+
+  (middle, lined_up) = (F64(format.length / 2), Bounds.of(place).right)
+  var splits: List<F64> = [middle]
+  if 0.0 < (lined_up - middle).abs() <= leeway { splits.push(lined_up) }
+  for split in splits {
+    [half] = parts_between(stone, -1.0, split) else continue
+    half_place = Bounds { left: 0, top: 0, right: split, bottom: F64(format.width) }.corners()
+    (ring, closed) = join(half, half_place, shape, place) else continue
+    joined = try mark_out(format, frame, ring)
+
+    // A part that's too thin for a piece is left to the sand.
+    rests = parts_between(stone, split + F64(joint), F64(format.length + 1))
+      .filter_map(part => mark_out(format, frame, part))
+    if rests.size > 1 { return none }
+    seam = if rests.is_empty() { closed } else { seam_at(split, half) }
+    return Splice { joined, rest: rests.first(), seam: frame.carry(seam) }
+  }
+
+  none
+}
+
+// A row of bricks can be half a millimetre off the next one's marks, and that's rounded down.
+fn seen_from(frame: Pose, pose: Pose, shape: [Point]) -> Ring {
+  shape.map(corner => frame.to_inner(pose.to_outer(corner)).map(x => (x + 0.25).floor()))
+}
+
+fn parts_between(stone: [Edge], left: F64, right: F64) -> List<Ring> {
+  clip.parts_in(Bounds { left, top: -1, right, bottom: F64(piece.longest_paver + 1) }, stone)
+    .map(part => corners_of(part.map(corner => corner.map(F64.round))))
+    .filter(part => not part.is_empty())
+}
+
+fn seam_at(split: F64, half: [Point]) -> Pose {
+  middle = Bounds.of(half.filter(corner => corner.x == split)).middle()
+  Pose { origin: point(split + F64(joint) / 2.0, middle.y), along: point(1, 0) }
+}
+
+// Runs two shapes together across the joint between them, and gives that joint's middle too. It's
+// none if they don't meet there, or if they'd make a notch. They do where one goes on along the
+// joint past a corner of the other's place. Where the patio's edge ends it instead, the new piece
+// just follows that edge across the joint.
+fn join(half: [Point], half_place: [Point], bad: [Point], bad_place: [Point]) -> (Ring, Pose)? {
+  for i, side in sides_of(half) {
+    for j in 0..bad.size {
+      // The two rings go opposite ways along the joint.
+      (first, last) = (around(bad, j + 1), bad[j])
+      (from, to) = (side.frame.to_inner(first), side.frame.to_inner(last))
+      (start, end) = (max(from.x, 0.0), min(to.x, side.length))
+      if from.y != -F64(joint) or to.y != -F64(joint) or start >= end { continue }
+
+      is_notched = from.x > 0.0 and bad_place.has(first)
+        or from.x < 0.0 and half_place.has(half[i])
+        or to.x < side.length and bad_place.has(last)
+        or to.x > side.length and half_place.has(around(half, i + 1))
+      if is_notched { return none }
+
+      middle = Pose { origin: point(start + end, -F64(joint)) / 2.0, along: point(0, 1) }
+      ring = corners_of(half[..=i] + bad[j + 1..] + bad[..=j] + half[i + 1..])
+      return (ring, side.frame.carry(middle))
+    }
+  }
+
+  none
+}
+
+// Puts a shape in whichever corner of a paver keeps the most of the paver's own sides. It's none if
+// the shape won't fit either way round, or is too thin to need a piece.
+fn mark_out(format: Format, frame: Pose, shape: [Point]) -> Piece? {
+  box = sides_of(Bounds.of(shape).corners())
+  var poses = List<Pose>()
+  for i, side in box {
+    spare = F64(format.length) - side.length
+    if spare < 0.0 or around(box, i + 1).length > F64(format.width) { continue }
+    poses.extend([Pose { ..side.frame, origin: side.frame.to_outer(point(-spare, 0)) }, side.frame])
+  }
+
+  pose = try poses.max_by(it => kept_length(format, shape.map(corner => it.to_inner(corner))))
+  Piece.cut(format, frame.carry(pose), shape.map(corner => pose.to_inner(corner)))
+}
+
+fn kept_length(format: Format, shape: [Point]) -> F64 {
+  var kept = 0.0
+  for i, from in shape {
+    to = around(shape, i + 1)
+    is_on_end = from.x == to.x and (to.x == 0.0 or to.x == F64(format.length))
+    is_on_side = from.y == to.y and (to.y == 0.0 or to.y == F64(format.width))
+    if is_on_end or is_on_side { kept += distance(from, to) }
+  }
+
+  kept
+}
+
+// In a side's frame, x runs along it from its start, and y runs into its shape.
+data Side { frame: Pose, length: F64 }
+
+fn sides_of(ring: [Point]) -> List<Side> {
+  List.filled_by(ring.size, i => {
+    way = around(ring, i + 1) - ring[i]
+    Side { frame: Pose { origin: ring[i], along: way / way.length() }, length: way.length() }
+  })
+}
+
+// A ring without the points that it goes straight through, or that end a tail with no width.
+fn corners_of(ring: [Point]) -> Ring {
+  var corners: Ring = ring
+  while needless_point(corners) is some(position) { _ = corners.remove(position) }
+  corners
+}
+
+fn needless_point(ring: [Point]) -> Size? {
+  for i, here in ring {
+    if (here - around(ring, i - 1)).cross(around(ring, i + 1) - here) == 0.0 { return i }
+  }
+
+  none
+}
