@@ -81,6 +81,11 @@ pub fn Piece.is_sliver(self, limit: Int) -> Bool {
   @is_thinner_than(limit) or @waist() is some(width) and width < limit
 }
 
+// A small piece is no sliver, but is under a quarter of its paver.
+pub fn Piece.is_small(self, limit: Int) -> Bool {
+  4.0 * @area() < F64(@format.length * @format.width) and not @is_sliver(limit)
+}
+
 // The width of the piece's narrowest waist, in whole millimetres, if it has one.
 pub fn Piece.waist(self) -> Int? {
   // Most pieces are whole, and measuring them would slow every redraw.
