@@ -1,6 +1,7 @@
 // All the choices that decide where the pieces go, and how they're cut.
 import json { Json }
 import ./border { Course }
+import ./cut_back { Cure }
 import ./outline { Coordinate, Outline }
 import ./pattern { Bond, Pattern, Shift }
 import ./piece { Format }
@@ -22,6 +23,7 @@ pub data Design {
   course: Course = :soldier,
   kerf: Kerf = 3,
   sliver_limit: SliverLimit = 30,
+  cut_back: Cure = :off,
 }
 
 pub Design is Json

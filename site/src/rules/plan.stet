@@ -1,6 +1,7 @@
 // Turns a design into pieces, and the pavers that they come from.
 import ./batch { Batch }
 import ./border { Border }
+import ./cut_back { CutBack, Layout }
 import ./design { Design, SliverLimit }
 import ./field { Field }
 import ./geometry { Bounds, Ring }
@@ -23,18 +24,24 @@ pub fn Ground.new(design: Design) -> Ground {
   }
 }
 
-// The field and the border are separate batches, since they may be of different colours.
+// The field and the border are separate batches, since they may be of different colours. The
+// cut-backs' positions are in the field's.
 pub type Plan {
   pub readonly patio: List<Ring>,
   pub readonly edging: List<Run>,
   pub readonly field: Batch,
   pub readonly border: Batch,
+  pub readonly cut_backs: List<CutBack>,
   pub readonly sliver_limit: SliverLimit,
 }
 
 pub fn Plan.new(design: Design) -> Plan {
-  // The batches hold just the pieces that were laid.
-  claim identical(result.field.pieces, Ground(design).field.pieces(design.pattern()))
+  // The batches hold just the pieces that were laid, and only the field's are cut back.
+  spec laid = Ground(design).field.pieces(design.pattern())
+  spec cured = Layout(laid, design.cut_back, design.sliver_limit)
+  claim identical(result.field.pieces, cured.pieces)
+  claim identical(result.cut_backs, cured.cut_backs)
+  claim if design.cut_back == :off { identical(result.field.pieces, laid) }
   claim identical(result.border.pieces, Ground(design).border)
 
   // They're marked on the size of paver that's ordered, whose length is the larger figure.
@@ -47,10 +54,12 @@ pub fn Plan.new(design: Design) -> Plan {
   claim result.sliver_limit == design.sliver_limit
 
   ground = Ground(design)
+  layout = Layout(ground.field.pieces(design.pattern()), design.cut_back, design.sliver_limit)
   Plan {
     edging: ground.patio.flat_map(ring => wall.open_runs(ring, design.wall)),
-    field: Batch(ground.field.pieces(design.pattern()), design.kerf),
+    field: Batch(layout.pieces, design.kerf),
     border: Batch(ground.border, design.kerf),
+    cut_backs: layout.cut_backs,
     patio: ground.patio,
     sliver_limit: design.sliver_limit,
   }
@@ -79,6 +88,13 @@ pub fn Plan.slivers(self) -> Int {
 
   count_slivers(@field.pieces, @sliver_limit) + count_slivers(@border.pieces, @sliver_limit)
 }
+
+pub fn count_small(pieces: [Piece], limit: SliverLimit) -> Size {
+  pieces.count(piece => piece.is_small(limit))
+}
+
+// The border's pieces are never counted as small.
+pub fn Plan.small_pieces(self) -> Int { count_small(@field.pieces, @sliver_limit) }
 
 pub fn Plan.cut_count(self) -> Int {
   claim result == @piece_count() - (@field.pieces + @border.pieces).count(piece => piece.is_whole())
