@@ -2,6 +2,7 @@
 import icons { Icon }
 import ./rules/design { Design }
 import ./rules/geometry { Point }
+import ./rules/score { Score }
 import ./rules/suggestion { Suggestion }
 import ./rules/survey { Survey, position_count }
 import ./session
@@ -65,6 +66,17 @@ fn describe(slide: Point) -> Text {
     .join(" and ")
 }
 
+// Names the first figure that falls, as in "14 cut-backs to 6".
+fn describe_gain(before: Score, after: Score) -> Text {
+  if after.slivers < before.slivers {
+    "{before.slivers.with_noun("sliver", "slivers")} to {after.slivers}"
+  } else if after.small_pieces < before.small_pieces {
+    "{before.small_pieces.with_noun("small piece", "small pieces")} to {after.small_pieces}"
+  } else {
+    "{before.cut_backs.with_noun("cut-back", "cut-backs")} to {after.cut_backs}"
+  }
+}
+
 fn describe_cost(extra_pavers: Int) -> Text {
   if extra_pavers == 0 { return "as many pavers as now" }
   "{extra_pavers.abs().with_noun("paver", "pavers")} {if extra_pavers > 0 { "more" } else { "fewer" }}"
@@ -79,9 +91,7 @@ pub view Advice() {
     <p role="status" aria-busy={not @is_settled}>
       if @offer is some(suggestion) {
         "Slide the pattern {describe(suggestion.slide())} to go from "
-        <strong>
-          "{suggestion.slivers_before.with_noun("sliver", "slivers")} to {suggestion.slivers_after}"
-        </strong>
+        <strong>{describe_gain(suggestion.before, suggestion.after)}</strong>
         ". That uses {describe_cost(suggestion.extra_pavers)}."
       } else if @slivers == 0 {
         "There are no slivers on this plan."

@@ -1,6 +1,8 @@
 import test_tabs { BrowserTab, css, open_tab, wait }
-import ./helpers { circle, enter, figures, open_design, saved_design }
+import ./helpers { circle, enter, figures, kidney, open_design, saved_design }
 import ./rules/geometry { heading, point }
+import ./rules/pattern { Shift }
+import ./rules/shapes { Shape }
 
 with test_tabs
 
@@ -63,7 +65,7 @@ test "the bars account for every position, and mark where the pattern is now" {
   wait(1s)
   var survey = Survey(circle())
   while not survey.is_finished() { survey.try_next() }
-  counts = survey.trials.map(trial => trial.slivers).sorted()
+  counts = survey.trials.map(trial => trial.score.slivers).sorted()
   (fewest, most, now) = (counts[0], counts[179], figure(tab, 3))
   expect tab.texts(css(".histogram figcaption span")) == ["{fewest}", "{most}"]
   expect tab.count(css(".bars div")) == most - fewest + 1
@@ -101,4 +103,34 @@ test "the arrow keys go along the bars, and whatever has a tip can take the focu
     expect tab.is_focused(css(".bars div:nth-of-type({bar})"))
     tab.press("right")
   }
+}
+
+test "an offer names the first figure that falls, though a later one may rise" {
+  before = Score { slivers: 1, small_pieces: 7, cut_backs: 14 }
+  expect describe_gain(before, Score { slivers: 0, small_pieces: 9, cut_backs: 2 })
+    == "1 sliver to 0"
+  expect describe_gain(before, Score { ..before, small_pieces: 3, cut_backs: 20 })
+    == "7 small pieces to 3"
+  expect describe_gain(before, Score { ..before, cut_backs: 6 }) == "14 cut-backs to 6"
+}
+
+test "the bars and the offer count the slivers that are left after cutting back" {
+  tab = open_design(Design { ..kidney(), cut_back: :slivers })
+  wait(1s)
+  expect advice(tab).contains("to go from 2 slivers to 0.")
+  expect tab.attribute(css(".is-now"), "data-tip")?.ends_with(" with 2 slivers") == true
+  expect tab.texts(css(".histogram figcaption span"))[0] == "0"
+  tab.click("Shift the pattern")
+  wait(1s)
+  expect saved_design(tab).shift == Shift { along: 1, across: -53 }
+  expect advice(tab) == "There are no slivers on this plan."
+    and tab.is_disabled("Shift the pattern")
+}
+
+test "a plan with no slivers is still offered fewer cut-backs" {
+  tab = open_design(Design { outline: Shape.peanut.outline(), cut_back: :slivers })
+  wait(1s)
+  expect figure(tab, 3) == 0
+  expect advice(tab)
+    .starts_with("Slide the pattern 38 mm right and 48 mm down to go from 14 cut-backs to 6.")
 }

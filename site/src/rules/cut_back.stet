@@ -28,7 +28,7 @@ pub data CutBack { joined: Size, rest: Size?, seam: Pose }
 pub data Layout { pieces: List<Piece>, cut_backs: List<CutBack> }
 
 // A cut-back's pieces take the bad piece's place in the list, so they're numbered together.
-pub fn Layout.new(laid: [Piece], cure: Cure, limit: Int) -> Layout {
+pub fn Layout.new(take laid: List<Piece>, cure: Cure, limit: Int) -> Layout {
   if cure == :off { return Layout { pieces: laid, cut_backs: [] } }
 
   var pieces = List<Piece>(), cut_backs = List<CutBack>()

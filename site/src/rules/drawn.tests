@@ -1,6 +1,7 @@
 // Patios as a clerk might draw them, and plain ways to measure them, for tests to share.
 import random
 import ./border { Course }
+import ./cut_back { Cure }
 import ./design { Angle, Design }
 import ./geometry { Point, around, distance, point }
 import ./outline { Outline }
@@ -23,6 +24,7 @@ pub data Choices {
   kerf: Kerf,
   size: (Side, Side)? = none,
   added_points: PointCount = 0,
+  cut_back: Cure = :off,
 }
 
 // Pulls the handles about at random, which takes the curve close to the limits of what's allowed.
@@ -50,6 +52,7 @@ pub fn Choices.design(self) -> Design {
     course: @course,
     wall: @wall.map(level => level),
     kerf: @kerf,
+    cut_back: @cut_back,
   }
 
   if @size is some((width, depth)) {

@@ -2,7 +2,7 @@
 import ./clip { Edge }
 import ./geometry { Bounds, Point, Pose, Ring, heading, point }
 import ./pattern { Pattern, Slot }
-import ./piece { Piece, all_from }
+import ./piece { Piece, all_from, joint }
 
 // The region to fill, turned so that the pattern's rows are level.
 pub type Field { frame: Pose, rings: List<Ring>, edges: List<Edge> }
@@ -21,18 +21,43 @@ pub fn Field.pieces(self, pattern: Pattern) -> List<Piece> {
   crossed = @crossed_slots(pattern)
   var pieces = @clip_slots(pattern, crossed)
   for slot in pattern.slots_in(Bounds.of(@rings.flat_map(ring => ring))) {
-    middle = pattern.window(slot).middle()
-    if not crossed.has(slot) and @rings.any(ring => geometry.encloses(ring, middle)) {
-      pieces.push(Piece.whole(pattern.format, @frame.carry(pattern.pose(slot))))
-    }
+    if not crossed.has(slot) and @whole_in(pattern, slot) is some(piece) { pieces.push(piece) }
   }
 
   pieces
 }
 
-// Just the pieces at the field's edge, which is much quicker.
-pub fn Field.edge_pieces(self, pattern: Pattern) -> List<Piece> {
-  @clip_slots(pattern, @crossed_slots(pattern))
+// Just the pieces at the field's edge, which is much quicker. With them come the other pavers that
+// are a joint away from any that needs its neighbours.
+pub fn Field.edge_pieces(
+  self,
+  pattern: Pattern,
+  needs_neighbours: fn(Piece) -> Bool,
+) -> (List<Piece>, List<Piece>) {
+  crossed = @crossed_slots(pattern)
+  pieces = @clip_slots(pattern, crossed)
+  var beside = Set<Slot>()
+  for piece in pieces {
+    if not needs_neighbours(piece) { continue }
+    reach = Bounds.of(piece.ring().map(corner => @frame.to_inner(corner))).grown(F64(joint + 1))
+    for slot in pattern.slots_in(reach) {
+      if not crossed.has(slot) { _ = beside.add(slot) }
+    }
+  }
+
+  var neighbours = List<Piece>()
+  for slot in beside {
+    if @whole_in(pattern, slot) is some(piece) { neighbours.push(piece) }
+  }
+
+  (pieces, neighbours)
+}
+
+// A slot that the edge doesn't run through has a whole paver, or else it's outside the field.
+fn Field.whole_in(self, pattern: Pattern, slot: Slot) -> Piece? {
+  middle = pattern.window(slot).middle()
+  if not @rings.any(ring => geometry.encloses(ring, middle)) { return none }
+  Piece.whole(pattern.format, @frame.carry(pattern.pose(slot)))
 }
 
 // The slots that the field's edge runs through, each with the edges that do.

@@ -1,11 +1,12 @@
 // Turns a design into pieces, and the pavers that they come from.
 import ./batch { Batch }
 import ./border { Border }
-import ./cut_back { CutBack, Layout }
+import ./cut_back { Cure, CutBack, Layout }
 import ./design { Design, SliverLimit }
 import ./field { Field }
 import ./geometry { Bounds, Ring }
 import ./piece { Format, Piece, all_from, joint }
+import ./score { Score }
 import ./wall { Run }
 
 // The part of laying a design that doesn't depend on where its pattern has been slid to.
@@ -31,6 +32,7 @@ pub type Plan {
   pub readonly edging: List<Run>,
   pub readonly field: Batch,
   pub readonly border: Batch,
+  pub readonly cure: Cure,
   pub readonly cut_backs: List<CutBack>,
   pub readonly sliver_limit: SliverLimit,
 }
@@ -51,7 +53,7 @@ pub fn Plan.new(design: Design) -> Plan {
   }
 
   claim result.field.kerf == design.kerf and result.border.kerf == design.kerf
-  claim result.sliver_limit == design.sliver_limit
+  claim result.sliver_limit == design.sliver_limit and result.cure == design.cut_back
 
   ground = Ground(design)
   layout = Layout(ground.field.pieces(design.pattern()), design.cut_back, design.sliver_limit)
@@ -59,6 +61,7 @@ pub fn Plan.new(design: Design) -> Plan {
     edging: ground.patio.flat_map(ring => wall.open_runs(ring, design.wall)),
     field: Batch(layout.pieces, design.kerf),
     border: Batch(ground.border, design.kerf),
+    cure: design.cut_back,
     cut_backs: layout.cut_backs,
     patio: ground.patio,
     sliver_limit: design.sliver_limit,
@@ -95,6 +98,11 @@ pub fn count_small(pieces: [Piece], limit: SliverLimit) -> Size {
 
 // The border's pieces are never counted as small.
 pub fn Plan.small_pieces(self) -> Int { count_small(@field.pieces, @sliver_limit) }
+
+pub fn Plan.score(self) -> Score {
+  small_pieces = if @cure == :small_pieces { @small_pieces() } else { 0 }
+  Score { slivers: @slivers(), small_pieces, cut_backs: @cut_backs.size }
+}
 
 pub fn Plan.cut_count(self) -> Int {
   claim result == @piece_count() - (@field.pieces + @border.pieces).count(piece => piece.is_whole())

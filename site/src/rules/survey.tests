@@ -1,3 +1,4 @@
+import ./cut_back { Cure }
 import ./drawn { Choices }
 import ./geometry { point }
 import ./pattern { Bond }
@@ -21,7 +22,7 @@ test "a survey counts the slivers that each position's full plan has" {
   expect survey.trials.size == 180 and survey.tally().sum() == 180
   expect Set.of(survey.trials.map(trial => trial.shift)).size == 180
   for trial in survey.trials {
-    expect trial.slivers == Plan(Design { ..design, shift: trial.shift }).slivers()
+    expect trial.score.slivers == Plan(Design { ..design, shift: trial.shift }).slivers()
   }
 }
 
@@ -29,10 +30,10 @@ test "the suggestion is the best position, and after it there's nothing to sugge
   for bond in Bond.all {
     var design = Design { outline: Shape.kidney.outline(), bond, shift: Shift { along: 900 } }
     offer = suggest(design) else panic("nothing was suggested")
-    expect offer.slivers_after == finished(design).tally().find_where(count => count > 0)
+    expect offer.after.slivers == finished(design).tally().find_where(count => count > 0)
     expect offer.slide().length() < 170.0
     offer.apply(edit design)
-    expect Plan(design).slivers() == offer.slivers_after
+    expect Plan(design).slivers() == offer.after.slivers
     expect suggest(design) is none
   }
 }
@@ -40,7 +41,7 @@ test "the suggestion is the best position, and after it there's nothing to sugge
 test "a row of slivers along a wall is slid away" {
   design = Design { outline: Shape.circle.outline(), wall: 1520, bond: :brick, angle: 0 }
   offer = suggest(design) else panic("nothing was suggested")
-  expect offer.slivers_before - offer.slivers_after >= 12
+  expect offer.before.slivers - offer.after.slivers >= 12
 }
 
 test "a suggestion for an earlier design does nothing" {
@@ -59,7 +60,7 @@ test "a survey outlasts a shift, and no other change" {
 
 test "a slide is described as it looks on the plan, whichever way the rows run" {
   design = Design { outline: Shape.circle.outline(), wall: 1520, bond: :brick, angle: 180 }
-  worst = finished(design).trials.max_by(trial => trial.slivers) else panic("no trials")
+  worst = finished(design).trials.max_by(trial => trial.score.slivers) else panic("no trials")
   shift = Shift { along: worst.shift.along + 10, across: worst.shift.across + 40 }
   offer = Suggestion.of(Design { ..design, shift: worst.shift }, shift)
   expect offer?.slide().map(F64.round) == point(-10, -40)
@@ -71,13 +72,43 @@ test "on a drawn patio, a survey's counts are those of the full plans" (choices:
   var survey = Survey(design)
   for _ in 0..3 { survey.try_next() }
   for trial in survey.trials {
-    expect trial.slivers == Plan(Design { ..design, shift: trial.shift }).slivers()
+    plan = Plan(Design { ..design, shift: trial.shift })
+    expect trial.score.slivers == plan.slivers() and trial.score == plan.score()
   }
 }
 
 test "a shift that leaves as many slivers, or more, isn't offered" {
   design = Design { outline: Shape.circle.outline() }
-  worst = finished(design).trials.max_by(trial => trial.slivers) else panic("no trials")
-  expect worst.slivers > Plan(design).slivers()
+  worst = finished(design).trials.max_by(trial => trial.score.slivers) else panic("no trials")
+  expect worst.score.slivers > Plan(design).slivers()
   expect Suggestion.of(design, worst.shift) is none and Suggestion.of(design, design.shift) is none
+}
+
+test "with cut-backs, the best position is that of the full plans, and nothing beats it" {
+  set_time_limit(2m)
+  cut_back = each(Cure.slivers, Cure.small_pieces)
+  var design = Design { outline: Shape.circle.outline(), wall: 1500, cut_back }
+  figures = finished(design).trials.map(trial => {
+    plan = Plan(Design { ..design, shift: trial.shift })
+    expect trial.score == plan.score()
+    small = if cut_back == :slivers { 0 } else { plan.small_pieces() }
+    (plan.slivers(), small, plan.cut_backs.size)
+  })
+
+  offer = suggest(design) else panic("nothing was suggested")
+  expect figures.min() == (offer.after.slivers, offer.after.small_pieces, offer.after.cut_backs)
+  offer.apply(edit design)
+  expect suggest(design) is none
+}
+
+test "a shift that saves cut-backs or small pieces isn't offered if it leaves more slivers" {
+  shift = Shift { along: 1, across: -53 }
+  design = Design { outline: Shape.kidney.outline(), shift, cut_back: :small_pieces }
+  now = Plan(design).score()
+  tempting = finished(design).trials.filter(trial => {
+    trial.score.slivers > now.slivers and trial.score.small_pieces < now.small_pieces
+  })
+
+  expect not tempting.is_empty()
+  expect tempting.all(trial => Suggestion.of(design, trial.shift) is none)
 }
