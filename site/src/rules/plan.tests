@@ -142,6 +142,22 @@ test "no two pieces overlap, and none strays from the patio" (choices: Choices) 
   expect_a_tidy_fit(choices.design())
 }
 
+test "a cut-back between two rows of bricks doesn't push a piece past the edge" {
+  format = Format { length: 296, width: 92 }
+  pattern = Pattern { bond: :brick, format, shift: Shift { along: 15 } }
+  choices = Choices {
+    shape: :pebble,
+    seed: 5,
+    pattern,
+    angle: 0,
+    course: :bare,
+    wall: none,
+    kerf: 1,
+  }
+
+  expect_a_tidy_fit(Design { ..choices.design(), cut_back: :small_pieces })
+}
+
 test "a hollow that only just cuts through a paver leaves two pieces" {
   format = Format { length: 211, width: 51 }
   pattern = Pattern { bond: :herringbone, format, shift: Shift { across: 9 } }

@@ -53,9 +53,14 @@ fn splice(bad: Piece, neighbour: Piece, frame: Pose) -> Splice? {
   none
 }
 
-// A row of bricks can be half a millimetre off the next one's marks, and that's rounded down.
+// A row of bricks can be half a millimetre off the next one's marks. Such a shape is rounded
+// inward, so that it takes nothing from a joint and doesn't grow past the patio's edge.
 fn seen_from(frame: Pose, pose: Pose, shape: [Point]) -> Ring {
-  shape.map(corner => frame.to_inner(pose.to_outer(corner)).map(x => (x + 0.25).floor()))
+  seen = shape.map(it => frame.to_inner(pose.to_outer(it)).map(x => (2.0 * x).round() / 2.0))
+  List.filled_by(seen.size, i => {
+    inward = (around(seen, i + 1) - around(seen, i - 1)).perpendicular()
+    (seen[i] + inward.map(x => if x > 0.0 { 0.5 } else { 0.0 })).map(F64.floor)
+  })
 }
 
 fn parts_between(stone: [Edge], left: F64, right: F64) -> List<Ring> {
