@@ -12,6 +12,9 @@ pub fn kidney() -> Design { Design { outline: Shape.kidney.outline() } }
 // A circle that's 3 m across, whose top left bound is the garden's origin.
 pub fn circle() -> Design { Design { outline: Shape.circle.outline() } }
 
+// The circle with a wall through its middle.
+pub fn half_circle() -> Design { Design { ..circle(), wall: 1500 } }
+
 pub fn open_design(design: Design, supplies: Supplies = Supplies {}) -> BrowserTab {
   tab = open_tab("/")
   tab.store(:local, "job", json.encode(Job { design, supplies }))

@@ -2,6 +2,7 @@
 import ./entries { SizeField, WholeField }
 import ./grips
 import ./rules/border { Course }
+import ./rules/cut_back { Cure }
 import ./rules/design { Angle }
 import ./rules/geometry { Bounds }
 import ./rules/order { Colour }
@@ -19,6 +20,7 @@ pub view Settings() {
     <ShapeSettings/>
     <PatternSettings/>
     <BorderSettings/>
+    <CutBackSettings/>
     <PaverSettings/>
     <AllowanceSettings/>
   </aside>
@@ -136,6 +138,22 @@ view BorderSettings() {
         on.choose={session.change(job => job.supplies.border_colour = value)}
       />
     }
+  </fieldset>
+}
+
+view CutBackSettings() {
+  <fieldset>
+    <legend>"Cut back"</legend>
+    <div class="segmented cures">
+      for cure in Cure.all {
+        <button
+          aria-pressed={session.design.cut_back == cure}
+          on.click={session.change(job => job.design.cut_back = cure)}
+        >
+          {cure.label}
+        </button>
+      }
+    </div>
   </fieldset>
 }
 

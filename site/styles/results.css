@@ -19,7 +19,7 @@
 }
 
 .has-slivers dd { color: light-dark(#c81420, #ff7b80) }
-.saving { margin: 0.2rem 0 0; color: var(--muted-foreground); font-size: 0.9em }
+.saving, .cured { margin: 0.2rem 0 0; color: var(--muted-foreground); font-size: 0.9em }
 
 .advice { display: grid; gap: 0.5rem }
 .advice h2, .advice p { margin: 0 }

@@ -15,6 +15,7 @@
   width: auto;
 }
 
+.settings .cures { grid-auto-columns: auto }
 .tiles, .fields { gap: 0.4rem }
 
 .tiles button {
