@@ -123,15 +123,18 @@ fn modelled_area(bad: Piece, neighbour: Piece, frame: Pose, region: [Ring]) -> F
     room = Bounds.of(half.corners() + place.corners())
 
     // A corner that's inside the rectangle round both places is a step, unless it's off the patio.
+    // Within a joint of the edge, it may be either.
     steps = (half.corners() + place.corners()).filter(corner => room.surrounds(corner))
-    if steps.any(step => rings.any(ring => distance_to_edge(ring, step) < 2.0)) { return none }
+    if steps.any(step => rings.any(ring => distance_to_edge(ring, step) < 4.0)) { return none }
     if steps.any(step => rings.any(ring => encloses(ring, step))) { continue }
 
     ([own], [taken]) = (patio_in(place, rings), patio_in(half, rings)) else return none
     is_neighbours = encloses(neighbour.ring(), frame.to_outer(centroid(taken)))
     if not is_neighbours or not faces(taken, own) { return none }
 
-    size = Bounds.of(own + taken).grown(0.75)
+    // An edge that's almost along the split crosses it somewhere else once it's been marked out.
+    marked = patio_in(half, [neighbour.ring().map(corner => frame.to_inner(corner))])
+    size = Bounds.of(own + taken + marked.flat_map(part => part)).grown(0.75)
     (across, down) = (min(size.width(), room.width()), min(size.height(), room.height()))
     if max(across, down) > length or min(across, down) > width { return none }
     between = Bounds.of([

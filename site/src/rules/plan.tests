@@ -158,6 +158,29 @@ test "a cut-back between two rows of bricks doesn't push a piece past the edge" 
   expect_a_tidy_fit(Design { ..choices.design(), cut_back: :small_pieces })
 }
 
+test "the sharp tip of a brick that's cured keeps clear of the wall, and stays on the patio" {
+  (seed, along, across, angle, course, wall, added_points) = each(
+    (1389, 106, 32, 45, Course.stretcher, 2430, 4),
+    (1650, 356, 550, 90, Course.bare, 2753, 7),
+    (3984, 508, 210, 135, Course.stretcher, 437, 3),
+  )
+
+  format = Format { length: 200, width: 100 }
+  pattern = Pattern { bond: :brick, format, shift: Shift { along, across } }
+  choices = Choices {
+    shape: :kidney,
+    seed: u32(seed),
+    pattern,
+    angle,
+    course,
+    wall,
+    kerf: 3,
+    added_points,
+  }
+
+  expect_a_tidy_fit(Design { ..choices.design(), cut_back: :small_pieces })
+}
+
 test "a hollow that only just cuts through a paver leaves two pieces" {
   format = Format { length: 211, width: 51 }
   pattern = Pattern { bond: :herringbone, format, shift: Shift { across: 9 } }

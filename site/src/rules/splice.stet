@@ -37,12 +37,14 @@ fn splice(bad: Piece, neighbour: Piece, frame: Pose) -> Splice? {
   var splits: List<F64> = [middle]
   if 0.0 < (lined_up - middle).abs() <= leeway { splits.push(lined_up) }
   for split in splits {
-    [half] = parts_between(stone, -1.0, split) else continue
+    // A part that's too thin for a piece is left to the sand, on either side of the split.
+    var parts = parts_between(stone, -1.0, split).sorted_by(part => geometry.area(part))
+    half = parts.pop() else continue
+    if parts.any(part => mark_out(format, frame, part) is not none) { continue }
     half_place = Bounds { left: 0, top: 0, right: split, bottom: F64(format.width) }.corners()
     (ring, closed) = join(half, half_place, shape, place) else continue
     joined = try mark_out(format, frame, ring)
 
-    // A part that's too thin for a piece is left to the sand.
     rests = parts_between(stone, split + F64(joint), F64(format.length + 1))
       .filter_map(part => mark_out(format, frame, part))
     if rests.size > 1 { return none }
@@ -58,15 +60,41 @@ fn splice(bad: Piece, neighbour: Piece, frame: Pose) -> Splice? {
 fn seen_from(frame: Pose, pose: Pose, shape: [Point]) -> Ring {
   seen = shape.map(it => frame.to_inner(pose.to_outer(it)).map(x => (2.0 * x).round() / 2.0))
   List.filled_by(seen.size, i => {
-    inward = (around(seen, i + 1) - around(seen, i - 1)).perpendicular()
-    (seen[i] + inward.map(x => if x > 0.0 { 0.5 } else { 0.0 })).map(F64.floor)
+    rounded_inward(seen[i], around(seen, i - 1) - seen[i], around(seen, i + 1) - seen[i])
   })
 }
 
+// `back` and `ahead` are the corner's two sides.
+fn rounded_inward(corner: Point, back: Point, ahead: Point) -> Point {
+  row = (corner - corner.map(F64.floor)) * 2.0
+  is_tip = row.cross(back) * row.cross(ahead) > 0.0 and ahead.cross(back) > 0.0
+  if not is_tip {
+    return rounded_toward(corner, (ahead - back).perpendicular())
+  }
+
+  // A tip has no room to move along the row, so it draws back to where it's a millimetre wide.
+  var sides = [back, ahead].map(side => side / row.cross(side).abs())
+  sides.sort_by(side => side.length())
+  across = sides[1] - sides[0]
+  deepest = min(row.cross(back).abs(), row.cross(ahead).abs())
+  rounded_toward(corner + sides[0] * min((1.0 / across.length()).ceil(), deepest), across)
+}
+
+fn rounded_toward(spot: Point, way: Point) -> Point {
+  (low, high) = (spot.map(F64.floor), spot.map(F64.ceil))
+  point(if way.x > 0.0 { high.x } else { low.x }, if way.y > 0.0 { high.y } else { low.y })
+}
+
+// Clipping moves each mark by a hair, which is taken out again. Where the split crosses the patio's
+// edge, the new corner is rounded inward, since that edge has been rounded once already.
 fn parts_between(stone: [Edge], left: F64, right: F64) -> List<Ring> {
-  clip.parts_in(Bounds { left, top: -1, right, bottom: F64(piece.longest_paver + 1) }, stone)
-    .map(part => corners_of(part.map(corner => corner.map(F64.round))))
-    .filter(part => not part.is_empty())
+  window = Bounds { left, top: -1, right, bottom: F64(piece.longest_paver + 1) }
+  parts = clip.parts_in(window, stone).map(part => List.filled_by(part.size, i => {
+    inward = (around(part, i + 1) - around(part, i - 1)).perpendicular()
+    rounded_toward(part[i].map(x => (8.0 * x).round() / 8.0), inward)
+  }))
+
+  parts.map(part => corners_of(part)).filter(part => not part.is_empty())
 }
 
 fn seam_at(split: F64, half: [Point]) -> Pose {

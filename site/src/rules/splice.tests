@@ -70,7 +70,14 @@ test "the split stays put if the bad piece stops short of its side" {
 
 test "a brick that's half a millimetre off leaves a full joint" {
   wedge = laid_at(-101.5, -103, [(200, 70), (200, 100), (110, 100)])
-  expect boxes(wedge) == [[[0, -33, 98, 100], [101, 0, 200, 100]]]
+  expect boxes(wedge) == [[[0, -32, 98, 100], [101, 0, 200, 100]]]
+}
+
+test "such a brick's sharp tip stays inside the piece that it was" {
+  neighbour = laid_at(0, 0, [(0, 0), (19, 0), (33, 37), (33, 100), (0, 100)])
+  wedge = laid_at(-101.5, -103, [(102, 55), (119, 100), (102, 100)])
+  expect boxes(wedge, neighbour) == [[[0, -45, 33, 100]]]
+  expect only_way(wedge, neighbour).joined.ring().has(point(1, -45))
 }
 
 test "a new piece that's too deep for its row lies across it, on the paver's own sides" {
@@ -109,6 +116,12 @@ test "a neighbour whose half or rest would be in two parts is left alone" {
   hollowed = laid_at(0, 0, [(0, 0), (200, 0), (90, 50), (200, 100), (0, 100)])
   expect boxes(laid_at(-203, 0, box(180, 0, 200, 100)), hollowed).is_empty()
   expect boxes(laid_at(203, 0, box(0, 0, 20, 100)), hollowed).is_empty()
+}
+
+test "a crumb that the split leaves on the half's side is left to the sand" {
+  neighbour = laid_at(0, 0, [(99, 0), (200, 0), (200, 100), (40, 100), (100, 1)])
+  expect boxes(laid_at(-100, 103, [(138, 0), (200, 0), (200, 40), (118, 40)]), neighbour)
+    == [[[18, 1, 100, 143], [103, 0, 200, 100]]]
 }
 
 test "the pieces are the same at any angle" (degrees: u8) {
