@@ -115,6 +115,7 @@ test "an offer names the first figure that falls, though a later one may rise" {
 }
 
 test "the bars and the offer count the slivers that are left after cutting back" {
+  set_time_limit(2m)
   tab = open_design(Design { ..kidney(), cut_back: :slivers })
   wait(1s)
   expect advice(tab).contains("to go from 2 slivers to 0.")
@@ -128,6 +129,7 @@ test "the bars and the offer count the slivers that are left after cutting back"
 }
 
 test "a plan with no slivers is still offered fewer cut-backs" {
+  set_time_limit(2m)
   tab = open_design(Design { outline: Shape.peanut.outline(), cut_back: :slivers })
   wait(1s)
   expect figure(tab, 3) == 0

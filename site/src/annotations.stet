@@ -1,5 +1,6 @@
 // What's drawn round the paving, in the garden and on the printed plan.
-import ./rules/geometry { Bounds, Point }
+import ./rules/geometry { Bounds, Point, Pose, point }
+import ./svg
 import ./words { metres }
 
 // It's white with a dark rim, so that one or the other stands out on any colour of paver.
@@ -7,7 +8,15 @@ pub view CutMark(middle: Point, size: F64) {
   <circle class="cut-mark" cx={middle.x} cy={middle.y} r={0.4 * size} stroke-width={0.2 * size}/>
 }
 
-pub view Key(marks_border: Bool = false) {
+// A black bow tie with a white rim. It's centred on the seam, and `size` long across it.
+pub view Tie(seam: Pose, size: F64) {
+  shape: List<(F64, F64)> = [(-5, -3), (0, -0.8), (5, -3), (5, 3), (0, 0.8), (-5, 3)]
+  ring = shape.map(((x, y)) => seam.to_outer(point(x, y) * (size / 10.0)))
+
+  <path class="tie" d={svg.path(ring)} stroke-width={0.12 * size}/>
+}
+
+pub view Key(marks_border: Bool = false, marks_cut_backs: Bool) {
   <ul class="swatches">
     <li class="is-single">"Cut"</li>
     <li class="is-taper">
@@ -20,6 +29,14 @@ pub view Key(marks_border: Bool = false) {
     </li>
     <li class="is-shared">"Shares a paver"</li>
     <li class="is-sliver">"Sliver"</li>
+    if marks_cut_backs {
+      <li class="is-cut-back">
+        <svg viewBox="-5 -5 10 10" aria-hidden="true">
+          <Tie seam={Pose { origin: Point.zero(), along: point(1, 0) }} size={9.0}/>
+        </svg>
+        "Cut-back"
+      </li>
+    }
   </ul>
 }
 

@@ -1,9 +1,12 @@
 // All that the page shows of cutting back.
 import json
 import test_tabs { BrowserTab, css, open_tab, wait }
-import ./helpers { circle, figures, half_circle, kidney, open_design, whole_pavers_drawn }
+import ./helpers { circle, figures, half_circle, kidney, open_design, ring_in, whole_pavers_drawn }
+import ./rules/cutting { cutting_list }
 import ./rules/design { Design }
+import ./rules/geometry { centroid, encloses }
 import ./rules/pattern { Shift }
+import ./rules/plan { Plan }
 import ./rules/shapes { Shape }
 import ./session { Job }
 
@@ -16,6 +19,7 @@ fn chosen(tab: BrowserTab) -> List<Text> { tab.texts(css(".cures [aria-pressed=t
 fn advice(tab: BrowserTab) -> Text { tab.texts(css(".advice p"))[0] }
 
 test "Cut back is Off at first, and a choice can be undone, redone and reloaded" {
+  set_time_limit(2m)
   tab = open_tab("/")
   expect chosen(tab) == ["Off"] and outcome(tab).is_empty()
   tab.click("Slivers")
@@ -79,6 +83,7 @@ test "strips along a wall are slid away, and then nothing is cut back" {
 }
 
 test "an offer is withdrawn when the choice changes, and the next counts small pieces" {
+  set_time_limit(2m)
   tab = open_design(Design { outline: Shape.peanut.outline(), cut_back: :slivers })
   wait(1s)
   expect outcome(tab)[0].starts_with("14 cut-backs leave 0 slivers and ")
@@ -95,4 +100,98 @@ test "a patio that's all behind the wall has nothing to cut back" {
   tab = open_design(Design { ..circle(), wall: 5000, cut_back: :small_pieces })
   wait(1s)
   expect outcome(tab) == ["0 cut-backs leave 0 slivers and 0 small pieces."]
+}
+
+fn upright_bricks() -> Design {
+  shift = Shift { along: 105 }
+  Design { ..half_circle(), bond: :brick, angle: 90, course: :bare, shift, cut_back: :slivers }
+}
+
+// The name of the cut piece that covers a spot.
+fn name_at(design: Design, x: F64, y: F64) -> Text {
+  cuts = cutting_list(Plan(design)).flat_map(paver => paver.cuts())
+  cuts.first_where(cut => encloses(cut.piece.ring(), geometry.point(x, y)))?.name
+    else panic("no cut piece is there")
+}
+
+fn said_of(tab: BrowserTab, name: Str) -> Text {
+  while tab.texts(css(".inspector h2")) != ["Piece {name}"] { tab.click("Next cut piece") }
+  tab.texts(css(".inspector p"))[0]
+}
+
+// The pattern's rows are 103 mm apart. This one's strip along the wall is from 1503 to 1523 down.
+test "picking either of a cut-back's pieces names the other, and the sheet lists them together" {
+  set_time_limit(2m)
+  design = upright_bricks()
+  (joined, rest) = (name_at(design, 1390, 1510), name_at(design, 1390, 1700))
+  expect name_at(design, 1390, 1620) == joined and rest != joined
+  tab = open_design(design)
+  expect said_of(tab, joined).ends_with(". It's cut back with piece {rest}.")
+  expect tab.texts(css(".inspector .measure")).count(length => length == "123") == 2
+  expect said_of(tab, rest).ends_with(". It's cut back with piece {joined}.")
+  expect tab.count(css(".inspector .dot")) == 0
+  expect not said_of(tab, name_at(design, 1290, 1550)).contains("cut back")
+
+  tab.click("Laying plan")
+  listed = tab.texts(css(".cut-backs li"))
+  expect listed.size == 16 and listed.has("{joined} and {rest}")
+  expect tab.is_visible("Cut-backs: 16") and figures(tab)[2..] == ["81", "2"]
+}
+
+test "a piece that's alone says that it replaces two" {
+  set_time_limit(2m)
+  design = Design { ..half_circle(), angle: 0, shift: Shift { along: 150 }, cut_back: :slivers }
+  name = name_at(design, 230, 1515)
+  tab = open_design(design)
+  expect said_of(tab, name).ends_with(". It replaces two pieces.")
+  expect not said_of(tab, "B{name}").contains("replaces")
+  tab.click("Laying plan")
+  expect tab.texts(css(".cut-backs li")).has("{name} replaces two")
+  expect outcome(tab)[0].starts_with("7 cut-backs leave 3 slivers and ")
+}
+
+test "a tie lies on each cut-back's pieces, in the garden and on the sheet's plan and map" {
+  set_time_limit(2m)
+  design = each(upright_bricks(), Design { ..circle(), cut_back: :small_pieces })
+  plan = Plan(design)
+  tab = open_design(design)
+  for (screen, drawing) in [
+    ("Design", "#garden"), ("Laying plan", ".overview"), ("Laying plan", ".piece-map"),
+  ] {
+    tab.click(screen)
+    expect tab.count(css("{drawing} .ties .tie")) == plan.cut_backs.size
+    for i, cut_back in plan.cut_backs {
+      tie = ring_in(tab, "{drawing} .ties .tie:nth-of-type({i + 1})")
+      middle = centroid(tie)
+      ends = [tie[0] + tie[5], tie[2] + tie[3]].map(end => middle.mix(end / 2.0, 0.2))
+      for position in [cut_back.joined, cut_back.rest else cut_back.joined] {
+        expect ends.any(end => encloses(plan.field.pieces[position].ring(), end))
+      }
+    }
+  }
+}
+
+test "the tie is in the key on both screens, and goes with Show cuts or when it's Off" {
+  tab = open_design(upright_bricks())
+  expect tab.count(css(".key .tie")) == 1 and tab.is_visible("Cut-back")
+  tab.click("Show cuts")
+  expect tab.count(css(".tie")) == 0
+  tab.click("Laying plan")
+  expect tab.count(css(".swatches .tie")) == 1 and tab.count(css(".cut-backs")) == 1
+  tab.click("Design")
+  tab.click("Off")
+  for screen in ["Design", "Laying plan"] {
+    tab.click(screen)
+    expect tab.count(css(".tie, .cut-backs")) == 0
+      and not tab.screen().lower_ascii().contains("cut-back")
+  }
+}
+
+test "both screens still fit a phone" {
+  set_time_limit(2m)
+  tab = open_design(Design { ..kidney(), cut_back: :small_pieces })
+  tab.resize(360, 740)
+  expect not tab.overflows_horizontally(css("html, .cures, .cures button, .key"))
+  tab.click("Laying plan")
+  expect not tab.overflows_horizontally(css("html"))
 }

@@ -4,7 +4,7 @@ import ./annotations { Dimensions, House, Key }
 import ./camera
 import ./grips { Grips }
 import ./inspector { PieceStepper, Spotlight }
-import ./paving { BorderMarks, Paving }
+import ./paving { BorderMarks, Paving, Ties }
 import ./session
 import ./svg
 import ./words
@@ -21,7 +21,7 @@ pub view Garden() {
           <path class="unpaved" d={svg.path(session.design.outline.curve())}/>
         }
         <Paving on.pick={inspector.pick(value)}/>
-        if @shows_cuts { <BorderMarks/> }
+        if @shows_cuts { <BorderMarks/><Ties share={0.4}/> }
         <Spotlight/>
         if not session.plan.patio.is_empty() {
           <Dimensions bounds={session.plan.bounds()} unit={camera.unit}/>
@@ -36,7 +36,7 @@ pub view Garden() {
     <div class="key">
       <label><input type="checkbox" role="switch" checked={edit @shows_cuts}/>"Show cuts"</label>
       <PieceStepper/>
-      if @shows_cuts { <Key marks_border={true}/> }
+      if @shows_cuts { <Key marks_border={true} marks_cut_backs={session.design.cut_back != :off}/> }
     </div>
   </section>
 }

@@ -81,6 +81,12 @@ fn thinness(sliver: Piece) -> Text {
   "{sliver.thickness().floor().to_fixed(0)} mm across"
 }
 
+fn describe_cut_back(name: Str) -> Text? {
+  cut_back = try session.cut_backs.first_where(it => it.joined == name or it.rest == name)
+  rest = cut_back.rest else return "It replaces two pieces."
+  "It's cut back with piece {if rest == name { cut_back.joined } else { rest }}."
+}
+
 pub view Inspector() {
   if @inspected is some((cut, paver)) {
     <section class="inspector" aria-label="Picked piece">
@@ -94,6 +100,7 @@ pub view Inspector() {
             "It has a paver to itself."
           }
           if cut.is_sliver { " It's a sliver, just {thinness(cut.piece)}." }
+          if describe_cut_back(cut.name) is some(words) { " {words}" }
         </p>
       </div>
       <button class="ghost icon small" aria-label="Close" on.click={close()}>

@@ -1,5 +1,5 @@
 // Draws the paving, for the garden and for the printed plan.
-import ./annotations { CutMark }
+import ./annotations { CutMark, Tie }
 import ./rules/geometry { Point, heading }
 import ./rules/piece { Piece }
 import ./session
@@ -88,6 +88,19 @@ pub view BorderMarks() {
       if not paver.is_border or paver.second is not none or paver.first.is_sliver { continue }
       piece = paver.first.piece
       <CutMark middle={geometry.centroid(piece.ring())} size={piece.thickness() / 2.0}/>
+    }
+  </g>
+}
+
+// Ties each cut-back's pieces together. `share` is a tie's length, as a share of a paver's. It's
+// less on a narrow paver, so that it stays between the sides.
+pub view Ties(share: F64) {
+  paver = session.design.paver()
+  size = share * F64(min(paver.length, 2 * paver.width))
+
+  <g class="ties">
+    for cut_back in session.cut_backs key cut_back.joined {
+      <Tie seam={cut_back.seam} size={size}/>
     }
   </g>
 }

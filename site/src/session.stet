@@ -26,6 +26,7 @@ pub live design = @drag?.design else @saved.value.design
 pub live supplies = @saved.value.supplies
 pub live plan = Plan(@design)
 pub live sawn_pavers = cutting.cutting_list(@plan)
+pub live cut_backs = cutting.named_cut_backs(@plan)
 pub live can_undo = @history.can_undo()
 pub live can_redo = @history.can_redo()
 

@@ -5,7 +5,7 @@ import ./order_table { OrderTable }
 import ./rules/order
 import ./rules/piece { joint, thinnest_piece }
 import ./session
-import ./sheet_cuts { CuttingList, PieceMaps }
+import ./sheet_cuts { CutBackList, CuttingList, PieceMaps }
 import ./sheet_setting_out { Overview, SettingOut }
 import ./summary { Figures }
 
@@ -44,6 +44,7 @@ pub view Sheet() {
         <section><h3>"In short"</h3><Figures/><Assumptions/></section>
       </div>
       <SettingOut/>
+      <CutBackList/>
       <PieceMaps/>
       <CuttingList/>
     }

@@ -1,5 +1,6 @@
 // The parts of the laying plan that say how to cut each piece, and where it goes.
 import ./diagram { Diagram }
+import ./paving { Ties }
 import ./rules/geometry { Bounds, centroid }
 import ./rules/piece { Piece }
 import ./rules/setting_out
@@ -19,6 +20,28 @@ live sections = setting_out.sections(
 ).filter(section => @cuts.any(cut => section.grown(0.5).surrounds(centroid(cut.piece.ring()))))
 
 fn reaches(piece: Piece, frame: Bounds) -> Bool { Bounds.of(piece.ring()).overlaps(frame) }
+
+pub view CutBackList() {
+  if not session.cut_backs.is_empty() {
+    <section class="cut-backs">
+      <h3>"Cut-backs: {session.cut_backs.size.with_commas()}"</h3>
+      <p>
+        "Leave these places open as you lay the whole pavers, even where one would fit. Each has a black tie on the maps."
+      </p>
+      <ul>
+        for cut_back in session.cut_backs key cut_back.joined {
+          <li>
+            if cut_back.rest is some(rest) {
+              "{cut_back.joined} and {rest}"
+            } else {
+              "{cut_back.joined} replaces two"
+            }
+          </li>
+        }
+      </ul>
+    </section>
+  }
+}
 
 pub view PieceMaps() {
   for i, section in @sections key i {
@@ -50,6 +73,7 @@ view PieceMap(frame: Bounds) {
         />
       }
     }
+    <Ties share={0.25}/>
     for cut in @cuts key cut.name {
       middle = centroid(cut.piece.ring())
       if frame.grown(-@lettering).surrounds(middle) {

@@ -2,7 +2,7 @@
 import fields
 import extra/data_table { column }
 import ./annotations { Dimensions, House, Key }
-import ./paving { Paving }
+import ./paving { Paving, Ties }
 import ./rules/geometry { Point }
 import ./rules/setting_out
 import ./session
@@ -26,6 +26,7 @@ pub view Overview() {
     >
       if session.design.wall is some(level) { <House level={level} unit={unit}/> }
       <Paving/>
+      <Ties share={0.4}/>
       <path
         class="string"
         d="M{@strings.left} {frame.bottom}V{frame.top}M{frame.left} {@strings.top}H{frame.right}"
@@ -42,7 +43,7 @@ pub view Overview() {
         <circle class="peg" cx={corner.x} cy={corner.y} r={0.55 * unit}/>
       }
     </svg>
-    <figcaption><Key/></figcaption>
+    <figcaption><Key marks_cut_backs={session.design.cut_back != :off}/></figcaption>
   </figure>
 }
 
@@ -79,6 +80,7 @@ pub view SettingOut() {
         }
         <li>
           "Lay the whole pavers outward from there, and then the cut pieces. Check each gap before you cut for it."
+          if not session.cut_backs.is_empty() { " Leave room for the cut-backs that are listed below." }
         </li>
       </ol>
     </div>

@@ -27,6 +27,7 @@
 }
 
 .cut-mark { fill: white; stroke: #1b1813; pointer-events: none }
+.tie { fill: #1b1813; stroke: white; stroke-linejoin: round; paint-order: stroke; pointer-events: none }
 .sliver-ring { display: none; fill: transparent; stroke: var(--sliver); stroke-width: 8 }
 .shows-cuts .sliver-ring { display: inline }
 
@@ -35,7 +36,7 @@
 .dimensions path { stroke: currentColor; fill: none }
 .dimensions text { fill: currentColor; text-anchor: middle; font-weight: 600 }
 
-.swatches { display: flex; gap: 0.75rem; margin: 0; padding: 0; list-style: none }
+.swatches { display: flex; flex-wrap: wrap; gap: 0 0.75rem; margin: 0; padding: 0; list-style: none }
 .swatches li { display: flex; align-items: center; gap: 0.3rem; margin: 0 }
 
 .swatches li::before {

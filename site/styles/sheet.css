@@ -57,7 +57,7 @@
 .sheet .border { --stone: #d8d6d2 }
 .sheet .bed { fill: white; stroke-width: 14 }
 .sheet .sliver-ring { stroke-width: 4 }
-.overview svg { display: block; width: 100%; max-height: 44rem }
+.overview > svg { display: block; width: 100%; max-height: 44rem }
 .overview .swatches { justify-content: center }
 .string { fill: none; stroke: #1f5fbf; stroke-dasharray: 60 40 }
 .peg { fill: #1f5fbf; stroke: white }
@@ -74,6 +74,17 @@
   paint-order: stroke;
 }
 
+.cut-backs ul {
+  display: grid;
+  grid-template-columns: repeat(auto-fill, minmax(8.5rem, 1fr));
+  gap: 0.2rem 0.3rem;
+  margin: 0.5rem 0 0;
+  padding: 0;
+  list-style: none;
+}
+
+.cut-backs li { margin: 0; break-inside: avoid }
+.cut-backs p { break-after: avoid }
 .piece-map { break-inside: avoid }
 
 .piece-map svg {
@@ -116,6 +127,6 @@
   .sheet > header label { display: none }
   .printed-name { display: block }
   .sheet .pegs { margin-inline: 0; padding-inline: 0 }
-  .overview svg { max-height: 135mm }
+  .overview > svg { max-height: 135mm }
   .piece-map svg { max-height: 235mm }
 }

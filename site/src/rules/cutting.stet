@@ -1,6 +1,7 @@
 // The cutting list: each paver that goes under the saw, with the pieces that come out of it.
 import ./batch { Batch }
 import ./clearance { leaves_room }
+import ./geometry { Pose }
 import ./piece { Piece }
 import ./plan { Plan }
 import ./saw { Strip }
@@ -93,6 +94,23 @@ fn sawn_pavers(batch: Batch, sliver_limit: Int, is_border: Bool) -> List<SawnPav
   }
 
   sawn
+}
+
+// A cut-back's pieces, by the names that they have on the cutting list.
+pub data NamedCutBack { joined: Text, rest: Text?, seam: Pose }
+
+pub fn named_cut_backs(plan: Plan) -> List<NamedCutBack> {
+  if plan.cut_backs.is_empty() { return [] }
+  cuts = named_cuts(plan.field.pieces, plan.sliver_limit, "")
+  plan.cut_backs.map(it => NamedCutBack {
+    joined: name_at(cuts, it.joined),
+    rest: it.rest.map(position => name_at(cuts, position)),
+    seam: it.seam,
+  })
+}
+
+fn name_at(cuts: Map<Size, Cut>, position: Size) -> Text {
+  cuts.get(position)?.name else panic("a cut-back has left a whole paver")
 }
 
 // The cut pieces, by their positions in the batch.
