@@ -1,20 +1,29 @@
 // What's drawn round the paving, in the garden and on the printed plan.
-import ./rules/geometry { Bounds, Point, Pose, point }
+import ./rules/geometry { Bounds, Pose, point }
 import ./svg
 import ./words { metres }
 
-// It's white with a dark rim, so that one or the other stands out on any colour of paver.
-pub view CutMark(middle: Point, size: F64) {
-  <circle class="cut-mark" cx={middle.x} cy={middle.y} r={0.4 * size} stroke-width={0.2 * size}/>
+// A slash across a paver, which fits in a square of this size. It's white with a dark rim, so that
+// one or the other stands out on any colour of paver.
+pub view CutMark(middle: Pose, size: F64) {
+  shape: List<(F64, F64)> = [(-4.5, 4), (1, -4), (4.5, -4), (-1, 4)]
+
+  <path class="cut-mark" d={outline_at(middle, size, shape)} stroke-width={0.08 * size}/>
 }
 
 // A black bow tie with a white rim. It's centred on the seam, and `size` long across it.
 pub view Tie(seam: Pose, size: F64) {
   shape: List<(F64, F64)> = [(-5, -3), (0, -0.8), (5, -3), (5, 3), (0, 0.8), (-5, 3)]
-  ring = shape.map(((x, y)) => seam.to_outer(point(x, y) * (size / 10.0)))
 
-  <path class="tie" d={svg.path(ring)} stroke-width={0.12 * size}/>
+  <path class="tie" d={outline_at(seam, size, shape)} stroke-width={0.12 * size}/>
 }
+
+// A mark's shape is given as if its size were 10.
+fn outline_at(middle: Pose, size: F64, shape: [(F64, F64)]) -> Text {
+  svg.path(shape.map(((x, y)) => middle.to_outer(point(x, y) * (size / 10.0))))
+}
+
+const swatch_middle = Pose { origin: point(0, 0), along: point(1, 0) }
 
 pub view Key(marks_border: Bool = false, marks_cut_backs: Bool) {
   <ul class="swatches">
@@ -22,7 +31,7 @@ pub view Key(marks_border: Bool = false, marks_cut_backs: Bool) {
     <li class="is-taper">
       if marks_border {
         <svg viewBox="-5 -5 10 10" aria-hidden="true">
-          <CutMark middle={Point.zero()} size={8.0}/>
+          <CutMark middle={swatch_middle} size={10.0}/>
         </svg>
       }
       "Cut border"
@@ -32,7 +41,7 @@ pub view Key(marks_border: Bool = false, marks_cut_backs: Bool) {
     if marks_cut_backs {
       <li class="is-cut-back">
         <svg viewBox="-5 -5 10 10" aria-hidden="true">
-          <Tie seam={Pose { origin: Point.zero(), along: point(1, 0) }} size={9.0}/>
+          <Tie seam={swatch_middle} size={9.0}/>
         </svg>
         "Cut-back"
       </li>

@@ -1,6 +1,6 @@
 // Draws the paving, for the garden and for the printed plan.
 import ./annotations { CutMark, Tie }
-import ./rules/geometry { Point, heading }
+import ./rules/geometry { Point, Pose, heading }
 import ./rules/piece { Piece }
 import ./session
 import ./svg
@@ -87,7 +87,8 @@ pub view BorderMarks() {
     for i, paver in session.sawn_pavers key i {
       if not paver.is_border or paver.second is not none or paver.first.is_sliver { continue }
       piece = paver.first.piece
-      <CutMark middle={geometry.centroid(piece.ring())} size={piece.thickness() / 2.0}/>
+      middle = Pose { ..piece.pose, origin: geometry.centroid(piece.ring()) }
+      <CutMark middle={middle} size={0.7 * piece.thickness()}/>
     }
   </g>
 }

@@ -1,5 +1,5 @@
 import test_tabs { BrowserTab, css, open_tab }
-import ./helpers { circle, kidney, open_design, point_in }
+import ./helpers { circle, kidney, open_design, ring_in }
 import ./rules/border { Course }
 import ./rules/cutting
 import ./rules/design { Design }
@@ -26,7 +26,7 @@ test "a mark lies on each cut border paver that has no colour of its own, and no
   expect tab.count(css(".border .sliver")) > 0
     and tab.count(css(".border .shared:not(.sliver)")) > 0
   marks = List.filled_by(tab.count(css("#garden .cut-mark")), i => {
-    point_in(tab, "#garden .cut-mark:nth-of-type({i + 1})", "cx", "cy")
+    geometry.centroid(ring_in(tab, "#garden .cut-mark:nth-of-type({i + 1})"))
   })
 
   expect marks.size == tab.count(css(".border .cut:not(.shared, .sliver)"))
@@ -44,6 +44,13 @@ test "a mark lies on each cut border paver that has no colour of its own, and no
       .last()
       ?.contains("var(--taper)")
     == true
+}
+
+test "no mark on the paving is round, as the points to drag are" {
+  tab = open_design(Design { ..circle(), cut_back: :slivers })
+  expect tab.count(css("#garden .cut-mark")) == 92 and tab.count(css("#garden .tie")) == 11
+  expect tab.count(css(".garden circle:not(.knob *, .sliver-ring, button *)")) == 0
+  expect tab.count(css("#garden .knob circle")) > 0
 }
 
 const top_styles: Str = embed "../style.css"
