@@ -5,7 +5,7 @@ import ./design { Angle }
 import ./drawn { Choices, Wall, distance_to, distance_to_edge }
 import ./geometry { Point, Pose, around, point }
 import ./outline { Outline, Spot }
-import ./pattern { Pattern, Shift }
+import ./pattern { Bond, Pattern, Shift }
 import ./piece { Format }
 import ./shapes { Shape }
 import ./survey { Survey }
@@ -107,6 +107,13 @@ fn stays_by_the_patio(piece: Piece, design: Design, patio: [Ring]) -> Bool {
     or spans_a_hidden_hollow(piece, design) and reach_from([design.outline.curve()], piece) < 30.0
 }
 
+// Whether two parts of one slot met at this spot before either was cut back.
+fn is_where_tips_met(design: Design, spot: Point) -> Bool {
+  near = Plan(Design { ..design, cut_back: :off }).field.pieces
+    .filter(piece => distance_to(piece.ring(), spot) < 1.001)
+  near is [first, second] and first.pose == second.pose
+}
+
 fn expect_a_tidy_fit(design: Design) {
   plan = Plan(design)
   pieces = plan.field.pieces + plan.border.pieces
@@ -118,7 +125,9 @@ fn expect_a_tidy_fit(design: Design) {
         // The curve has split one slot in two, and the parts' tips may meet.
         expect distance_to(other, geometry.centroid(ring)) > 1.0
       } else {
-        expect ring.all(corner => distance_to(other, corner) > 1.0)
+        expect ring.all(
+          corner => distance_to(other, corner) > 1.0 or is_where_tips_met(design, corner)
+        )
       }
     }
 
@@ -178,6 +187,29 @@ test "the sharp tip of a brick that's cured keeps clear of the wall, and stays o
     added_points,
   }
 
+  expect_a_tidy_fit(Design { ..choices.design(), cut_back: :small_pieces })
+}
+
+test "a cut-back at a hollow leaves the border and the next piece their joints" {
+  (seed, shape, course, angle, wall, added_points, bond, size, slide) = each<(
+    u32,
+    Shape,
+    Course,
+    Angle,
+    Wall?,
+    drawn.PointCount,
+    Bond,
+    (Int, Int),
+    (Int, Int),
+  )>(
+    (5649, :kidney, :stretcher, 90, 223, 6, :herringbone, (200, 100), (375, 577)),
+    (21_283, :kidney, :stretcher, 0, none, 7, :brick, (285, 143), (101, 456)),
+    (29_487, :peanut, :soldier, 45, 43, 7, :herringbone, (200, 100), (384, 318)),
+  )
+
+  format = Format { length: size.0, width: size.1 }
+  pattern = Pattern { bond, format, shift: Shift { along: slide.0, across: slide.1 } }
+  choices = Choices { shape, seed, pattern, angle, course, wall, kerf: 3, added_points }
   expect_a_tidy_fit(Design { ..choices.design(), cut_back: :small_pieces })
 }
 

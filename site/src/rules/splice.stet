@@ -4,7 +4,7 @@
 // the pattern is square to that frame, so its marks are whole millimetres there too.
 import ./clip { Edge }
 import ./geometry { Bounds, Point, Pose, Ring, around, distance, point }
-import ./piece { Format, Piece, joint }
+import ./piece { Format, Piece, joint, thinnest_piece }
 
 // The split may move this many millimetres to line up with the bad piece's side.
 const leeway = 3.0
@@ -41,8 +41,9 @@ fn splice(bad: Piece, neighbour: Piece, frame: Pose) -> Splice? {
     var parts = parts_between(stone, -1.0, split).sorted_by(part => geometry.area(part))
     half = parts.pop() else continue
     if parts.any(part => mark_out(format, frame, part) is not none) { continue }
-    half_place = Bounds { left: 0, top: 0, right: split, bottom: F64(format.width) }.corners()
-    (ring, closed) = join(half, half_place, shape, place) else continue
+    var corners = Bounds { left: 0, top: 0, right: split, bottom: F64(format.width) }.corners()
+    corners.extend(place)
+    (ring, closed) = join(half, shape, corners) else continue
     joined = try mark_out(format, frame, ring)
 
     rests = parts_between(stone, split + F64(joint), F64(format.length + 1))
@@ -103,31 +104,51 @@ fn seam_at(split: F64, half: [Point]) -> Pose {
 }
 
 // Runs two shapes together across the joint between them, and gives that joint's middle too. It's
-// none if they don't meet there, or if they'd make a notch. They do where one goes on along the
-// joint past a corner of the other's place. Where the patio's edge ends it instead, the new piece
-// just follows that edge across the joint.
-fn join(half: [Point], half_place: [Point], bad: [Point], bad_place: [Point]) -> (Ring, Pose)? {
+// none if they don't meet there, or if they'd make a notch.
+fn join(half: [Point], bad: [Point], place_corners: [Point]) -> (Ring, Pose)? {
   for i, side in sides_of(half) {
     for j in 0..bad.size {
       // The two rings go opposite ways along the joint.
-      (first, last) = (around(bad, j + 1), bad[j])
-      (from, to) = (side.frame.to_inner(first), side.frame.to_inner(last))
+      (from, to) = (side.frame.to_inner(around(bad, j + 1)), side.frame.to_inner(bad[j]))
       (start, end) = (max(from.x, 0.0), min(to.x, side.length))
       if from.y != -F64(joint) or to.y != -F64(joint) or start >= end { continue }
 
-      is_notched = from.x > 0.0 and bad_place.has(first)
-        or from.x < 0.0 and half_place.has(half[i])
-        or to.x < side.length and bad_place.has(last)
-        or to.x > side.length and half_place.has(around(half, i + 1))
-      if is_notched { return none }
-
+      (first, second) = (half[i + 1..] + half[..=i], bad[j + 1..] + bad[..=j])
+      there = try crossing(first, second, place_corners)
+      back = try crossing(second, first, place_corners)
       middle = Pose { origin: point(start + end, -F64(joint)) / 2.0, along: point(0, 1) }
-      ring = corners_of(half[..=i] + bad[j + 1..] + bad[..=j] + half[i + 1..])
-      return (ring, side.frame.carry(middle))
+      return (corners_of(first + there + second + back), side.frame.carry(middle))
     }
   }
 
   none
+}
+
+// Any corner that's needed to cross the joint from the end of one outline to the start of the
+// other. It's none if one runs on past a corner of the other's place, which would make a notch.
+fn crossing(leaving: [Point], arriving: [Point], place_corners: [Point]) -> List<Point>? {
+  (from, to) = (around(leaving, -1), arriving[0])
+  outward = (from - leaving[0]) / distance(from, leaving[0])
+  overhang = (to - from).dot(outward)
+  if overhang == 0.0 { return [] }
+  (inner, outer) = if overhang > 0.0 { (from, to) } else { (to, from) }
+  if place_corners.has(inner) { return none }
+
+  // So it's the patio's edge that ends the shorter one. At a hollow, a straight line to the other
+  // would leave the patio, and then the edge is carried on as it was going.
+  across = (outer - inner - outward * overhang.abs()) / F64(joint)
+  depth = F64(thinnest_piece)
+  found = if overhang > 0.0 {
+    leaving.last_where(corner => (inner - corner).dot(across) >= depth)
+  } else {
+    arriving.first_where(corner => (inner - corner).dot(across) >= depth)
+  }
+
+  behind = found else return []
+  slope = max((inner - behind).dot(outward) / (inner - behind).dot(across), 0.0)
+  run = (slope * F64(joint)).round()
+  bulge = (overhang.abs() - run) * F64(joint) / distance(inner, outer)
+  if bulge > 1.0 { [inner + across * F64(joint) + outward * run] } else { [] }
 }
 
 // Puts a shape in whichever corner of a paver keeps the most of the paver's own sides. It's none if

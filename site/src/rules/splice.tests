@@ -124,6 +124,12 @@ test "a crumb that the split leaves on the half's side is left to the sand" {
     == [[[18, 1, 100, 143], [103, 0, 200, 100]]]
 }
 
+test "where a hollow runs into the joint, the new piece follows it and doesn't cut across" {
+  wedge = laid_at(-203, 0, [(191, 0), (200, 0), (200, 36)])
+  expect only_way(wedge).joined.ring().has(point(0, 48))
+  expect only_way(wedge).joined.area() == 100.0 * 100.0 + 48.0 * 12.0 / 2.0
+}
+
 test "the pieces are the same at any angle" (degrees: u8) {
   turn = Pose { origin: point(1234, -567), along: heading(F64(degrees).to_radians()) }
   wedge = wedge_ending_at(97)
