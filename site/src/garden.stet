@@ -36,7 +36,9 @@ pub view Garden() {
     <div class="key">
       <label><input type="checkbox" role="switch" checked={edit @shows_cuts}/>"Show cuts"</label>
       <PieceStepper/>
-      if @shows_cuts { <Key marks_border={true} marks_cut_backs={session.design.cut_back != :off}/> }
+      if @shows_cuts {
+        <Key marks_border={true} marks_cut_backs={session.design.cut_back != :off}/>
+      }
     </div>
   </section>
 }

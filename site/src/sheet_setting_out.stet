@@ -80,7 +80,9 @@ pub view SettingOut() {
         }
         <li>
           "Lay the whole pavers outward from there, and then the cut pieces. Check each gap before you cut for it."
-          if not session.cut_backs.is_empty() { " Leave room for the cut-backs that are listed below." }
+          if not session.cut_backs.is_empty() {
+            " Leave room for the cut-backs that are listed below."
+          }
         </li>
       </ol>
     </div>
