@@ -21,8 +21,10 @@ live tally = if @latest_survey is some(found) and found.is_of(session.design) {
 live is_settled = @verdict?.0 == session.design
 live offer = if @is_settled and @verdict is some((_, found)) { found } else { none }
 
-// A few positions are tried at a time, so that the page stays quick to answer.
+// A few positions are tried at a time, so that the page stays quick to answer. A turn ends
+// early if they're slow, as they are when a large patio is cut back.
 const trials_a_turn = 4
+const turn_length = 12ms
 
 task look_for_a_shift {
   run while session.drag is none
@@ -37,7 +39,12 @@ task look_for_a_shift {
   }
 
   while not survey.is_finished() {
-    for _ in 0..trials_a_turn { survey.try_next() }
+    start = Clock.monotonic()
+    for _ in 0..trials_a_turn {
+      survey.try_next()
+      if Clock.monotonic() - start > turn_length { break }
+    }
+
     @latest_survey = survey
     await sleep(5ms)
   }

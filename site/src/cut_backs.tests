@@ -8,6 +8,7 @@ import ./rules/geometry { centroid, encloses }
 import ./rules/pattern { Shift }
 import ./rules/plan { Plan }
 import ./rules/shapes { Shape }
+import ./rules/siting
 import ./session { Job }
 
 with test_tabs
@@ -194,4 +195,16 @@ test "both screens still fit a phone" {
   expect not tab.overflows_horizontally(css("html, .cures, .cures button, .key"))
   tab.click("Laying plan")
   expect not tab.overflows_horizontally(css("html"))
+}
+
+test "at 12 m, a piece can be picked and the choice changed part way through a search" {
+  set_time_limit(3m)
+  tab = open_design(siting.resized(Design { ..circle(), cut_back: :small_pieces }, 11_990, 11_990))
+  wait(220ms)
+  expect tab.count(css(".bars div")) > 1 and advice(tab).starts_with("Trying the pattern")
+  tab.click("Next cut piece")
+  expect tab.is_visible("Piece 1") and advice(tab).starts_with("Trying the pattern")
+  tab.click("Off")
+  wait(1s)
+  expect advice(tab).contains("to go from {figures(tab)[3]} slivers to ")
 }

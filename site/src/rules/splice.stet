@@ -29,11 +29,16 @@ pub fn splices(bad: Piece, neighbour: Piece) -> List<Splice> {
 // The half that's taken is the one at the frame's origin.
 fn splice(bad: Piece, neighbour: Piece, frame: Pose) -> Splice? {
   format = neighbour.format
+  middle = F64(format.length / 2)
+
+  // The search asks about many halves that are out of reach, and this turns those away quickly.
+  reach = Bounds { left: 0, top: 0, right: middle, bottom: F64(format.width) }.grown(F64(joint + 1))
+  if not reach.overlaps(Bounds.of(bad.ring().map(corner => frame.to_inner(corner)))) { return none }
+
   place = seen_from(frame, bad.pose, format.face())
   shape = corners_of(seen_from(frame, bad.pose, bad.marks.map(mark => mark.point())))
   stone = clip.edges_of(seen_from(frame, neighbour.pose, neighbour.marks.map(mark => mark.point())))
-
-  (middle, lined_up) = (F64(format.length / 2), Bounds.of(place).right)
+  lined_up = Bounds.of(place).right
   var splits: List<F64> = [middle]
   if 0.0 < (lined_up - middle).abs() <= leeway { splits.push(lined_up) }
   for split in splits {
