@@ -1,7 +1,7 @@
 // Turns a design into pieces, and the pavers that they come from.
 import ./batch { Batch }
 import ./border { Border }
-import ./cut_back { Cure, CutBack, Layout }
+import ./cut_back { Cure, CutBack, Layout, slivers_among }
 import ./design { Design, SliverLimit }
 import ./field { Field }
 import ./geometry { Bounds, Ring }
@@ -43,10 +43,17 @@ pub fn Plan.new(design: Design) -> Plan {
   spec cured = Layout(laid, design.cut_back, design.sliver_limit)
   claim identical(result.field.pieces, cured.pieces)
   claim identical(result.cut_backs, cured.cut_backs)
-  claim if design.cut_back == :off { identical(result.field.pieces, laid) }
+  claim if design.cut_back == :off {
+    identical(result.field.pieces, laid) and result.cut_backs.is_empty()
+  }
+
   claim identical(result.border.pieces, Ground(design).border)
 
-  // They're marked on the size of paver that's ordered, whose length is the larger figure.
+  // Cutting back never adds a sliver.
+  claim slivers_among(result.field.pieces, design.sliver_limit)
+    <= slivers_among(laid, design.sliver_limit)
+
+  // The pieces are marked on the size of paver that's ordered, whose length is the larger figure.
   claim every piece in result.field.pieces + result.border.pieces {
     piece.format.length == max(design.format.length, design.format.width)
       and piece.format.width == min(design.format.length, design.format.width)
@@ -97,7 +104,14 @@ pub fn count_small(pieces: [Piece], limit: SliverLimit) -> Size {
 }
 
 // The border's pieces are never counted as small.
-pub fn Plan.small_pieces(self) -> Int { count_small(@field.pieces, @sliver_limit) }
+pub fn Plan.small_pieces(self) -> Int {
+  claim result == @field.pieces.count(piece => {
+    not piece.is_sliver(@sliver_limit)
+      and 4.0 * piece.area() < F64(piece.format.length * piece.format.width)
+  })
+
+  count_small(@field.pieces, @sliver_limit)
+}
 
 pub fn Plan.score(self) -> Score {
   small_pieces = if @cure == :small_pieces { @small_pieces() } else { 0 }

@@ -17,9 +17,15 @@ pub fn Splice.pieces(self) -> List<Piece> {
   if @rest is some(rest) { [@joined, rest] } else { [@joined] }
 }
 
+pub spec fn Splice.is_from(self, format: Format) -> Bool {
+  @joined.format == format and if @rest is some(rest) { rest.format == format } else { true }
+}
+
 // Each way to join a piece to half of another, so that it has no notch and fits on a paver. There's
 // none unless they face each other across a joint.
 pub fn splices(bad: Piece, neighbour: Piece) -> List<Splice> {
+  claim every way in result { way.is_from(neighbour.format) }
+
   // A square paver has four long sides, and so it's split either way.
   sides_of(neighbour.format.face())
     .filter(side => side.length == F64(neighbour.format.length))
@@ -28,6 +34,8 @@ pub fn splices(bad: Piece, neighbour: Piece) -> List<Splice> {
 
 // The half that's taken is the one at the frame's origin.
 fn splice(bad: Piece, neighbour: Piece, frame: Pose) -> Splice? {
+  claim if result is some(way) { way.is_from(neighbour.format) }
+
   format = neighbour.format
   middle = F64(format.length / 2)
 
@@ -159,6 +167,8 @@ fn crossing(leaving: [Point], arriving: [Point], place_corners: [Point]) -> List
 // Puts a shape in whichever corner of a paver keeps the most of the paver's own sides. It's none if
 // the shape won't fit either way round, or is too thin to need a piece.
 fn mark_out(format: Format, frame: Pose, shape: [Point]) -> Piece? {
+  claim if result is some(piece) { piece.format == format }
+
   box = sides_of(Bounds.of(shape).corners())
   var poses = List<Pose>()
   for i, side in box {

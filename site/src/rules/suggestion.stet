@@ -28,6 +28,9 @@ pub type Suggestion {
   claim @before == Plan(@design).score()
   claim @after == Plan(Design { ..@design, shift: @shift }).score()
   claim @after < @before
+  claim @before.slivers == slivers_in(@design)
+  claim @after.slivers == slivers_in(Design { ..@design, shift: @shift })
+  claim @after.slivers <= @before.slivers
   claim @extra_pavers
     == Plan(Design { ..@design, shift: @shift }).paver_count() - Plan(@design).paver_count()
 
