@@ -35,7 +35,8 @@ in the pattern that's no sliver, but is under a quarter of a paver's area.
   moves by up to 3 mm, but only to avoid a step.
 - If nothing stays, or only a gap for sand, the new piece replaces both.
 - The new piece and the rest are each marked out on a paver, along or across the rows, where they
-  keep the greatest length of its own sides.
+  keep the greatest length of its own sides. They're numbered one after the other. Where two rows of
+  bricks are half a millimetre apart, the new piece is rounded inward, so 98.5 mm becomes 98.
 - Slivers are cured first, and then small pieces. Of the ways to cure a piece, the one whose
   smallest resulting piece has the most area is taken.
 - **Reading order settles the order and any tie:** the piece whose middle is highest on the plan
@@ -63,12 +64,12 @@ The rules are in site/src/rules, which has no vars or views.
 
 ### Every piece comes from a counted paver
 
-- **Proved:** A plan holds just the pieces that were laid, each marked on the size of paver that the
-  design asks for, with the larger figure as its length. Swapping Long and Wide gives the very same
-  plan to order from (plan.stet). Each piece comes from exactly one paver, and each paver gives one
-  piece or two (batch.stet). "Pavers used" counts them all, in the pattern and the border, and the
-  order's lines add up to it (order.stet). The cutting list has every cut piece once, and splits no
-  pair (cutting.stet).
+- **Proved:** A plan holds just the pieces that were laid, with any cut-backs made, each marked on
+  the size of paver that the design asks for, with the larger figure as its length. Swapping Long
+  and Wide gives the very same plan to order from (plan.stet). Each piece comes from exactly one
+  paver, and each paver gives one piece or two (batch.stet). "Pavers used" counts them all, in the
+  pattern and the border, and the order's lines add up to it (order.stet). The cutting list has
+  every cut piece once, and splits no pair (cutting.stet).
 - **Checked on every call:** A piece that ran off its paver would be a panic (piece.stet).
 - **Only tested:** That the pieces are laid at the size that they're marked, and fill the patio
   without overlapping. So is telling a whole paver from a cut one, and that the page draws and
@@ -84,17 +85,29 @@ The rules are in site/src/rules, which has no vars or views.
   which is proved to match that statement, and one that failed would get two pavers.
 - **Only tested:** That pairs are found at all, and that the diagrams show them as they were checked.
 
+### Cutting back does no harm
+
+- **Proved:** It never adds a sliver, and Off changes nothing. Each cut-back swaps one bad piece of
+  a kind that was chosen, and one other piece, for one or two that aren't slivers. If it cures a
+  small piece, they aren't small either. No piece takes part in two, and every other piece, in the
+  pattern and the border, is left as it was (cut_back.stet, plan.stet).
+- **Only tested:** That any cure is found, that it's the best way, and that none is left over. So
+  are the pieces' shapes: that they pave the same ground, with no overlap or notch, and keep their
+  paver's own sides. Those are compared with plain measures of drawn patios, and with a model that's
+  cut from the patio's edge. The ties, the list and what's said of a picked piece are tested too.
+
 ### A suggested shift never adds slivers
 
-- **Proved:** A shift is offered just if the plan would have fewer slivers. Taking an offer makes
-  that very shift, or does nothing if the design has changed since (suggestion.stet). Every piece
-  that measures under the design's limit, all over or at a waist, is counted once, in the pattern
-  and the border, before the shift and after it (plan.stet). The cutting list marks just those
-  pieces (cutting.stet).
+- **Proved:** Taking an offer never leaves more slivers after cutting back. A shift is offered just
+  if the plan would have fewer slivers, or as many but fewer small pieces if they're chosen, or as
+  many of those but fewer cut-backs. Taking an offer makes that very shift, or does nothing if the
+  design has changed since (suggestion.stet). Every piece that measures under the design's limit,
+  all over or at a waist, is counted once, in the pattern and the border, before the shift and
+  after it (plan.stet). The cutting list marks just those pieces (cutting.stet).
 - **Checked on every call:** The search isn't trusted. The whole plan is laid again for each offer.
 - **Only tested:** Measuring a piece and its waist, which are compared with a calliper and a tape.
-  So are the bars, finding the best of the 180 positions, and that the button takes the offer
-  that's shown.
+  So are the bars, finding the best of the 180 positions, the figure that an offer names, and that
+  the button takes the offer that's shown.
 
 ### Orders round up to whole packs
 
@@ -129,7 +142,7 @@ edge, and the words of a refusal, are only tested.
   sliver is still red, and a piece that shares a paver is blue. The laying plan and the pictures of
   pavers have no chosen colours, so there a cut border paver is ochre.
 - A black bow tie lies across the joint between a cut-back's two pieces. On a piece that replaces
-  two, it's where their joint was. Only what can be dragged has a round white mark.
+  two, it's where their joint was.
 - A cut is given by lengths along the paver's sides. Where those aren't enough, its picture has dots
   too, so that straight cuts from mark to mark are within 6 mm of the piece.
 - Border pavers stay whole while their joints fan out to 12 mm or less, and are tapered otherwise.

@@ -13,6 +13,7 @@ pub table Cure | label: Str {
 
 pub Cure is Json
 
+// Most pieces are whole, and measuring them would slow every redraw.
 pub fn Cure.covers(self, piece: Piece, limit: Int) -> Bool {
   match self {
     :off => false
