@@ -76,13 +76,14 @@ test "cut-backs pave the same ground, with no sliver or notch, and change nothin
   expect_covered(taken, 5.0, results, 2.5)
 
   // A piece bends inward only where the patio's edge does, give or take its marking out. A
-  // hollow that runs along a joint may leave a gentle bend on that joint's far side.
+  // hollow that runs along a joint may leave a gentle bend on that joint's far side, by which
+  // time the hollow may have turned away again.
   region = pattern_region(design)
   for piece in results {
     ring = piece.ring()
     for i, corner in ring {
       bend = geometry.turn(corner - around(ring, i - 1), around(ring, i + 1) - corner)
-      slack = if bend > -0.5 { F64(joint) + 0.75 } else { 1.5 }
+      slack = if bend > -0.5 { 2.0 * F64(joint) } else { 1.5 }
       if bend < -0.001 {
         expect region.any(part => distance_to_edge(part, corner) < slack)
       }

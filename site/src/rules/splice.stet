@@ -9,6 +9,9 @@ import ./piece { Format, Piece, joint, thinnest_piece }
 // The split may move this many millimetres to line up with the bad piece's side.
 const leeway = 3.0
 
+// Where the patio's edge crosses a joint within this many millimetres, a straight line will do.
+const short_crossing = 15.0
+
 // `seam` is the middle of the joint between the two pieces, with its x axis across that joint. If
 // nothing stays, it's in the joint that the new piece has closed.
 pub data Splice { joined: Piece, rest: Piece?, seam: Pose }
@@ -147,8 +150,9 @@ fn crossing(leaving: [Point], arriving: [Point], place_corners: [Point]) -> List
   (inner, outer) = if overhang > 0.0 { (from, to) } else { (to, from) }
   if place_corners.has(inner) { return none }
 
-  // So it's the patio's edge that ends the shorter one. At a hollow, a straight line to the other
-  // would leave the patio, and then the edge is carried on as it was going.
+  // So it's the patio's edge that ends the shorter one. At a hollow, a long straight line to the
+  // other would leave the patio, and then the edge is carried on as it was going.
+  if overhang.abs() <= short_crossing { return [] }
   across = (outer - inner - outward * overhang.abs()) / F64(joint)
   depth = F64(thinnest_piece)
   found = if overhang > 0.0 {

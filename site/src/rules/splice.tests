@@ -130,6 +130,13 @@ test "where a hollow runs into the joint, the new piece follows it and doesn't c
   expect only_way(wedge).joined.area() == 100.0 * 100.0 + 48.0 * 12.0 / 2.0
 }
 
+test "a short way across the joint is one straight line, however its ends were rounded" {
+  wedge = laid_at(-203, 0, [(173, 0), (200, 0), (200, 31)])
+  neighbour = laid_at(0, 0, [(0, 0), (100, 0), (100, 98), (41, 98), (0, 37)])
+  expect only_way(wedge, neighbour).joined.ring().filter(corner => -3.0 <= corner.x <= 0.0).size
+    == 2
+}
+
 test "the pieces are the same at any angle" (degrees: u8) {
   turn = Pose { origin: point(1234, -567), along: heading(F64(degrees).to_radians()) }
   wedge = wedge_ending_at(97)
