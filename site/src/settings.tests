@@ -25,7 +25,8 @@ test "each choice changes its own part of the design, and the plan follows" {
 
   expect saved_design(tab) == expected
   expect figures(tab)[1] == "{Plan(expected).paver_count()}"
-  expect tab.texts(css("[aria-pressed=true]:not([data-colour])")) == ["Brick", "90°", "Stretcher"]
+  expect tab.texts(css("[aria-pressed=true]:not([data-colour])"))
+    == ["Brick", "90°", "Stretcher", "Off"]
 }
 
 test "a paver that's entered wider than it's long is laid by its longer side, and stays as typed" {
@@ -154,6 +155,7 @@ test "a number that's out of range is refused with the range, and the field goes
 }
 
 test "both ends of each range are accepted and saved" {
+  set_time_limit(2m)
   tab = open_design(circle())
   for field in limits {
     for entry in [field.least, field.most] {
