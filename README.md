@@ -22,7 +22,7 @@ tried in Chromium.
 4. Click a cut piece to see the paver that it comes from, and the piece that shares it. The arrows
    under the garden step through them all.
 5. **Print** gives the laying plan: the order, pegs for setting out, the paver to lay first,
-   numbered maps of the cut pieces, and a picture of each paver to be sawn.
+   numbered maps of the cut pieces, and pictures of the pavers to be sawn.
 
 ## Cutting back
 
@@ -57,6 +57,31 @@ These can't be cured, and stay as they were:
 - A piece that has come out of a cut-back, or whose only useful neighbours have been taken by
   others. So a different order might sometimes cure more.
 - A piece whose neighbour's half, or its rest, would be in two parts, as it can be at a hollow.
+
+## Pavers that are cut alike
+
+On the cutting list, pavers that are cut alike share one picture. Picking a piece still shows its
+own paver.
+
+- Two pavers are alike if their pieces' corners pair off, one to one, each within 1 mm of its
+  match in a straight line. They're compared as each is drawn alone, and are never turned or
+  mirrored to match. A spot that's exactly on a straight edge isn't a corner.
+- Every corner must lie on a side of the paver, so a curved cut keeps its own picture.
+- Pavers share a picture only if every two of them are alike. Each one, in the list's order, joins
+  the first picture that can take it, or else starts another. The pattern's list and the border's
+  stay separate.
+- The picture has each corner where most of its pavers have it. A tie keeps more stone, and if
+  that's level too, the earlier paver decides. Its lengths and dots are those of what's drawn.
+- **Room for the saw comes first.** If those corners would bring two pieces too close for the saw
+  cut, the picture is of one of its own pavers: the one with the most corners in those places, and
+  then the most stone.
+- Under it come the count and the numbers, in the list's order: "× 32: B24, B39, B67–B96". Three or
+  more in a row make a range. A paver with two pieces is listed as "42 + 24", for the pieces that
+  the picture marks 1st and 2nd, and is never part of a range.
+- A piece is drawn red if it's a sliver on any of the pavers. If it isn't one on all of them, a line
+  under the numbers says which are slivers.
+- A picture of just one paver has its numbers on its pieces, and no count.
+- Where there are fewer pictures than pavers, the heading says so: "92 pavers in 2 pictures".
 
 ## The rules that it keeps
 
