@@ -1,6 +1,8 @@
 // Pieces for tests to share.
+import ./cutting { Cut, SawnPaver }
 import ./geometry { Pose, point }
 import ./piece { Format, Piece }
+import ./saw { Direction, Strip }
 
 pub const block = Format { length: 200, width: 100 }
 pub const unmoved = Pose { origin: point(0, 0), along: point(1, 0) }
@@ -22,4 +24,25 @@ pub fn laid_at(x: F64, y: F64, corners: [(Int, Int)], format: Format = block) ->
 
 pub fn box(left: Int, top: Int, right: Int, bottom: Int) -> List<(Int, Int)> {
   [(left, top), (right, top), (right, bottom), (left, bottom)]
+}
+
+fn numbered(number: Int, corners: [(Int, Int)]) -> Cut {
+  piece = laid_at(0.0, 0.0, corners)
+  Cut { name: "{number}", position: 0, piece, is_sliver: piece.is_sliver(30) }
+}
+
+// A block that gives one piece.
+pub fn sawn(corners: [(Int, Int)], number: Int = 1) -> SawnPaver {
+  SawnPaver { first: numbered(number, corners), second: none, is_border: false }
+}
+
+// A block that gives two pieces. Its strip only says whether the second is turned.
+pub fn sawn_in_two(
+  first: [(Int, Int)],
+  second: [(Int, Int)],
+  numbers: (Int, Int) = (1, 2),
+  turns_second: Bool = false,
+) -> SawnPaver {
+  strip = Strip { across: Direction { x: 1, y: 0 }, near: 0, far: 0, turns_second }
+  SawnPaver { ..sawn(first, numbers.0), second: (numbered(numbers.1, second), strip) }
 }
