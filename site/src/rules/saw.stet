@@ -32,12 +32,15 @@ pub fn Strip.place(self, second: Piece, mark: Mark) -> Mark {
 pub fn Strip.separates(self, first: Piece, second: Piece, kerf: Kerf) -> Bool {
   claim result == leaves_room(self, first, second, kerf)
 
-  gap = @far - @near
   first.format == second.format
-    and gap > 0
-    and gap * gap >= kerf * kerf * (@across.x * @across.x + @across.y * @across.y)
+    and @is_as_wide_as(kerf)
     and first.marks.all(mark => @across.level(mark) <= @near)
     and second.marks.all(mark => @across.level(@place(second, mark)) >= @far)
+}
+
+fn Strip.is_as_wide_as(self, kerf: Kerf) -> Bool {
+  gap = @far - @near
+  gap > 0 and gap * gap >= kerf * kerf * (@across.x * @across.x + @across.y * @across.y)
 }
 
 // Cuts are tried at every five degrees.
@@ -82,6 +85,20 @@ pub fn widest_strip(first: Profile, second: Profile, kerf: Kerf) -> Strip? {
       best = Strip { across: trial.across, near, far, turns_second: turned > as_laid }
       best_width = F64(far - near) / trial.unit
     }
+  }
+
+  best
+}
+
+// The widest strip that leaves room for the blade between two shapes, just where they lie.
+pub fn strip_between(first: [Mark], second: [Mark], kerf: Kerf) -> Strip? {
+  var best: Strip? = none, best_width = 0.0
+  for trial in trials {
+    near = try first.map(mark => trial.across.level(mark)).max()
+    far = try second.map(mark => trial.across.level(mark)).min()
+    strip = Strip { across: trial.across, near, far, turns_second: false }
+    width = F64(far - near) / trial.unit
+    if strip.is_as_wide_as(kerf) and width >= best_width { (best, best_width) = (strip, width) }
   }
 
   best

@@ -1,0 +1,60 @@
+// The pictures on the cutting list, each of which stands for a lot of pavers that are cut alike.
+import ./cutting { SawnPaver }
+import ./geometry { around }
+import ./likeness { Lot, Tracing }
+import ./piece { Mark }
+import ./saw { Kerf, Strip }
+
+// `shapes` has the corners to draw for each of the pavers' parts. If there are two, the saw goes
+// down `strip`.
+pub data Picture { pavers: Lot, shapes: List<List<Mark>>, strip: Strip? }
+
+pub fn pictures(pavers: [SawnPaver], kerf: Kerf) -> List<Picture> {
+  likeness.lots(pavers).map(lot => Picture(lot, kerf))
+}
+
+fn Picture.new(take pavers: Lot, kerf: Kerf) -> Picture {
+  usual = List.filled_by(pavers[0].parts.size, part => usual_shape(pavers, part))
+  if usual.size == 1 { return Picture { pavers, shapes: usual, strip: none } }
+  if saw.strip_between(usual[0], usual[1], kerf) is some(strip) {
+    return Picture { pavers, shapes: usual, strip }
+  }
+
+  // Each piece's corners were chosen without regard to the other's, and they've come too close.
+  // Any one of the pavers has room, and is within 1 mm of the rest.
+  nearest = pavers.max_by(paver => (agreement(paver, usual), stone(paver))) else panic("no pavers")
+  shapes = nearest.parts.map(part => part.corners)
+  strip = saw.strip_between(shapes[0], shapes[1], kerf) else panic("there's no room for the saw")
+  Picture { pavers, shapes, strip }
+}
+
+// Each of a part's corners goes where most of the pavers have it, and a tie keeps more stone.
+fn usual_shape(pavers: [Tracing], part: Size) -> List<Mark> {
+  first = pavers[0].parts[part].corners
+  List.filled_by(first.size, i => {
+    spots = pavers.map(paver => paver.parts[part].corners[i])
+    (before, after) = (around(first, i - 1), around(first, i + 1))
+    spots.max_by(spot => (spots.count(it => it == spot), doubled_area([before, spot, after])))
+      else panic("no pavers")
+  })
+}
+
+// How many of the paver's corners are just where these shapes have them.
+fn agreement(paver: Tracing, shapes: [List<Mark>]) -> Int {
+  var count = 0
+  for i, part in paver.parts { count += part.corners.count(corner => shapes[i].has(corner)) }
+  count
+}
+
+fn stone(paver: Tracing) -> Int { paver.parts.sum(part => doubled_area(part.corners)) }
+
+// Twice an area is a whole number, so equal ones compare as equal.
+fn doubled_area(corners: [Mark]) -> Int {
+  var doubled = 0
+  for i, corner in corners {
+    next = around(corners, i + 1)
+    doubled += corner.x * next.y - corner.y * next.x
+  }
+
+  doubled
+}
