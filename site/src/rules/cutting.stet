@@ -7,8 +7,8 @@ import ./plan { Plan }
 import ./saw { Strip }
 
 // A cut piece. Names count clockwise round the patio, and the border's begin with a B.
-// `position` is its place in its batch.
-pub data Cut { name: Text, position: Size, piece: Piece, is_sliver: Bool }
+// `number` is the one in its name, and `position` is its place in its batch.
+pub data Cut { name: Text, number: Int, position: Size, piece: Piece, is_sliver: Bool }
 
 pub data SawnPaver { first: Cut, second: (Cut, Strip)?, is_border: Bool }
 
@@ -126,8 +126,9 @@ fn named_cuts(pieces: [Piece], sliver_limit: Int, prefix: Str) -> Map<Size, Cut>
   var cuts = Map<Size, Cut>()
   for position, piece in pieces {
     if piece.is_whole() { continue }
-    name = "{prefix}{cuts.size + 1}"
-    cuts[position] = Cut { name, position, piece, is_sliver: piece.is_sliver(sliver_limit) }
+    number = cuts.size + 1
+    is_sliver = piece.is_sliver(sliver_limit)
+    cuts[position] = Cut { name: "{prefix}{number}", number, position, piece, is_sliver }
   }
 
   cuts

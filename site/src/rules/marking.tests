@@ -50,7 +50,14 @@ test "a taper that's a whole millimetre off centre has dots" {
 test "a second piece is turned to the far end, and the saw goes half way between" {
   pieces = [left_end(120, 120), left_end(60, 60)]
   :shared(pair) = Batch(pieces, 3).pavers[0] else panic("they should share")
-  cuts = List.filled_by(2, i => Cut { name: "", position: i, piece: pieces[i], is_sliver: false })
+  cuts = List.filled_by(2, i => Cut {
+    name: "",
+    number: 0,
+    position: i,
+    piece: pieces[i],
+    is_sliver: false,
+  })
+
   placed = shapes(SawnPaver { first: cuts[0], second: (cuts[1], pair.strip), is_border: false })
   expect placed[1].1 == [point(200, 100), point(140, 100), point(140, 0), point(200, 0)]
   expect saw_line(pair.strip) == (point(130, -400), point(130, 400))

@@ -1,5 +1,5 @@
 // The pictures on the cutting list, each of which stands for a lot of pavers that are cut alike.
-import ./cutting { SawnPaver }
+import ./cutting { Cut, SawnPaver }
 import ./geometry { around }
 import ./likeness { Lot, Tracing }
 import ./piece { Mark }
@@ -57,4 +57,36 @@ fn doubled_area(corners: [Mark]) -> Int {
   }
 
   doubled
+}
+
+// The pieces that one of the picture's shapes stands for, in the list's order.
+pub fn Picture.cuts_of(self, part: Size) -> List<Cut> {
+  @pavers.map(paver => paver.parts[part].cut)
+}
+
+// The numbers to write under the picture. A pair's are in the order of the picture's shapes.
+pub fn Picture.numbers(self) -> List<Text> {
+  if @shapes.size == 1 { return in_ranges(@cuts_of(0)) }
+  @pavers.map(paver => paver.parts.map(part => part.cut.name).join(" + "))
+}
+
+// Three or more in a row make a range.
+fn in_ranges(cuts: [Cut]) -> List<Text> {
+  var entries = List<Text>(), start = 0
+  for i, cut in cuts {
+    if cuts.get(i + 1)?.number == cut.number + 1 { continue }
+    row = cuts[start..i + 1]
+    entries += if row.size >= 3 { ["{row[0].name}–{cut.name}"] } else { row.map(it => it.name) }
+    start = i + 1
+  }
+
+  entries
+}
+
+// A sliver can be alike to a piece that isn't one. Where the picture has both for one shape, its
+// colour can't tell them apart, and these are all of its slivers' numbers. Otherwise it's empty.
+pub fn Picture.slivers_to_name(self) -> List<Text> {
+  parts = List.filled_by(@shapes.size, part => @cuts_of(part))
+  if parts.all(cuts => cuts.all(cut => cut.is_sliver == cuts[0].is_sliver)) { return [] }
+  in_ranges(parts.flat_map(cuts => cuts.filter(cut => cut.is_sliver)).sorted_by(cut => cut.number))
 }

@@ -60,3 +60,33 @@ test "the paver that's drawn instead has the most corners in their usual places"
   picture = only_picture([pavers[0], pavers[1], pavers[1], other])
   expect corners(picture) == [slant(98, 97), box(101, 0, 200, 100)]
 }
+
+test "three or more numbers in a row make a range, and two don't" {
+  pavers = [1, 2, 3, 5, 7, 8, 10, 11, 12, 13].map(number => sawn(slant(120, 100), number))
+  expect only_picture(pavers).numbers() == ["1–3", "5", "7", "8", "10–13"]
+}
+
+test "pairs are listed one by one, in the order of the picture's shapes" {
+  (left, right) = (box(0, 0, 120, 100), box(150, 0, 200, 100))
+  picture = only_picture([
+    sawn_in_two(left, right, (1, 9)),
+    sawn_in_two(left, right, (2, 8)),
+    sawn_in_two(right, left, (7, 3)),
+  ])
+  expect picture.numbers() == ["1 + 9", "2 + 8", "3 + 7"]
+}
+
+fn slivers_named(lengths: [Int]) -> List<Text> {
+  only_picture(List.filled_by(lengths.size, i => sawn(box(0, 0, lengths[i], 100), i + 1)))
+    .slivers_to_name()
+}
+
+test "slivers are named only where they share a shape with pieces that aren't" {
+  expect slivers_named([29, 30, 29, 29, 29]) == ["1", "3–5"]
+  expect slivers_named([28, 29]).is_empty() and slivers_named([30, 31]).is_empty()
+  pavers = [
+    sawn_in_two(box(0, 0, 30, 100), box(180, 0, 200, 100), (1, 8)),
+    sawn_in_two(box(0, 0, 29, 100), box(180, 0, 200, 100), (3, 5)),
+  ]
+  expect only_picture(pavers).slivers_to_name() == ["3", "5", "8"]
+}

@@ -28,7 +28,7 @@ pub fn box(left: Int, top: Int, right: Int, bottom: Int) -> List<(Int, Int)> {
 
 fn numbered(number: Int, corners: [(Int, Int)]) -> Cut {
   piece = laid_at(0.0, 0.0, corners)
-  Cut { name: "{number}", position: 0, piece, is_sliver: piece.is_sliver(30) }
+  Cut { name: "{number}", number, position: 0, piece, is_sliver: piece.is_sliver(30) }
 }
 
 // A block that gives one piece.
