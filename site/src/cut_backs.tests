@@ -1,7 +1,9 @@
 // All that the page shows of cutting back.
 import json
 import test_tabs { BrowserTab, css, open_tab, wait }
-import ./helpers { circle, figures, half_circle, kidney, open_design, ring_in, whole_pavers_drawn }
+import ./helpers {
+  circle, figures, half_circle, kidney, listed_pavers, open_design, ring_in, whole_pavers_drawn,
+}
 import ./rules/cutting { cutting_list }
 import ./rules/design { Design }
 import ./rules/geometry { centroid, encloses }
@@ -65,10 +67,10 @@ test "both screens say what each choice leaves, and the sheet is of the plan tha
     expect "{tab.count(css(".sliver-ring"))}" == counts[1]
   }
 
-  listed = tab.texts(css(".cutting-list .name"))
+  listed = listed_pavers(tab).flat_map(names => names)
   expect "{listed.size}" == counts[0]
   expect Set.of(tab.texts(css(".piece-map .name"))).size == listed.size
-  expect "{whole_pavers_drawn(tab) + tab.count(css(".cutting-list li"))}" == figures(tab)[1]
+  expect "{whole_pavers_drawn(tab) + listed_pavers(tab).size}" == figures(tab)[1]
 }
 
 test "strips along a wall are slid away, and then nothing is cut back" {

@@ -67,3 +67,47 @@ pub fn ring_in(tab: BrowserTab, selector: Str) -> Ring {
   numbers = path.replace("M", "").replace("Z", "").replace("L", " ").words().list()
   numbers.filter_map(word => word.to_float()).chunks(2).map(pair => point(pair[0], pair[1]))
 }
+
+// The numbers that an entry such as "B3–B5" stands for.
+fn spelt_out(entry: Str) -> List<Text> {
+  (first, some(last)) = entry.cut_text("–") else return [entry]
+  prefix = if first.starts_with("B") { "B" } else { "" }
+  [from, to] = [first, last].filter_map(name => name[prefix.size..].to_int())
+    else panic("that isn't a range")
+  List.filled_by(to - from + 1, i => "{prefix}{from + i}")
+}
+
+// A list of numbers such as "× 4: B1, B3–B5", as what comes before the colon and each of them.
+fn read_numbers(line: Str) -> (Text, List<Text>) {
+  (lead, some(entries)) = line.cut_text(": ") else panic("there's no colon")
+  (lead, entries.replace("only ", "").split_text(", ").list().flat_map(entry => spelt_out(entry)))
+}
+
+// Each paver on the cutting list, as the numbers of its pieces. They're read from its own picture,
+// or from under one that it shares, whose count has to agree with them.
+pub fn listed_pavers(tab: BrowserTab) -> List<List<Text>> {
+  var pavers = List<List<Text>>()
+  alone = ".cutting-list li:not(:has(.numbers))"
+  for name in tab.texts(css("{alone}:not(:has(.saw)) .name")) { pavers.push([name]) }
+  for pair in tab.texts(css("{alone}:has(.saw) .name")).chunks(2) { pavers.push(pair) }
+  for line in tab.texts(css(".cutting-list .numbers")) {
+    (count, lot) = read_numbers(line)
+    if count != "× {lot.size}" { panic("{line} is miscounted") }
+    for paver in lot { pavers.push(paver.split_text(" + ").list().map(name => Text(name))) }
+  }
+
+  pavers
+}
+
+// How many pieces the cutting list marks as slivers. A red shape stands for one on each of its
+// picture's pavers, unless they're named.
+pub fn listed_slivers(tab: BrowserTab) -> Int {
+  var count = tab.count(css(".cutting-list li:not(:has(.numbers)) .sliver"))
+  for line in tab.texts(css(".some-slivers")) { count += read_numbers(line).1.size }
+  for piece in 1..=2 {
+    card = ".cutting-list li:has(path.sliver:nth-of-type({piece})):not(:has(.some-slivers))"
+    for line in tab.texts(css("{card} .numbers")) { count += read_numbers(line).1.size }
+  }
+
+  count
+}

@@ -1,6 +1,7 @@
 import test_tabs { BrowserTab, css, open_tab, wait }
 import ./helpers {
-  circle, enter, figures, kidney, open_design, point_in, ring_in, whole_pavers_drawn,
+  circle, enter, figures, kidney, listed_pavers, listed_slivers, open_design, point_in, ring_in,
+  whole_pavers_drawn,
 }
 import ./rules/cutting { cutting_list }
 import ./rules/design { Design }
@@ -154,40 +155,51 @@ test "a patio that's all behind the wall has nothing to lay" {
 
 test "every cut piece is on a map and on the cutting list, which has the counted pavers" {
   tab = open_sheet(Design { ..kidney(), wall: 400 })
-  listed = tab.texts(css(".cutting-list .name"))
+  pavers = listed_pavers(tab)
+  listed = pavers.flat_map(names => names)
   expect "{listed.size}" == figures(tab)[2] and Set.of(listed).size == listed.size
   mapped = Set.of(tab.texts(css(".piece-map .name")))
   expect mapped.size == listed.size and listed.all(name => mapped.has(name))
-  expect "{whole_pavers_drawn(tab) + tab.count(css(".cutting-list li"))}" == figures(tab)[1]
-  expect "{tab.count(css(".cutting-list .sliver"))}" == figures(tab)[3]
-  expect 2 * tab.count(css(".cutting-list .saw")) == tab.count(css(".overview .shared"))
+  expect "{whole_pavers_drawn(tab) + pavers.size}" == figures(tab)[1]
+  expect "{listed_slivers(tab)}" == figures(tab)[3]
+  expect 2 * pavers.count(names => names.size == 2) == tab.count(css(".overview .shared"))
   expect tab.count(css(".piece-map")) == 2
 }
 
 // The circle has 164 cut pieces. Its border has 92 of them, and 31 pairs of the other 72 share.
 test "the lists count their pavers, and a patio with no border has one list" {
   tab = open_sheet(circle())
-  expect tab.texts(css(".cutting-list h3"))
-    == ["Cutting list for the pattern: 41 pavers", "Cutting list for the border: 92 pavers"]
+  expect tab.texts(css(".cutting-list h3")) == [
+    "Cutting list for the pattern: 41 pavers",
+    "Cutting list for the border: 92 pavers in 2 pictures",
+  ]
   expect tab.is_visible("Lay the border clockwise from P1.")
   bare = open_sheet(Design { ..circle(), course: :bare })
   expect bare.count(css(".cutting-list")) == 1
     and not bare.is_visible("Lay the border clockwise from P1.")
 }
 
+// Along the wall, the corners that most pavers have would leave too little room in several
+// pictures.
 test "each shared paver is drawn with a piece on each side of the saw, and clear of it" {
-  tab = open_sheet(Design { ..circle(), course: :bare, kerf: 8 })
+  design = each(
+    Design { ..circle(), course: :bare, kerf: 8 },
+    Design { ..circle(), course: :bare, bond: :brick, wall: 1467 },
+  )
+
+  tab = open_sheet(design)
+  clear = F64(design.kerf) / 2.0 - 0.001
   expect tab.count(css(".saw")) > 20
-  expect tab.count(css(`.saw[stroke-width="8"]`)) == tab.count(css(".saw"))
+  expect tab.count(css(".saw[stroke-width='{design.kerf}']")) == tab.count(css(".saw"))
   for card in 1..=tab.count(css(".cutting-list li")) {
     paver = ".cutting-list li:nth-of-type({card})"
     if tab.count(css("{paver} .saw")) == 0 { continue }
     from = point_in(tab, "{paver} .saw", "x1", "y1")
     way = (point_in(tab, "{paver} .saw", "x2", "y2") - from).normalize_or_zero()
     expect ring_in(tab, "{paver} path:nth-of-type(1)")
-      .all(corner => way.cross(corner - from) > 3.999)
+      .all(corner => way.cross(corner - from) > clear)
     expect ring_in(tab, "{paver} path:nth-of-type(2)")
-      .all(corner => way.cross(corner - from) < -3.999)
+      .all(corner => way.cross(corner - from) < -clear)
   }
 }
 

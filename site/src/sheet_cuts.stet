@@ -1,7 +1,8 @@
 // The parts of the laying plan that say how to cut each piece, and where it goes.
-import ./diagram { Diagram }
+import ./diagram { Diagram, LotDiagram }
 import ./paving { Ties }
 import ./rules/geometry { Bounds, centroid }
+import ./rules/picture { Picture }
 import ./rules/piece { Piece }
 import ./rules/setting_out
 import ./session
@@ -87,7 +88,7 @@ view PieceMap(frame: Bounds) {
 
 pub view CuttingList() {
   <SawnPavers title="Cutting list for the pattern" is_border={false}>
-    "Each picture is one paver, face up, with lengths in millimetres along its own sides. Cut through any dots, which are measured from its top left corner. Split a shared paver on the dashed line, and then trim each piece."
+    "Pavers are drawn face up, with lengths in millimetres along their own sides. Cut through any dots, which are measured from the top left corner. Split a shared paver on the dashed line, and then trim each piece. Pavers that are cut alike, to within a millimetre, have one picture, with their count and numbers under it. Two numbers joined by + are the pieces marked 1st and 2nd, in that order."
   </SawnPavers>
   <SawnPavers title="Cutting list for the border" is_border={true}>
     "Take the same off both sides of a taper, unless it has dots to cut to."
@@ -96,14 +97,50 @@ pub view CuttingList() {
 
 view SawnPavers(title: Str, is_border: Bool, children: view()) {
   pavers = session.sawn_pavers.filter(paver => paver.is_border == is_border)
+  pictures = picture.pictures(pavers, session.design.kerf)
 
   if not pavers.is_empty() {
     <section class="cutting-list">
-      <h3>"{title}: {pavers.size.with_noun("paver", "pavers")}"</h3>
+      <h3>
+        "{title}: {pavers.size.with_noun("paver", "pavers")}"
+        if pictures.size < pavers.size { " in {pictures.size.with_noun("picture", "pictures")}" }
+      </h3>
       <p>children()</p>
       <ul>
-        for i, paver in pavers key i { <li><Diagram paver={paver}/></li> }
+        for i, it in pictures key i {
+          if it.pavers is [only] {
+            <li><Diagram paver={pavers[only.place]}/></li>
+          } else {
+            <LotCard lot={it} is_border={is_border}/>
+          }
+        }
       </ul>
     </section>
+  }
+}
+
+// This is about six lines of one column. A list that's longer has a row to itself.
+const letters_in_a_column = 120
+
+view LotCard(lot: Picture, is_border: Bool) {
+  (numbers, slivers) = (lot.numbers(), lot.slivers_to_name())
+
+  <li class.wide={(numbers + slivers).join(", ").char_count() > letters_in_a_column}>
+    <LotDiagram picture={lot} is_border={is_border}/>
+    <p class="numbers">
+      <b>"× {lot.pavers.size.with_commas()}:"</b>
+      <Entries entries={numbers}/>
+    </p>
+    if not slivers.is_empty() {
+      <p class="some-slivers">"Slivers: only" <Entries entries={slivers}/></p>
+    }
+  </li>
+}
+
+// A line can break between entries, but not in a pair or a range.
+view Entries(entries: [Text]) {
+  for i, entry in entries key i {
+    if i == 0 { " " } else { ", " }
+    <span>{entry}</span>
   }
 }

@@ -115,7 +115,14 @@
   break-inside: avoid;
 }
 
-.cutting-list p { break-after: avoid }
+.cutting-list > p { break-after: avoid }
+.cutting-list li p { padding: 0.1rem 0.25rem; font-size: 0.85em; line-height: 1.3; text-align: center }
+.cutting-list li p span { white-space: nowrap }
+.some-slivers { color: #c81420 }
+
+/* A long list of numbers has a row to itself, so that it fits on one page with its picture. */
+.cutting-list .wide { grid-column: 1 / -1 }
+.cutting-list .wide .diagram { max-width: 10rem; margin-inline: auto }
 
 @page { margin: 12mm }
 

@@ -1,0 +1,145 @@
+import test_tabs { BrowserTab, css }
+import ./helpers {
+  circle, figures, half_circle, kidney, listed_pavers, listed_slivers, open_design, ring_in,
+}
+import ./rules/design { Design }
+import ./rules/outline { Outline, Spot }
+import ./rules/pattern { Shift }
+import ./rules/piece { Format }
+import ./rules/shapes { Shape }
+
+with test_tabs
+
+fn open_list(design: Design) -> BrowserTab {
+  tab = open_design(design)
+  tab.click("Laying plan")
+  tab
+}
+
+fn bricks(angle: design.Angle, shift: Shift) -> Design {
+  Design { ..half_circle(), bond: :brick, angle, course: :bare, shift }
+}
+
+fn headings(tab: BrowserTab) -> List<Text> { tab.texts(css(".cutting-list h3")) }
+
+fn captions(tab: BrowserTab) -> List<Text> { tab.texts(css(".cutting-list .numbers")) }
+
+// The picture whose numbers begin like this.
+fn card(numbers: Str) -> Text { ".cutting-list li:has([aria-label^='How to cut {numbers}'])" }
+
+fn read(tab: BrowserTab, numbers: Str, part: Str) -> List<Text> {
+  tab.texts(css("{card(numbers)} {part}"))
+}
+
+fn size_of(tab: BrowserTab, numbers: Str, piece: Int) -> (F64, F64) {
+  bounds = Bounds.of(ring_in(tab, "{card(numbers)} path:nth-of-type({piece})"))
+  (bounds.width(), bounds.height())
+}
+
+test "the circle's border has two pictures, and its pattern one for each paver" {
+  tab = open_list(circle())
+  expect captions(tab) == ["× 90: B1–B90", "× 2: B91, B92"]
+  expect read(tab, "B1–", ".measure") == ["86"] and read(tab, "B1–", ".name").is_empty()
+  expect read(tab, "B91", ".measure") == ["64", "74"]
+  expect tab.count(css(".cutting-list li")) == 41 + 2
+  expect tab.count(css(".cutting-list .taper")) == 2
+}
+
+test "the circle's figures and maps are as they were, and a picked piece shows its own paver" {
+  tab = open_list(circle())
+  expect figures(tab)[1..3] == ["351", "164"]
+  expect tab.texts(css(".piece-map .name")).filter(name => name.starts_with("B"))
+    == List.filled_by(92, i => "B{i + 1}")
+  tab.click("Design")
+  tab.click("Previous cut piece")
+  expect tab.texts(css(".inspector :is(.measure, .name)")) == ["63", "74", "B92"]
+  for _ in 0..91 { tab.click("Previous cut piece") }
+  expect tab.texts(css(".inspector :is(.measure, .name)")) == ["87", "B1"]
+}
+
+test "the kidney's tapers share a picture only where every two are alike" {
+  tab = open_list(kidney())
+  expect headings(tab)[1] == "Cutting list for the border: 106 pavers in 19 pictures"
+  expect tab.texts(css(".cutting-list:last-of-type li"))[0] == "86 × 16: B1–B7, B55–B57, B101–B106"
+  expect read(tab, "B24", ":is(.measure, .numbers)") == ["90", "× 32: B24, B39, B67–B96"]
+  expect read(tab, "B66", ".numbers") == ["× 2: B66, B97"]
+  expect read(tab, "B41", ":is(.name, .numbers)") == ["B41"]
+}
+
+// B18 measures 78, and lies 10 mm from one side and 12 from the other.
+test "a picture has the dots of what's drawn" {
+  tab = open_list(kidney())
+  expect read(tab, "B18", ".dots span") == ["○ 200 across, 10 down", "○ 200 across, 88 down"]
+}
+
+test "two stretchers that lie 1 mm apart are drawn with the stone of both" {
+  tab = open_list(Design { ..circle(), course: :stretcher })
+  expect headings(tab)[1] == "Cutting list for the border: 47 pavers in 2 pictures"
+  expect captions(tab) == ["× 45: B1–B45", "× 2: B46, B47"]
+  expect read(tab, "B1–", ".measure") == ["186"] and read(tab, "B46", ".measure") == ["138", "130"]
+}
+
+test "bricks along a wall share pictures, and a pair's pieces are marked 1st and 2nd" {
+  tab = open_list(Design { ..bricks(90, Shift { along: 105 }), cut_back: :slivers })
+  expect headings(tab) == ["Cutting list for the pattern: 62 pavers in 30 pictures"]
+  expect captions(tab) == [
+    "× 7: 42 + 24, 47 + 45, 52 + 50, 60 + 56, 65 + 63, 70 + 68, 78 + 74",
+    "× 14: 40, 43, 48, 53, 54, 57, 58, 61, 66, 71, 72, 75, 76, 79",
+    "× 14: 41, 44, 46, 49, 51, 55, 59, 62, 64, 67, 69, 73, 77, 80",
+  ]
+  expect size_of(tab, "40,", 1) == (121.0, 100.0) and size_of(tab, "41,", 1) == (123.0, 100.0)
+  expect size_of(tab, "42 +", 1) == (97.0, 100.0) and size_of(tab, "42 +", 2) == (97.0, 100.0)
+  expect read(tab, "42 +", ".name") == ["1st", "2nd"]
+  expect tab.count(css("{card("42 +")} .saw")) == 1
+}
+
+test "strips along a wall share a picture, and both are still marked as slivers" {
+  tab = open_list(bricks(0, Shift { across: 84 }))
+  expect headings(tab) == ["Cutting list for the pattern: 31 pavers in 26 pictures"]
+  expect captions(tab) == ["× 6: 44 + 43, 46 + 45, 48 + 47, 50 + 49, 52 + 51, 54 + 53"]
+  expect size_of(tab, "44 +", 1) == (200.0, 20.0) and size_of(tab, "44 +", 2) == (200.0, 20.0)
+  expect tab.count(css("{card("44 +")} .sliver")) == 2
+  expect read(tab, "44 +", ".of-sliver") == ["1st", "2nd"]
+  expect tab.count(css(".some-slivers")) == 0
+}
+
+test "a sliver that's alike to a piece that isn't one is named under their picture" {
+  tab = open_list(Design { ..bricks(45, Shift {}), wall: 1460 })
+  expect read(tab, "32 +", "p") == ["× 2: 32 + 40, 36 + 42", "Slivers: only 40"]
+  expect read(tab, "32 +", ".of-sliver") == ["2nd"]
+  mapped = tab.texts(css(".piece-map .of-sliver"))
+  expect mapped.has("40") and not mapped.has("42")
+  expect "{listed_slivers(tab)}" == figures(tab)[3]
+}
+
+test "the words over the lists explain a picture of several pavers" {
+  tab = open_list(Design { ..circle(), outline: Shape.peanut.outline() })
+  expect headings(tab)[1] == "Cutting list for the border: 122 pavers in 15 pictures"
+  expect listed_pavers(tab).count(names => names[0].starts_with("B")) == 122
+  words = tab.texts(css(".cutting-list > p")).join(" ")
+  expect words.contains("Pavers that are cut alike") and not words.contains("is one paver")
+}
+
+// The thinnest pavers, in pairs all along a 12 m wall, make a list of over a hundred.
+fn long_wall() -> Design {
+  handles = [(0, 6000), (6000, 0), (11900, 6000), (6000, 11900)].map(((x, y)) => Spot { x, y })
+  format = Format { length: 150, width: 50 }
+  Design { ..bricks(90, Shift { along: 10 }), outline: Outline(handles), wall: 6000, format }
+}
+
+// A4 is 703 by 1032 pixels inside its margins, and a card is never split if it fits on a page.
+test "lists of numbers wrap, and stay with their pictures, on a phone and on paper" {
+  set_time_limit(3m)
+  tab = open_list(each(Design { ..circle(), outline: Shape.peanut.outline() }, long_wall()))
+  is_paper = each(false, true)
+  tab.resize(if is_paper { 703 } else { 320 }, 1032)
+  tab.set_printing(is_paper)
+  expect not tab.overflows_horizontally(css("html, .cutting-list :is(li, p)"))
+  expect not captions(tab).is_empty()
+  for caption in captions(tab) {
+    (_, some(numbers)) = caption.cut_text(": ") else panic("there's no count")
+    whole = tab.bounding_box(css(card(numbers)))
+    list = tab.bounding_box(css("{card(numbers)} .numbers"))
+    expect whole.height < 1032.0 and list.y + list.height <= whole.y + whole.height
+  }
+}
