@@ -105,10 +105,23 @@ The rules are in site/src/rules, which has no vars or views.
 - **Proved:** In a plan and on its cutting list, a straight strip as wide as the design's saw cut
   lies between the two pieces. So no point of one is closer than that to the other. A piece that's
   turned stays on the paver, keeps its size and isn't flipped face down. clearance.stet states all
-  this without calling the code.
+  this without calling the code. Such a strip also lies between the two pieces of a picture that
+  stands for several pavers (picture.stet).
 - **Checked on every call:** The search for pairs isn't trusted. Each pair goes through a check,
-  which is proved to match that statement, and one that failed would get two pavers.
+  which is proved to match that statement, and one that failed would get two pavers. A shared
+  picture's strip is looked for afresh, and it would be a panic if even its own paver had none.
 - **Only tested:** That pairs are found at all, and that the diagrams show them as they were checked.
+
+### A shared picture is true to its pavers
+
+- **Proved:** Each paver on a list belongs to exactly one picture, so the counts add up to the
+  list's. Every two pavers in a picture are alike, with all their corners on the paver's sides. Each
+  corner that's drawn is within 1 mm of its match on every one of them (likeness.stet, picture.stet).
+- **Only tested:** Telling a piece's corners from the spots on its straight edges, and keeping them
+  in order. So is that alike pavers are put together at all, in the first picture that can take
+  them, and that each corner goes where most have it. Those are compared with a plain model. The
+  headings, the numbers, the lengths and dots, and the marking of slivers are read back from the
+  page.
 
 ### Cutting back does no harm
 
@@ -128,7 +141,8 @@ The rules are in site/src/rules, which has no vars or views.
   many of those but fewer cut-backs. Taking an offer makes that very shift, or does nothing if the
   design has changed since (suggestion.stet). Every piece that measures under the design's limit,
   all over or at a waist, is counted once, in the pattern and the border, before the shift and
-  after it (plan.stet). The cutting list marks just those pieces (cutting.stet).
+  after it (plan.stet). The cutting list marks just those pieces (cutting.stet), though how a
+  shared picture shows those marks is only tested.
 - **Checked on every call:** The search isn't trusted. The whole plan is laid again for each offer.
 - **Only tested:** Measuring a piece and its waist, which are compared with a calliper and a tape.
   So are the bars, finding the best of the 180 positions, the figure that an offer names, and that
@@ -169,7 +183,7 @@ edge, and the words of a refusal, are only tested.
 - A black bow tie lies across the joint between a cut-back's two pieces. On a piece that replaces
   two, it's where their joint was.
 - A cut is given by lengths along the paver's sides. Where those aren't enough, its picture has dots
-  too, so that straight cuts from mark to mark are within 6 mm of the piece.
+  too, so that straight cuts from mark to mark are within 6 mm of the piece that's drawn.
 - Border pavers stay whole while their joints fan out to 12 mm or less, and are tapered otherwise.
 - A border paver's outer side stays straight across a hollow, so it overhangs the edging's line.
   That's 1.3 mm for the first kidney's soldiers, and 5.5 mm for its stretchers. It's under 30 mm

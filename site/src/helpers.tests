@@ -72,8 +72,8 @@ pub fn ring_in(tab: BrowserTab, selector: Str) -> Ring {
 fn spelt_out(entry: Str) -> List<Text> {
   (first, some(last)) = entry.cut_text("–") else return [entry]
   prefix = if first.starts_with("B") { "B" } else { "" }
-  [from, to] = [first, last].filter_map(name => name[prefix.size..].to_int())
-    else panic("that isn't a range")
+  [from, to] =
+    [first, last].filter_map(name => name[prefix.size..].to_int()) else panic("that isn't a range")
   List.filled_by(to - from + 1, i => "{prefix}{from + i}")
 }
 
@@ -93,7 +93,9 @@ pub fn listed_pavers(tab: BrowserTab) -> List<List<Text>> {
   for line in tab.texts(css(".cutting-list .numbers")) {
     (count, lot) = read_numbers(line)
     if count != "× {lot.size}" { panic("{line} is miscounted") }
-    for paver in lot { pavers.push(paver.split_text(" + ").list().map(name => Text(name))) }
+    for paver in lot {
+      pavers.push(paver.split_text(" + ").list().map(name => Text(name)))
+    }
   }
 
   pavers

@@ -30,6 +30,15 @@ pub spec fn leaves_room(strip: Strip, first: Piece, second: Piece, kerf: Kerf) -
     }
 }
 
+// The same, for two shapes that are drawn where they lie on one paver.
+pub spec fn lies_between(strip: Strip, first: [Mark], second: [Mark], kerf: Kerf) -> Bool {
+  gap = strip.far - strip.near
+  gap > 0
+    and gap * gap >= kerf * kerf * length_squared(strip.across.x, strip.across.y)
+    and every mark in first { level(strip, (mark.x, mark.y)) <= strip.near }
+    and every mark in second { level(strip, (mark.x, mark.y)) >= strip.far }
+}
+
 // The harm to rule out is a blade that bites into a piece, and this says so by plain distance.
 //
 // Take any corners of the first piece, with repeats, and as many of the second. Their two averages

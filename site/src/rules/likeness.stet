@@ -1,4 +1,5 @@
 // Which pavers are cut so alike that one setting of the saw does for them all.
+import ./clearance { on_shared_paver }
 import ./cutting { Cut, SawnPaver }
 import ./geometry { around }
 import ./piece { Format, Mark }
@@ -12,13 +13,80 @@ pub data Tracing { place: Size, parts: List<Part> }
 // Pavers that are all alike. Their parts, and the corners of each, come in matching order.
 pub type Lot = List<Tracing>
 
+// The corners pair off, and none is over 1 mm from its match.
+pub spec fn pair_off(corners: [Mark], others: [Mark]) -> Bool {
+  corners.size == others.size and every i, a in corners {
+    (a.x - others[i].x) * (a.x - others[i].x) + (a.y - others[i].y) * (a.y - others[i].y) <= 1
+  }
+}
+
+pub spec fn Tracing.is_like(self, other: Tracing) -> Bool {
+  @parts.size == other.parts.size
+    and every i, part in @parts { pair_off(part.corners, other.parts[i].corners) }
+}
+
+pub spec fn Tracing.keeps_to_the_sides(self) -> Bool {
+  every part in @parts {
+    every corner in part.corners {
+      corner.x == 0
+        or corner.y == 0
+        or corner.x == part.cut.piece.format.length
+        or corner.y == part.cut.piece.format.width
+    }
+  }
+}
+
+pub spec fn are_all_alike(lot: [Tracing]) -> Bool {
+  lot.size >= 1 and every one in lot {
+    (lot.size == 1 or one.keeps_to_the_sides()) and every other in lot { one.is_like(other) }
+  }
+}
+
+spec fn Part.is_same_as(self, other: Part) -> Bool {
+  identical(@cut, other.cut) and is_permutation(@corners, other.corners)
+}
+
+// The same pieces with the same corners, in any order. So nothing has been turned or mirrored.
+spec fn are_same(parts: [Part], others: [Part]) -> Bool {
+  parts.size == others.size
+    and (parts.size == 1 and parts[0].is_same_as(others[0])
+      or parts.size == 2 and parts[0].is_same_as(others[0]) and parts[1].is_same_as(others[1])
+      or parts.size == 2 and parts[0].is_same_as(others[1]) and parts[1].is_same_as(others[0]))
+}
+
+pub spec fn Tracing.is_from(self, pavers: [SawnPaver]) -> Bool {
+  @place < pavers.size and are_same(@parts, parts_of(pavers[@place]))
+}
+
 // Puts each paver in the first lot that can take it, or else starts another.
 pub fn lots(pavers: [SawnPaver]) -> List<Lot> {
+  claim every place in 0..pavers.size {
+    result.sum(lot => lot.count(tracing => tracing.place == place)) == 1
+  }
+
+  claim result.sum(lot => lot.size) == pavers.size
+  claim every lot in result { are_all_alike(lot) }
+  claim every lot in result {
+    every tracing in lot { tracing.is_from(pavers) }
+  }
+
   var found = List<Lot>()
 
   // Only these lots can take another paver.
   var open = List<Size>()
   for place, paver in pavers {
+    invariant every i in 0..pavers.size {
+      found.sum(lot => lot.count(it => it.place == i)) == if i < place { 1 } else { 0 }
+    }
+
+    invariant found.sum(lot => lot.size) == place
+    invariant every lot in found { are_all_alike(lot) }
+    invariant every lot in found {
+      every it in lot { it.is_from(pavers) }
+    }
+
+    invariant every index in open { index < found.size and found[index][0].keeps_to_the_sides() }
+
     tracing = Tracing { place, parts: parts_of(paver) }
     if not tracing.is_cut_straight() {
       found.push([tracing])
@@ -34,6 +102,13 @@ pub fn lots(pavers: [SawnPaver]) -> List<Lot> {
 }
 
 fn find_lot(found: [Lot], open: [Size], tracing: Tracing) -> (Size, Tracing)? {
+  claim if result is some((index, lined_up)) {
+    open.has(index)
+      and lined_up.place == tracing.place
+      and are_same(lined_up.parts, tracing.parts)
+      and every other in found[index] { other.is_like(lined_up) }
+  }
+
   for index in open {
     lined_up = tracing.lined_up_with(found[index][0]) else continue
     if found[index].all(other => other.matches(lined_up)) { return (index, lined_up) }
@@ -43,6 +118,17 @@ fn find_lot(found: [Lot], open: [Size], tracing: Tracing) -> (Size, Tracing)? {
 }
 
 fn parts_of(paver: SawnPaver) -> List<Part> {
+  // The parts are the paver's own pieces, and their corners are where those are marked on it.
+  claim identical(result.map(part => part.cut), paver.cuts())
+  claim every corner in result[0].corners { paver.first.piece.marks.has(corner) }
+  claim if paver.second is some((second, between)) {
+    every corner in result[1].corners {
+      any mark in second.piece.marks {
+        on_shared_paver(between, second.piece, mark) == (corner.x, corner.y)
+      }
+    }
+  }
+
   first = Part { cut: paver.first, corners: corners_among(paver.first.piece.marks) }
   (cut, strip) = paver.second else return [first]
   marks = cut.piece.marks.map(mark => strip.place(cut.piece, mark))
@@ -65,6 +151,8 @@ fn is_on_the_way(from: Mark, spot: Mark, to: Mark) -> Bool {
 
 // Each cut runs from one of the paver's sides to another.
 fn Tracing.is_cut_straight(self) -> Bool {
+  claim result == @keeps_to_the_sides()
+
   @parts.all(part => part.corners.all(corner => is_on_a_side(corner, part.cut.piece.format)))
 }
 
@@ -74,6 +162,8 @@ fn is_on_a_side(mark: Mark, format: Format) -> Bool {
 
 // The same drawing, with its parts and corners in the order of another's. Nothing is moved.
 fn Tracing.lined_up_with(self, model: Tracing) -> Tracing? {
+  claim if result is some(it) { it.place == @place and are_same(it.parts, @parts) }
+
   parts: List<Part> = match (@parts[..], model.parts[..]) {
     ([only], [other]) => [try only.lined_up_with(other)]
     ([first, second], [one, other]) => if first.lined_up_with(one) is some(part) {
@@ -88,6 +178,8 @@ fn Tracing.lined_up_with(self, model: Tracing) -> Tracing? {
 }
 
 fn Part.lined_up_with(self, model: Part) -> Part? {
+  claim if result is some(part) { part.is_same_as(self) }
+
   if @corners.size != model.corners.size { return none }
   for start, corner in @corners {
     if not is_near(corner, model.corners[0]) { continue }
@@ -99,6 +191,8 @@ fn Part.lined_up_with(self, model: Part) -> Part? {
 }
 
 fn Tracing.matches(self, other: Tracing) -> Bool {
+  claim result == @is_like(other)
+
   if @parts.size != other.parts.size { return false }
   for i, part in @parts {
     if not are_near(part.corners, other.parts[i].corners) { return false }
@@ -108,6 +202,8 @@ fn Tracing.matches(self, other: Tracing) -> Bool {
 }
 
 fn are_near(corners: [Mark], others: [Mark]) -> Bool {
+  claim result == pair_off(corners, others)
+
   if corners.size != others.size { return false }
   for i, corner in corners {
     if not is_near(corner, others[i]) { return false }

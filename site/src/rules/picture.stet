@@ -1,7 +1,8 @@
 // The pictures on the cutting list, each of which stands for a lot of pavers that are cut alike.
+import ./clearance { lies_between }
 import ./cutting { Cut, SawnPaver }
 import ./geometry { around }
-import ./likeness { Lot, Tracing }
+import ./likeness { Lot, Tracing, are_all_alike, pair_off }
 import ./piece { Mark }
 import ./saw { Kerf, Strip }
 
@@ -9,11 +10,46 @@ import ./saw { Kerf, Strip }
 // down `strip`.
 pub data Picture { pavers: Lot, shapes: List<List<Mark>>, strip: Strip? }
 
+// No corner that's drawn is over 1 mm from where any of the pavers has it.
+spec fn Picture.is_true_to_its_pavers(self) -> Bool {
+  every paver in @pavers {
+    paver.parts.size == @shapes.size
+      and every i, shape in @shapes { pair_off(shape, paver.parts[i].corners) }
+  }
+}
+
+spec fn Picture.leaves_room(self, kerf: Kerf) -> Bool {
+  if @strip is some(strip) {
+    @shapes.size == 2 and lies_between(strip, @shapes[0], @shapes[1], kerf)
+  } else {
+    @shapes.size == 1
+  }
+}
+
 pub fn pictures(pavers: [SawnPaver], kerf: Kerf) -> List<Picture> {
+  // Each paver belongs to exactly one picture, so the counts add up to the heading's.
+  claim every place in 0..pavers.size {
+    result.sum(picture => picture.pavers.count(paver => paver.place == place)) == 1
+  }
+
+  claim result.sum(picture => picture.pavers.size) == pavers.size
+  claim every picture in result {
+    every paver in picture.pavers { paver.is_from(pavers) }
+  }
+
+  claim every picture in result { are_all_alike(picture.pavers) }
+  claim every picture in result {
+    picture.is_true_to_its_pavers() and picture.leaves_room(kerf)
+  }
+
   likeness.lots(pavers).map(lot => Picture(lot, kerf))
 }
 
 fn Picture.new(take pavers: Lot, kerf: Kerf) -> Picture {
+  proved require are_all_alike(pavers) and 1 <= pavers[0].parts.size <= 2
+  claim identical(result.pavers, pavers)
+  claim result.is_true_to_its_pavers() and result.leaves_room(kerf)
+
   usual = List.filled_by(pavers[0].parts.size, part => usual_shape(pavers, part))
   if usual.size == 1 { return Picture { pavers, shapes: usual, strip: none } }
   if saw.strip_between(usual[0], usual[1], kerf) is some(strip) {
@@ -30,6 +66,11 @@ fn Picture.new(take pavers: Lot, kerf: Kerf) -> Picture {
 
 // Each of a part's corners goes where most of the pavers have it, and a tie keeps more stone.
 fn usual_shape(pavers: [Tracing], part: Size) -> List<Mark> {
+  claim result.size == pavers[0].parts[part].corners.size
+  claim every i, spot in result {
+    any paver in pavers { paver.parts[part].corners[i] == spot }
+  }
+
   first = pavers[0].parts[part].corners
   List.filled_by(first.size, i => {
     spots = pavers.map(paver => paver.parts[part].corners[i])

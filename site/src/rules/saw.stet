@@ -1,6 +1,6 @@
 // How two pieces can come out of one paver with room for the blade between them.
 import math { tau }
-import ./clearance { leaves_room, on_shared_paver }
+import ./clearance { leaves_room, lies_between, on_shared_paver }
 import ./geometry { heading }
 import ./piece { Mark, Piece }
 
@@ -92,6 +92,8 @@ pub fn widest_strip(first: Profile, second: Profile, kerf: Kerf) -> Strip? {
 
 // The widest strip that leaves room for the blade between two shapes, just where they lie.
 pub fn strip_between(first: [Mark], second: [Mark], kerf: Kerf) -> Strip? {
+  claim if result is some(strip) { lies_between(strip, first, second, kerf) }
+
   var best: Strip? = none, best_width = 0.0
   for trial in trials {
     near = try first.map(mark => trial.across.level(mark)).max()
