@@ -2,6 +2,7 @@ import ./batch { Batch }
 import ./cutting { cutting_list }
 import ./drawn { Choices, distance_to_edge }
 import ./geometry { distance }
+import ./picture { pictures }
 import ./plan { Plan }
 import ./samples { block, left_end }
 
@@ -87,5 +88,22 @@ test "straight cuts between the spots that are marked give each piece" (choices:
     spots = spots_marked(shape, design.paver())
     sawn = shape.filter(corner => spots.any(spot => distance(spot, corner) <= 1.0))
     for corner in shape { expect distance_to_edge(sawn, corner) <= 6.0 }
+  }
+}
+
+test "cutting to a shared picture's marks gives each of its pavers' pieces" (choices: Choices) {
+  set_time_limit(4m)
+  design = choices.design()
+  is_border = each(false, true)
+  pavers = cutting_list(Plan(design)).filter(paver => paver.is_border == is_border)
+  for it in pictures(pavers, design.kerf).filter(it => it.pavers.size > 1) {
+    for part, marks in it.shapes {
+      shape = marks.map(mark => mark.point())
+      spots = spots_marked(shape, design.paver())
+      sawn = shape.filter(corner => spots.any(spot => distance(spot, corner) <= 1.0))
+      for corner in it.pavers.flat_map(paver => paver.parts[part].corners) {
+        expect distance_to_edge(sawn, corner.point()) <= 6.0
+      }
+    }
   }
 }
