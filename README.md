@@ -183,7 +183,7 @@ edge, and the words of a refusal, are only tested.
 - A black bow tie lies across the joint between a cut-back's two pieces. On a piece that replaces
   two, it's where their joint was.
 - A cut is given by lengths along the paver's sides. Where those aren't enough, its picture has dots
-  too, so that straight cuts from mark to mark are within 6 mm of the piece that's drawn.
+  too, so that straight cuts from mark to mark are within 6 mm of the piece.
 - Border pavers stay whole while their joints fan out to 12 mm or less, and are tapered otherwise.
 - A border paver's outer side stays straight across a hollow, so it overhangs the edging's line.
   That's 1.3 mm for the first kidney's soldiers, and 5.5 mm for its stretchers. It's under 30 mm
