@@ -85,84 +85,88 @@ own paver.
 
 ## The rules that it keeps
 
-The rules are in site/src/rules, which has no vars or views.
+The rules are in site/src/rules. The gaps that they all share are under "Where the proofs stop".
 
 ### Every piece comes from a counted paver
 
-- **Proved:** A plan holds just the pieces that were laid, with any cut-backs made, each marked on
-  the size of paver that the design asks for, with the larger figure as its length. Swapping Long
-  and Wide gives the very same plan to order from (plan.stet). Each piece comes from exactly one
-  paver, and each paver gives one piece or two (batch.stet). "Pavers used" counts them all, in the
-  pattern and the border, and the order's lines add up to it (order.stet). The cutting list has
-  every cut piece once, and splits no pair (cutting.stet).
+- **Proved:** Each piece comes from exactly one paver, and each paver gives one piece or two
+  (batch.stet). "Pavers used" counts them all, in the pattern and the border, and the order's lines
+  add up to it (order.stet). The cutting list has every cut piece once, and two pieces that share a
+  paver are listed together (cutting.stet).
+- **Proved:** The pieces that are counted are just those that were laid, with any cut-backs made.
+  Each is marked on the size of paver that's ordered. Swapping Long and Wide changes neither the
+  plan nor the order (plan.stet).
 - **Checked on every call:** A piece that ran off its paver would be a panic (piece.stet).
-- **Only tested:** That the pieces are laid at the size that they're marked, and fill the patio
-  without overlapping. So is telling a whole paver from a cut one, and that the page draws and
-  prints just those pieces and figures, whichever way round the paver was entered.
+- **Only tested:** That the pieces fill the patio without overlapping, that each is laid at the size
+  that it's marked, and that each cut piece has a number of its own.
 
 ### A shared paver leaves room for the saw
 
-- **Proved:** In a plan and on its cutting list, a straight strip as wide as the design's saw cut
-  lies between the two pieces. So no point of one is closer than that to the other. A piece that's
-  turned stays on the paver, keeps its size and isn't flipped face down. clearance.stet states all
-  this without calling the code. Such a strip also lies between the two pieces of a picture that
-  stands for several pavers (picture.stet).
-- **Checked on every call:** The search for pairs isn't trusted. Each pair goes through a check,
-  which is proved to match that statement, and one that failed would get two pavers. A shared
-  picture's strip is looked for afresh, and it would be a panic if even its own paver had none.
-- **Only tested:** That pairs are found at all, and that the diagrams show them as they were checked.
+- **Proved:** A straight strip as wide as the saw cut lies between two pieces that share a paver, so
+  they're nowhere closer than that. This holds in the plan, on the cutting list, and in a picture
+  that stands for several pavers. A piece that's turned to fit stays on the paver, keeps its size
+  and isn't flipped face down (clearance.stet, picture.stet).
+- **Checked on every call:** Each pair that the search finds is checked for that strip, and gets two
+  pavers if it has none. A shared picture is checked too, and falls back on one of its own pavers.
+  It would be a panic if that had no strip either.
+- **Only tested:** That any pairs are found.
 
 ### A shared picture is true to its pavers
 
 - **Proved:** Each paver on a list belongs to exactly one picture, so the counts add up to the
-  list's. Every two pavers in a picture are alike, with all their corners on the paver's sides. Each
-  corner that's drawn is within 1 mm of its match on every one of them (likeness.stet, picture.stet).
-- **Only tested:** Telling a piece's corners from the spots on its straight edges, and keeping them
-  in order. So is that alike pavers are put together at all, in the first picture that can take
-  them, and that each corner goes where most have it. Those are compared with a plain model. The
-  headings, the numbers, the lengths and dots, and the marking of slivers are read back from the
-  page.
+  list's. Pavers share a picture only if every two are alike, with all their corners on the paver's
+  sides. Each of the picture's corners is within 1 mm of its match on every one of them
+  (likeness.stet, picture.stet).
+- **Only tested:** Finding a piece's corners, and joining them in the right order. The proof covers
+  just the corners that were found.
+- **Only tested:** That pavers which are alike do share, that each joins the first picture that can
+  take it, and that each corner goes where most have it. These are compared with a plain model.
 
 ### Cutting back does no harm
 
-- **Proved:** It never adds a sliver, and Off changes nothing. Each cut-back swaps one bad piece of
-  a kind that was chosen, and one other piece, for one or two that aren't slivers. If it cures a
-  small piece, they aren't small either. No piece takes part in two, and every other piece, in the
-  pattern and the border, is left as it was (cut_back.stet, plan.stet).
-- **Only tested:** That any cure is found, that it's the best way, and that none is left over. So
-  are the pieces' shapes: that they pave the same ground, with no overlap or notch, and keep their
-  paver's own sides. Those are compared with plain measures of drawn patios, and with a model that's
-  cut from the patio's edge. The ties, the list and what's said of a picked piece are tested too.
+- **Proved:** It never adds a sliver, and Off changes nothing. Each cut-back takes one bad piece, of
+  a kind that you chose, and one other piece. It leaves one or two that aren't slivers, and if it
+  cures a small piece, they aren't small either. No piece takes part in two cut-backs, and every
+  other piece is left as it was (cut_back.stet, plan.stet).
+- **Only tested:** That the other piece is a neighbour, and that the new pieces pave the same
+  ground, with no overlap or notch, and keep their paver's own sides.
+- **Only tested:** That the best cure is chosen, and that no piece is left that could be cured.
 
 ### A suggested shift never adds slivers
 
-- **Proved:** Taking an offer never leaves more slivers after cutting back. A shift is offered just
-  if the plan would have fewer slivers, or as many but fewer small pieces if they're chosen, or as
-  many of those but fewer cut-backs. Taking an offer makes that very shift, or does nothing if the
-  design has changed since (suggestion.stet). Every piece that measures under the design's limit,
-  all over or at a waist, is counted once, in the pattern and the border, before the shift and
-  after it (plan.stet). The cutting list marks just those pieces (cutting.stet), though how a
-  shared picture shows those marks is only tested.
-- **Checked on every call:** The search isn't trusted. The whole plan is laid again for each offer.
-- **Only tested:** Measuring a piece and its waist, which are compared with a calliper and a tape.
-  So are the bars, finding the best of the 180 positions, the figure that an offer names, and that
-  the button takes the offer that's shown.
+- **Proved:** Taking an offer never leaves more slivers, counted after any cutting back. It makes
+  the very shift that was offered, or does nothing if the design has changed since (suggestion.stet).
+- **Proved:** A shift is offered only if it's better than the present position. Better means fewer
+  slivers, then fewer small pieces if you chose those, and then fewer cut-backs.
+- **Proved:** Each piece that measures under the limit, all over or at a waist, is counted as one
+  sliver, in the pattern or the border (plan.stet). The cutting list has just those as its slivers
+  (cutting.stet).
+- **Checked on every call:** The whole plan is laid again for each offer, so a mistake in the search
+  can't add slivers.
+- **Only tested:** That the search finds the best of its 180 positions. There may be a better one
+  between them, even when nothing is offered.
 
 ### Orders round up to whole packs
 
-- **Proved:** The packs of each colour cover the plan's count and the spares, and one pack fewer
-  wouldn't. The same goes for edging, spikes, sub-base and both sands, given the plan's lengths and
-  areas (order.stet, packs.stet).
-- **Only tested:** Those lengths and areas, and what the order's table shows. They're compared with
-  figures worked out by hand, and with plain measures of drawn patios, some cut in two by a wall.
+- **Proved:** The packs of each colour cover the plan's pavers and the spares, and one pack fewer
+  wouldn't (order.stet, packs.stet).
+- **Proved:** Edging, spikes, sub-base and both sands come in the fewest packs that cover the
+  measured lengths and areas. No spares are added to these.
+- **Only tested:** Measuring the edge, the patio's area, the sub-base's spread and the joints.
+  They're compared with figures worked out by hand, and with plain measures of drawn patios.
 
 ### Where the proofs stop
 
-They're about calls that return, and don't rule out a panic or a hang in the geometry. That's tested
-on generated patios with up to 24 points, against plain measures of overlap, holes and distance.
-Nothing is proved about the views, or about the list below, unless it's said above. An edge's limits
-are checked whenever one is made or loaded, and so is the range of each setting. That check of an
-edge, and the words of a refusal, are only tested.
+- **What the page shows and prints is only tested.** That includes the figures, the order's table,
+  the bars, an offer's words and button, the maps, and each picture's lengths, dots, numbers and red
+  slivers.
+- **Measuring a piece is only tested.** Its width, its waist and its area decide whether it's a
+  sliver, small or whole, and the proofs take those measures on trust.
+- **The proofs don't rule out a panic or a hang.** That's tested on generated patios of up to 24
+  points.
+- **Nothing in the next section is proved,** unless it's said above. An edge's limits and each
+  setting's range are checked whenever one is entered or loaded. That the check of an edge is right
+  is only tested.
 
 ## What it decides for you
 
