@@ -57,3 +57,63 @@ These are deliberate, or README.md allows them, but each could hurt a user.
   tapers from 35 mm to nothing. It isn't red or counted. An earlier ticket chose this.
 - **A sliver can share a picture with a piece that isn't one.** On the Circle, with brick, no border
   and the wall at 1460, pieces 40 and 42 are cut to one picture, and only 40 is counted as a sliver.
+
+## 2027-01-09, at f8c9cf4
+
+This second review looked where the first didn't. There are two bugs on a phone and two small ones
+on the laying plan. I found no wrong count or order, and no panic. The code hasn't changed since the
+first review, so its three bugs stand. Settings that aren't given are as on a first visit.
+
+### What I tried
+
+- Touch, as Chromium emulates it, on phone and tablet screens: taps, drags, two fingers, a pinch and
+  a cancelled drag. Also dragging while zoomed, double clicks and dark mode. I had no real phone,
+  and no other browser.
+- The built page's drawing, measured by a separate script on 693 jobs: overlaps, bare ground, pegs,
+  a number for each piece, and the edging, spikes, sub-base and sands.
+- The proved rules for cutting back and for shared pictures, in the built page, on 60 jobs against a
+  wall. No sliver was added, the counts added up, and each picture's corners were within 1 mm.
+- 50,000 drawn patios through the plan, the cut-backs, the pictures and the pegs, for a panic.
+- Printing on Letter, in landscape, and from a phone in dark mode.
+
+### Bugs, worst first
+
+1. **On a phone, one tap on a point can remove it, and change the order.**
+   - Input: a first visit on a touch screen of 375 by 667. Tap the kidney's highest point, at the
+     top right (Point 4), once.
+   - Right: the point is chosen and the patio stays as it was, as with a mouse at that size.
+   - Seen: "Remove point" appears under the finger, and the same tap presses it. The patio goes from
+     11.8 m² and 578 pavers to 10.8 m² and 527, with no message, and that's saved. Undo brings the
+     point back, but not after a reload.
+   - Likewise at 360 by 640, 390 by 664, 393 by 700 and 390 by 750, but not at 390 by 800.
+2. **On a phone, a point can't be dragged once another has been.**
+   - Input: the same first visit at 375 by 667. Drag the leftmost point a little to the right, and
+     then try to drag Point 4.
+   - Right: Point 4 moves, as it does if it's dragged first.
+   - Seen: "Remove point" stays on top of it, and the drag does nothing. If the leftmost point is
+     tapped and then Point 4's place, the leftmost point is removed.
+3. **In landscape, each map is cut in two by a page break.**
+   - Input: print the first kidney on A4, in landscape.
+   - Right: each map is whole and under its heading, as in portrait, so that its pieces can be found.
+   - Seen: page 4 has only the heading of part 1. Its map is on pages 5 and 6, cut through the
+     pieces, and the heading of part 2 comes under the stub. That map is on pages 7 and 8.
+4. **With no whole paver in the pattern, the plan doesn't say where the pattern starts.**
+   - Input: a 1 m circle in 300 by 200 pavers, then Laying plan.
+   - Right: the steps give a place to start from, since the pieces fit only that position.
+   - Seen: "Lay the border clockwise from P1" is followed by "Lay the whole pavers outward from
+     there". That job has no whole paver. It's rare: 2 of the 50,000 patios had none to start from.
+
+### For the owner to decide
+
+- **On a phone, tapping a sliver can reshape the patio.** At 390 by 800, I tapped the middle of each
+  of the first kidney's 24 red rings. 13 showed the sliver, 5 showed nothing, and 6 added a point,
+  since a + was near. One of those left 11.7 m² and 22 slivers, with no message. Should a tap on a +
+  add a point, or only a drag?
+- **A hollow inside the house leaves scraps of border along the wall.** Pick Peanut, turn on the
+  wall, and press Up 3 times on its knob. B8 to B15 are thin scraps in the middle of the wall, where
+  the patio has no edge, and they join no other border. Two are slivers that no shift or cut-back
+  can cure. Should the pattern run up to the wall there?
+- **The laying plan never says which colour is the border's.** The order has "Buff pavers" and
+  "Charcoal pavers", and the drawings show neither, so a layer has to work it out from the counts.
+- **A large patio's maps have no key.** A 10 m circle has "part 1 of 8" to "part 8 of 8", with no
+  pegs on them, and the drawing of the whole patio doesn't show where each part lies.
