@@ -1,0 +1,56 @@
+// The garden under a finger, on a phone.
+import test_tabs { BoundingBox, BrowserTab, css, open_blank_tab, wait }
+import ./helpers { figures, kidney, saved_design }
+import ./rules/geometry { Point, point }
+
+with test_tabs
+
+const first_figures: List<Text> = ["11.8 m²", "578", "222", "24"]
+
+fn open_phone(width: Int, height: Int) -> BrowserTab {
+  tab = open_blank_tab()
+  tab.add_touch_screen()
+  tab.resize(width, height)
+  tab.visit("/")
+  tab
+}
+
+fn middle(box: BoundingBox) -> Point { point(box.x + box.width / 2.0, box.y + box.height / 2.0) }
+
+// Touches the screen at a pixel, whatever is there, and slides by `slip` before lifting.
+fn touch(tab: BrowserTab, at: Point, slip: Point = Point.zero()) {
+  tab.finger_down(css("html"), at.x, at.y)
+  if slip != Point.zero() { tab.finger_move(css("html"), at.x + slip.x, at.y + slip.y) }
+  tab.finger_up()
+}
+
+fn touch_on(tab: BrowserTab, target: Str, slip: Point = Point.zero()) {
+  touch(tab, middle(tab.bounding_box(target)), slip)
+}
+
+fn chosen(tab: BrowserTab) -> Text? {
+  if tab.count(css(".chosen")) == 0 { none } else { tab.attribute(css(".chosen"), "aria-label") }
+}
+
+test "a tap on a point only chooses it, and Remove point then removes it" {
+  set_time_limit(3m)
+  (width, height) = each((360, 640), (375, 667), (390, 664), (390, 750))
+  tab = open_phone(width, height)
+  for number in [1, 2, 3, 4, 5, 6, 7, 4] {
+    touch_on(tab, "Point {number}")
+    expect chosen(tab) == "Point {number}" and figures(tab) == first_figures
+  }
+
+  tab.tap("Remove point")
+  expect tab.count(css(".handle")) == 6 and figures(tab)[..2] == ["10.8 m²", "527"]
+}
+
+test "a point can be dragged after another has been" {
+  set_time_limit(2m)
+  tab = open_phone(375, 667)
+  touch_on(tab, "Point 1", point(12, 0))
+  wait(1s)
+  touch_on(tab, "Point 4", point(0, 14))
+  (before, after) = (kidney().outline.handles, saved_design(tab).outline.handles)
+  expect after.size == 7 and after[0].x > before[0].x + 100 and after[3].y > before[3].y + 100
+}
