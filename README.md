@@ -13,7 +13,8 @@ tried in Chromium.
 ## Using it
 
 1. Pick a shape and drag its points, or type a size. Drag a **+** to add a point. The arrow keys
-   move the point that has the focus, Delete removes it, and Escape abandons a drag.
+   move the point that has the focus, Delete removes it, and Escape abandons a drag. **Remove
+   point** comes up under the garden while a point is chosen, and never covers or moves the garden.
 2. Choose brick or herringbone, a border course, the paver's size and the pack's. A patio can run
    up against a house wall.
 3. Slivers are ringed in red. The page tries the pattern in 180 positions, and **Shift the

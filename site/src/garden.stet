@@ -36,11 +36,21 @@ pub view Garden() {
     <div class="key">
       <label><input type="checkbox" role="switch" checked={edit @shows_cuts}/>"Show cuts"</label>
       <PieceStepper/>
+      <PointRemover/>
       if @shows_cuts {
         <Key marks_border={true} marks_cut_backs={session.design.cut_back != :off}/>
       }
     </div>
   </section>
+}
+
+// The button's place is kept while it's away, since the garden has whatever room the key leaves.
+view PointRemover() {
+  <div class="point-remover">
+    if session.drag is none and grips.chosen is some(position) {
+      <button class="small" on.click={grips.remove_handle(position)}>"Remove point"</button>
+    }
+  </div>
 }
 
 view Hint() {
@@ -54,8 +64,5 @@ view Hint() {
         "Drag a point to pull the edge. Click a cut piece to see its paver."
       }
     </p>
-    if session.drag is none and grips.chosen is some(position) {
-      <button class="small" on.click={grips.remove_handle(position)}>"Remove point"</button>
-    }
   </div>
 }

@@ -1,5 +1,5 @@
 // The garden under a finger, on a phone.
-import test_tabs { BoundingBox, BrowserTab, css, open_blank_tab, role, wait }
+import test_tabs { BoundingBox, BrowserTab, css, open_blank_tab, wait }
 import ./helpers { figures, kidney, saved_design }
 import ./rules/geometry { Point, point }
 
@@ -55,26 +55,21 @@ test "a point can be dragged after another has been" {
   expect after.size == 7 and after[0].x > before[0].x + 100 and after[3].y > before[3].y + 100
 }
 
-type ScreenWidth = Int where 320 <= it <= 1500
-type ScreenHeight = Int where 320 <= it <= 1000
-
-// Zooming can bring a point to any part of the frame, so none of it may be covered.
-test "on any screen, Remove point is clear of the garden, and doesn't move it" (
-  width: ScreenWidth,
-  height: ScreenHeight,
-  cuts_back: Bool,
-  hides_cuts: Bool,
-) {
+// Zooming can bring a point to any part of the frame, so none of it may be covered. The key wraps
+// at different widths, depending on what's in it.
+test "on any screen, Remove point is clear of the garden, and doesn't move it" {
   set_time_limit(5m)
-  tab = open_phone(width, height)
-  if cuts_back { tab.press_in(role(:button, "Slivers"), "enter") }
-  if hides_cuts { tab.press_in("Show cuts", "space") }
-  before = garden_in_panel(tab)
-  tab.focus("Point 4")
-  expect not tab.bounding_box("Remove point").overlaps(tab.bounding_box(css("#garden")))
-  expect garden_in_panel(tab) == before
-  tab.press("escape")
-  expect not tab.is_visible("Remove point") and garden_in_panel(tab) == before
+  tab = open_phone(320, 568)
+  tab.click(each("Off", "Slivers", "Show cuts"))
+  for width in 320..=1500 by 40 {
+    tab.resize(width, if width % 80 == 0 { 667 } else { 375 })
+    before = garden_in_panel(tab)
+    tab.focus("Point 4")
+    expect not tab.bounding_box("Remove point").overlaps(tab.bounding_box(css(".zoomable-frame")))
+    expect garden_in_panel(tab) == before
+    tab.press_in("Show cuts", "escape")
+    expect not tab.is_visible("Remove point") and garden_in_panel(tab) == before
+  }
 }
 
 // Where the garden's drawing is in its panel, which scrolling doesn't change.

@@ -19,7 +19,7 @@
   flex-wrap: wrap;
   align-items: center;
   justify-content: space-between;
-  gap: 0.25rem 1rem;
+  gap: 0.25rem 0.5rem;
   min-height: 2.4rem;
   padding: 0.3rem 0.75rem;
   border-bottom: 1px solid var(--border);
@@ -28,16 +28,23 @@
   font-size: 0.85em;
 }
 
-.piece-stepper { display: flex; margin-inline-end: auto }
+.piece-stepper { display: flex }
+
+.point-remover {
+  position: relative;
+  flex: 0 0 6.5rem;
+  align-self: stretch;
+  min-height: 1.75rem;
+  margin-inline-end: auto;
+}
+
+.point-remover button { position: absolute; width: 100%; height: 100%; min-height: 0; padding: 0 }
 
 .hint {
   position: absolute;
   top: 0.75rem;
   left: 50%;
   translate: -50%;
-  display: flex;
-  align-items: center;
-  gap: 0.75rem;
   width: max-content;
   max-width: calc(100% - 1.5rem);
   padding: 0.35rem 0.9rem;
@@ -47,7 +54,6 @@
 }
 
 .hint p { margin: 0 }
-.hint button { pointer-events: auto; flex: none }
 .hint.is-refusal { background: #b3121d }
 
 .unpaved {
