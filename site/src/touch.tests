@@ -77,3 +77,31 @@ fn garden_in_panel(tab: BrowserTab) -> BoundingBox {
   (box, panel) = (tab.bounding_box(css("#garden")), tab.bounding_box(css(".garden")))
   BoundingBox { ..box, x: box.x - panel.x, y: box.y - panel.y }
 }
+
+fn middles(tab: BrowserTab, selector: Str) -> List<Point> {
+  tab.bounding_boxes(css(selector)).map(box => middle(box))
+}
+
+// Two taps in a row would zoom.
+fn pause() { wait(600ms) }
+
+test "taps on slivers and on each +, and touches that slip, leave the patio as it was" {
+  set_time_limit(3m)
+  tab = open_phone(390, 800)
+  for spot in middles(tab, ".sliver-ring") + middles(tab, ".adder") {
+    touch(tab, spot)
+    pause()
+  }
+
+  for target in ["Point 5", "Slide the pattern"] { touch_on(tab, target, point(3, 0)) }
+  expect tab.count(css(".handle")) == 7 and figures(tab) == first_figures
+  expect tab.is_disabled("Undo")
+}
+
+test "a + still makes a point when it's dragged, or clicked with a mouse" {
+  set_time_limit(2m)
+  tab = open_phone(390, 800)
+  adder = "Add a point after point 6"
+  if each(false, true) { touch_on(tab, adder, point(0, 20)) } else { tab.click(adder) }
+  expect tab.count(css(".handle")) == 8 and chosen(tab) == "Point 7"
+}
