@@ -17,9 +17,13 @@ pub fn half_circle() -> Design { Design { ..circle(), wall: 1500 } }
 
 pub fn open_design(design: Design, supplies: Supplies = Supplies {}) -> BrowserTab {
   tab = open_tab("/")
+  load_design(tab, design, supplies: supplies)
+  tab
+}
+
+pub fn load_design(tab: BrowserTab, design: Design, supplies: Supplies = Supplies {}) {
   tab.store(:local, "job", json.encode(Job { design, supplies }))
   tab.reload()
-  tab
 }
 
 // The area, and the numbers of pavers, cut pieces and slivers.

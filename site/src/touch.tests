@@ -1,7 +1,11 @@
 // The garden under a finger, on a phone.
+import math { tau }
+import random
 import test_tabs { BoundingBox, BrowserTab, css, open_blank_tab, wait }
-import ./helpers { figures, kidney, saved_design }
-import ./rules/geometry { Point, point }
+import ./helpers { circle, figures, kidney, load_design, saved_design }
+import ./rules/design { Design }
+import ./rules/geometry { Point, distance, heading, point }
+import ./rules/piece { Format }
 
 with test_tabs
 
@@ -104,4 +108,90 @@ test "a + still makes a point when it's dragged, or clicked with a mouse" {
   adder = "Add a point after point 6"
   if each(false, true) { touch_on(tab, adder, point(0, 20)) } else { tab.click(adder) }
   expect tab.count(css(".handle")) == 8 and chosen(tab) == "Point 7"
+}
+
+fn any_way(edit dice: random.Rng, length: F64) -> Point { heading(tau * dice.float()) * length }
+
+// The taps land on and around everything that can be pulled, with a point chosen or not.
+test "no tap in the garden changes the job, wherever it lands and whichever way it slips" {
+  set_time_limit(5m)
+  (width, height, seed) = each((375, 667, 1), (800, 1000, 2))
+  design = Design { ..kidney(), wall: 400, format: Format { length: 300, width: 200 } }
+  tab = open_phone(width, height)
+  load_design(tab, design)
+  var dice = random.new(seed)
+  for knob in middles(tab, ".knob") {
+    for slip in [0.0, 8.0 * dice.float(), 8.0] {
+      miss = 14.0 * dice.float()
+      at = knob + any_way(edit dice, miss)
+      touch(tab, at, any_way(edit dice, slip))
+      pause()
+      expect saved_design(tab) == design and tab.is_disabled("Undo")
+    }
+  }
+}
+
+// A browser gives a fingertip that just misses a button to that button.
+test "a tap at the garden's edge doesn't press the button that's beyond it" {
+  set_time_limit(3m)
+  button = each("Remove point", "Undo")
+  tab = open_phone(375, 667)
+  tab.press_in("Point 4", "down")
+  tab.click("Zoom in")
+  wait(1s)
+  design = saved_design(tab)
+  (frame, box) = (tab.bounding_box(css(".zoomable-frame")), tab.bounding_box(button))
+  for inset in [1.0, 2.0] {
+    y = if box.y < frame.y { frame.y + inset } else { frame.y + frame.height - inset }
+    for share in [0.1, 0.3, 0.5, 0.7, 0.9] {
+      touch(tab, point(box.x + share * box.width, y))
+      pause()
+      expect saved_design(tab) == design
+    }
+  }
+
+  tab.tap(button)
+  expect saved_design(tab) != design
+}
+
+test "a tap on a + shows the piece that's under it" {
+  set_time_limit(3m)
+  tab = open_phone(390, 800)
+  (adders, handles) = (middles(tab, ".adder"), middles(tab, ".handle"))
+  rings = middles(tab, ".sliver-ring").filter(ring => {
+    adders.any(it => distance(it, ring) < 17.0) and handles.all(it => distance(it, ring) > 18.0)
+  })
+
+  expect rings.size >= 3
+  for ring in rings {
+    touch(tab, ring, point(0, 5))
+    expect tab.has_text(css(".inspector p"), "It's a sliver")
+    tab.tap("Close")
+    pause()
+  }
+}
+
+// The circle's first + is an eighth of the way round from its first paver, and each takes 3.95°.
+test "on a +, a tap keeps the chosen point, and a double tap zooms, as they do beside it" {
+  set_time_limit(2m)
+  tab = open_phone(390, 800)
+  load_design(tab, circle())
+  touch_on(tab, "Point 3")
+  spot = middles(tab, ".adder")[0] + point(1, 1)
+  touch(tab, spot)
+  expect tab.texts(css(".inspector h2")) == ["Piece B12"] and chosen(tab) == "Point 3"
+  expect tab.is_disabled("Zoom out")
+  touch(tab, spot)
+  expect tab.is_enabled("Zoom out") and saved_design(tab) == circle()
+}
+
+test "a touch that goes over 8 pixels is a drag, even if it comes back" {
+  set_time_limit(2m)
+  tab = open_phone(390, 800)
+  start = middle(tab.bounding_box("Point 5"))
+  tab.finger_down(css("html"), start.x, start.y)
+  tab.finger_move(css("html"), start.x + 9.0, start.y)
+  tab.finger_move(css("html"), start.x + 3.0, start.y)
+  tab.finger_up()
+  expect figures(tab)[1] == "583" and tab.is_enabled("Undo")
 }
