@@ -25,6 +25,14 @@ tried in Chromium.
 5. **Print** gives the laying plan: the order, pegs for setting out, the paver to lay first,
    numbered maps of the cut pieces, and pictures of the pavers to be sawn.
 
+## On a touch screen
+
+- A touch that stays within 8 screen pixels of its start is a tap. A pen counts as a finger.
+- A tap in the garden never changes the job, and leaves nothing to undo. On a point it chooses that
+  point. On a **+** it goes to whatever is underneath, so a finger has to drag a **+** to add a
+  point, though a mouse can click one.
+- A tap just inside the garden's edge doesn't press Remove point, Undo or Redo beyond it.
+
 ## Cutting back
 
 **Cut back** is Off on a first visit, and for jobs that were saved without it. A small piece is one
@@ -161,6 +169,7 @@ The rules are in site/src/rules. The gaps that they all share are under "Where t
 - **What the page shows and prints is only tested.** That includes the figures, the order's table,
   the bars, an offer's words and button, the maps, and each picture's lengths, dots, numbers and red
   slivers.
+- **That a tap changes nothing is only tested,** with Chromium's emulated touch and no real phone.
 - **Measuring a piece is only tested.** Its width, its waist and its area decide whether it's a
   sliver, small or whole, and the proofs take those measures on trust.
 - **The proofs don't rule out a panic or a hang.** That's tested on generated patios of up to 24
@@ -217,6 +226,7 @@ The rules are in site/src/rules. The gaps that they all share are under "Where t
 ## Stet's parts
 
 It uses the look, zoomable, data_table, undo, tabs, toasts, tooltips, shortcuts and icons. It leaves
-extra/gestures, since zoomable pans the garden and a point's drag needs only one pointer. It leaves
-extra/panes, since the side panels have nothing to gain from being resized, and have to stack on a
-phone. It has no dialog or menu, since every change can be undone and every choice is in view.
+extra/gestures, since zoomable pans the garden, a point's drag needs only one pointer, and its slack
+for a tap can't be set to 8 pixels for a finger and none for a mouse. It leaves extra/panes, since
+the side panels have nothing to gain from being resized, and have to stack on a phone. It has no
+dialog or menu, since every change can be undone and every choice is in view.

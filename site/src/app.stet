@@ -5,6 +5,7 @@ import widgets/tabs
 import widgets/toasts
 import widgets/tooltips
 import ./advice { Advice }
+import ./fingers
 import ./garden { Garden }
 import ./grips
 import ./inspector { Inspector }
@@ -72,6 +73,7 @@ view Page() {
 
   <div
     class="app"
+    on.pointerdown={fingers.note_press(event)}
     on.keydown={if @listener.press(event, commands) is some(command) { run(command) }}
   >
     <Bar/>
@@ -106,7 +108,7 @@ view Bar() {
         aria-label="Undo"
         data-tip="Undo"
         disabled={not session.can_undo}
-        on.click={run(:undo)}
+        on.click={if fingers.is_meant(event) { run(:undo) }}
       >
         <Icon name={icons.undo_2}/>
       </button>
@@ -115,7 +117,7 @@ view Bar() {
         aria-label="Redo"
         data-tip="Redo"
         disabled={not session.can_redo}
-        on.click={run(:redo)}
+        on.click={if fingers.is_meant(event) { run(:redo) }}
       >
         <Icon name={icons.redo_2}/>
       </button>

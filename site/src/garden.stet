@@ -2,6 +2,7 @@
 import extra/zoomable { Zoomable }
 import ./annotations { Dimensions, House, Key }
 import ./camera
+import ./fingers
 import ./grips { Grips }
 import ./inspector { PieceStepper, Spotlight }
 import ./paving { BorderMarks, Paving, Ties }
@@ -48,7 +49,9 @@ pub view Garden() {
 view PointRemover() {
   <div class="point-remover">
     if session.drag is none and grips.chosen is some(position) {
-      <button class="small" on.click={grips.remove_handle(position)}>"Remove point"</button>
+      <button class="small" on.click={if fingers.is_meant(event) { grips.remove_handle(position) }}>
+        "Remove point"
+      </button>
     }
   </div>
 }

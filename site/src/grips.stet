@@ -1,6 +1,7 @@
 // The things on the drawing that can be pulled, with a pointer or with the arrow keys.
 import widgets/toasts
 import ./camera
+import ./fingers
 import ./rules/design { Design }
 import ./rules/drag { Grip }
 import ./rules/geometry { Point, point }
@@ -8,8 +9,11 @@ import ./rules/outline { Flaw }
 import ./session
 import ./words
 
-// The pointer that began the drag, and where it was then.
-var holder: (Int, Point)? = none
+// The pointer that began the drag, and where it was in the garden then. For as long as it may be a
+// tap, `tapped` is the pixel that it landed on.
+data Holder { id: Int, start: Point, tapped: Point? }
+
+var holder: Holder? = none
 
 // The handle that was last touched, which is the one that "Remove point" takes away.
 var touched: Size? = none
@@ -23,24 +27,51 @@ pub live chosen = if @touched is some(position) and position < session.design.ou
 // Another design has other handles, so what was chosen in this one means nothing there.
 pub fn choose_nothing() { @touched = none }
 
-fn press(event: PointerEvent, grip: Grip, from: Design) {
+fn press(event: PointerEvent, grip: Grip) {
   // The garden pans at any press that reaches it.
   event.stop_propagation()
   if event.button != 0 or session.drag is not none { return }
-  @holder = (event.id, camera.locate(event) else return)
-  @touched = if grip is :handle(position) { position } else { none }
-  session.grab(grip, from)
+  start = camera.locate(event) else return
+  tapped = if fingers.is_finger(event) { fingers.pixel_of(event) } else { none }
+  @holder = Holder { id: event.id, start, tapped }
+  if grip is not :adder(_) {
+    @touched = if grip is :handle(position) { position } else { none }
+  }
+
+  session.grab(grip, session.design)
+  if tapped is none { start_to_pull() }
+}
+
+// The press is no tap, so a + that it holds becomes a handle.
+fn start_to_pull() {
+  some(:adder(position)) = session.drag?.grip else return
+  design = with_handle_after(position) else return session.abandon_drag()
+  @touched = position + 1
+  session.grab(:handle(position + 1), design)
 }
 
 fn follow(event: PointerEvent) {
-  (id, start) = @holder else return
-  if id == event.id and camera.locate(event) is some(place) { session.pull(place - start) }
+  Holder { id, start, tapped } = @holder else return
+  if id != event.id { return }
+  if tapped is some(pixel) {
+    if not fingers.has_strayed(event, pixel) { return }
+    @holder = Holder { id, start, tapped: none }
+    start_to_pull()
+  }
+
+  if camera.locate(event) is some(place) { session.pull(place - start) }
 }
 
 fn release(event: PointerEvent, is_cancelled: Bool) {
-  if @holder?.0 != event.id { return }
+  Holder { id, tapped, .. } = @holder else return
+  if id != event.id { return }
   @holder = none
   if is_cancelled { return session.abandon_drag() }
+  if tapped is some(pixel) and session.drag?.grip is some(:adder(_)) {
+    session.abandon_drag()
+    return fingers.tap_beneath(".adder", id, pixel)
+  }
+
   session.let_go()
 
   // A handle that was pulled out of a + takes the keys from here on.
@@ -162,7 +193,7 @@ view Knob(grip: Grip, place: Point, size: F64, children: view() = view() {}, ...
     role="button"
     tabindex="0"
     transform="translate({place.x} {place.y}) scale({size / 10.0})"
-    on.pointerdown={press(event, grip, session.design)}
+    on.pointerdown={press(event, grip)}
     on.pointermove={}
     on.keydown={press_key(event, grip)}
     ...
@@ -182,8 +213,9 @@ view Adder(position: Size, place: Point, size: F64) {
     aria-label="Add a point after point {position + 1}"
     transform="translate({place.x} {place.y}) scale({size / 14.0})"
     on.pointerdown={
-      event.stop_propagation()
-      if with_handle_after(position) is some(design) { press(event, :handle(position + 1), design) }
+      // A tap would give the + the focus.
+      if fingers.is_finger(event) { event.prevent_default() }
+      press(event, :adder(position))
     }
     on.pointermove={}
     on.keydown.enter={add_handle_after(position)}

@@ -16,6 +16,7 @@ fn open_phone(width: Int, height: Int) -> BrowserTab {
   tab.add_touch_screen()
   tab.resize(width, height)
   tab.visit("/")
+  tab.set_frame_rate(4)
   tab
 }
 
@@ -180,7 +181,7 @@ test "on a +, a tap keeps the chosen point, and a double tap zooms, as they do b
   spot = middles(tab, ".adder")[0] + point(1, 1)
   touch(tab, spot)
   expect tab.texts(css(".inspector h2")) == ["Piece B12"] and chosen(tab) == "Point 3"
-  expect tab.is_disabled("Zoom out")
+  expect tab.is_disabled("Zoom out") and tab.is_focused(css(".zoomable-frame"))
   touch(tab, spot)
   expect tab.is_enabled("Zoom out") and saved_design(tab) == circle()
 }
@@ -194,4 +195,19 @@ test "a touch that goes over 8 pixels is a drag, even if it comes back" {
   tab.finger_move(css("html"), start.x + 3.0, start.y)
   tab.finger_up()
   expect figures(tab)[1] == "583" and tab.is_enabled("Undo")
+}
+
+test "a second finger, or a change, while a + is being touched adds no point" {
+  set_time_limit(2m)
+  tab = open_phone(390, 800)
+  (start, other) = (middles(tab, ".adder")[6], middle(tab.bounding_box("Point 5")))
+  tab.finger_down(css("html"), start.x, start.y)
+  tab.finger_down(css("html"), other.x, other.y, finger: 2)
+  tab.finger_move(css("html"), other.x - 20.0, other.y, finger: 2)
+  tab.finger_up(finger: 2)
+  expect tab.count(css(".handle")) == 7 and figures(tab) == first_figures
+  tab.press_in("Circle", "enter")
+  tab.finger_move(css("#garden"), 1500, 1500)
+  tab.finger_up()
+  expect saved_design(tab) == circle()
 }

@@ -4,7 +4,8 @@ import ./geometry { Point, Ring, heading }
 import ./outline { Flaw, Spot }
 import ./pattern { Shift }
 
-pub type Grip = handle(Size) | wall | pattern
+// An adder is the + after a handle. It moves nothing, and has to be swapped for a new handle first.
+pub type Grip = handle(Size) | adder(Size) | wall | pattern
 
 // A curve that was asked for, and can't be paved.
 pub data Refusal { flaw: Flaw, curve: Ring }
@@ -24,6 +25,7 @@ pub fn Drag.move(edit self, pull: Point) {
   @pull = pull
   match @grip {
     :handle(position) => @move_handle(position, @start.outline.handles[position].point() + pull)
+    :adder(_) => {}
     :wall => @design.wall = @start.wall.map(level => wall_near(@start, F64(level) + pull.y))
     :pattern => {
       slide = @start.shift.offset() + pull.rotate(heading(-@start.radians()))
