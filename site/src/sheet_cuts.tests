@@ -2,10 +2,14 @@ import test_tabs { BrowserTab, css }
 import ./helpers {
   circle, figures, half_circle, kidney, listed_pavers, listed_slivers, open_design, ring_in,
 }
+import ./rules/border { Course }
+import ./rules/cutting { cutting_list }
 import ./rules/design { Design }
+import ./rules/marking
 import ./rules/outline { Outline, Spot }
 import ./rules/pattern { Shift }
 import ./rules/piece { Format }
+import ./rules/plan { Plan }
 import ./rules/shapes { Shape }
 
 with test_tabs
@@ -70,6 +74,23 @@ test "the kidney's tapers share a picture only where every two are alike" {
 test "a picture has the dots of what's drawn" {
   tab = open_list(kidney())
   expect read(tab, "B18", ".dots span") == ["○ 200 across, 10 down", "○ 200 across, 88 down"]
+}
+
+// With no dot, these would be 4.4, 3.7, 4.8 and 4.2 mm too full.
+test "a piece with a hollow has a dot in it" {
+  (course, name) = each((Course.soldier, "33"), (:soldier, "29"), (:stretcher, "26"), (:bare, "28"))
+  tab = open_list(Design { ..kidney(), course })
+  pavers = cutting_list(Plan(Design { ..kidney(), course }))
+  paver = pavers.first_where(it => it.cuts().any(cut => cut.name == name)) else panic("no paver")
+  (_, shape) = marking.shapes(paver).first_where(it => it.0.name == name) else panic("no piece")
+  written =
+    tab.texts(css(".cutting-list li:has([aria-label='How to cut {paver.title()}']) .dots span"))
+  expect shape.any(corner => written.has("○ {corner.x} across, {corner.y} down"))
+}
+
+test "the circle's pictures have no dots" {
+  tab = open_list(circle())
+  expect tab.count(css(".diagram")) == 43 and tab.count(css(".dot, .dots")) == 0
 }
 
 test "two stretchers that lie 1 mm apart are drawn with the stone of both" {
