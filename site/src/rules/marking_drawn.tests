@@ -1,0 +1,111 @@
+// Cuts pieces as a layer would, from nothing but their pictures' figures, and sees if they go in.
+import ./border { Course }
+import ./cutting { SawnPaver, cutting_list }
+import ./design { Design }
+import ./drawn { Choices, distance_to, distance_to_line }
+import ./geometry { Point, Ring, around, distance }
+import ./marking { dots, measures }
+import ./picture { pictures }
+import ./piece { Format }
+import ./plan { Plan }
+import ./samples { sawn }
+import ./shapes { Shape }
+
+// What's left after straight cuts from mark to mark. A length is laid off from a corner of the
+// paver, or else in the middle of its side if it looks to be there. One that's neither may be put
+// in its right place, or ignored.
+fn sawn_to(shape: [Point], dotted: [Point], format: Format, ignores: Bool) -> Ring {
+  face = format.face()
+  var marks = (face + dotted).map(spot => (spot, spot))
+  for measure in measures(shape, format) {
+    half = measure.outward.perpendicular() * (F64(measure.length) / 2.0)
+    ends = [measure.middle - half, measure.middle + half]
+    slip = face[2] / 2.0 + measure.outward * face[2] / 2.0 - measure.middle
+    if ends.any(end => face.any(corner => distance(corner, end) < 0.1)) {
+      marks += ends.map(end => (end, end))
+    } else if slip.length() < 0.6 {
+      marks += ends.map(end => (end, end + slip))
+    } else if not ignores {
+      marks += ends.map(end => (end, end))
+    }
+  }
+
+  shape.filter_map(corner => marks.first_where(mark => distance(mark.0, corner) < 0.1)?.1)
+}
+
+// The furthest that a cut runs outside the piece, or some figure under 1 mm if that's all it is.
+fn fullness(cut: [Point], piece: [Point]) -> F64 {
+  var most = 0.0
+  for i, from in cut {
+    to = around(cut, i + 1)
+    hugs_a_side = List
+      .filled_by(piece.size, j => (piece[j], around(piece, j + 1)))
+      .any(((a, b)) => distance_to_line(a, b, from) <= 1.0 and distance_to_line(a, b, to) <= 1.0)
+    if hugs_a_side { continue }
+    steps = (2.0 * distance(from, to)).to_int_clamped() + 1
+    for step in 0..=steps {
+      most = max(most, distance_to(piece, from.mix(to, F64(step) / F64(steps))))
+    }
+  }
+
+  most
+}
+
+fn expect_a_fit(shape: [Point], dotted: [Point], format: Format, piece: [Point]) {
+  for ignores in [false, true] {
+    expect fullness(sawn_to(shape, dotted, format, ignores), piece) <= 2.0 + 1e-9
+  }
+}
+
+// A paver that shares a picture still has its own, which is shown when it's picked.
+fn expect_all_to_fit(pavers: [SawnPaver], design: Design) {
+  format = design.paver()
+  for (_, piece) in pavers.flat_map(paver => marking.shapes(paver)) {
+    expect_a_fit(piece, dots(piece, format), format, piece)
+  }
+
+  for it in pictures(pavers, design.kerf).filter(it => it.pavers.size > 1) {
+    for part, marks in it.shapes {
+      shape = marks.map(mark => mark.point())
+      dotted = dots(shape, format)
+      for paver in it.pavers {
+        (_, piece) = marking.shapes(pavers[paver.place])
+            .first_where(((cut, _)) => cut.name == paver.parts[part].cut.name)
+          else panic("no piece")
+        expect_a_fit(shape, dotted, format, piece)
+      }
+    }
+  }
+}
+
+fn check(design: Design) {
+  pavers = cutting_list(Plan(design))
+  for is_border in [false, true] {
+    expect_all_to_fit(pavers.filter(paver => paver.is_border == is_border), design)
+  }
+}
+
+test "no piece of a stock shape is over 2 mm too full" {
+  check(Design { outline: each(Shape.all).outline(), course: each(Course.all) })
+}
+
+test "no piece of a drawn patio is over 2 mm too full" (choices: Choices) {
+  set_time_limit(4m)
+  check(choices.design())
+}
+
+// Patios seldom bring these together: a taper that's off centre, a hollow in its side, and pavers
+// that differ by a millimetre.
+type Nudge = Int where 0 <= it <= 1
+type Hollow = Int where -6 <= it <= 6
+data Taper { top: Nudge, bottom: Nudge, hollow: Hollow, is_near_the_end: Bool }
+
+test "no taper is over 2 mm too full, alone or in a lot" (tapers: List<Taper>) {
+  pavers = List.filled_by(tapers.size, i => {
+    Taper { top, bottom, hollow, is_near_the_end } = tapers[i]
+    (x, y) = if is_near_the_end { (190, 19) } else { (100, 10) }
+    sawn([(0, 0), (x, y + top + hollow), (200, 20 + top), (200, 80 - bottom), (0, 100)], i)
+  })
+
+  expect_all_to_fit(pavers, Design { outline: Shape.circle.outline() })
+}
