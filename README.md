@@ -131,6 +131,11 @@ The rules are in site/src/rules. The gaps that they all share are under "Where t
 - **Only tested:** That pavers which are alike do share, that each joins the first picture that can
   take it, and that each corner goes where most have it. These are compared with a plain model.
 
+### A piece that's cut to its picture goes in
+
+- **Only tested:** That it's nowhere over 2 mm too full or 6 mm short, whether the picture is its
+  own or a shared one. The tests cut the pieces of drawn patios from their pictures' figures.
+
 ### Cutting back does no harm
 
 - **Proved:** It never adds a sliver, and Off changes nothing. Each cut-back takes one bad piece, of
@@ -197,7 +202,9 @@ The rules are in site/src/rules. The gaps that they all share are under "Where t
 - A black bow tie lies across the joint between a cut-back's two pieces. On a piece that replaces
   two, it's where their joint was.
 - A cut is given by lengths along the paver's sides. Where those aren't enough, its picture has dots
-  too, so that straight cuts from mark to mark are within 6 mm of the piece.
+  too. Straight cuts from mark to mark then leave no stone over 2 mm outside the piece, so a hollow
+  of about that depth has a dot, and they take no more than 6 mm too much off. That holds for every
+  paver of a shared picture, and for a taper whose odd millimetre is split between its sides.
 - Border pavers stay whole while their joints fan out to 12 mm or less, and are tapered otherwise.
 - A border paver's outer side stays straight across a hollow, so it overhangs the edging's line.
   That's 1.3 mm for the first kidney's soldiers, and 5.5 mm for its stretchers. It's under 30 mm

@@ -1,6 +1,6 @@
 // A paver as it's marked out for the saw.
 import ./rules/cutting { SawnPaver }
-import ./rules/geometry { Bounds, Ring }
+import ./rules/geometry { Bounds, Point, Ring }
 import ./rules/marking
 import ./rules/picture { Picture }
 import ./rules/piece { Format }
@@ -9,14 +9,21 @@ import ./session
 import ./svg
 
 // A piece where it lies on the paver, with anything that's written on it.
-data Kept { shape: Ring, label: Text?, is_sliver: Bool }
+data Kept { shape: Ring, dots: List<Point>, label: Text?, is_sliver: Bool }
 
 pub view Diagram(paver: SawnPaver) {
+  format = paver.first.piece.format
+  pieces = marking.shapes(paver).map(((cut, shape)) => Kept {
+    shape,
+    dots: marking.dots(shape, format, [shape]),
+    label: cut.name,
+    is_sliver: cut.is_sliver,
+  })
+
   <MarkedPaver
     title={paver.title()}
-    format={paver.first.piece.format}
-    pieces={marking.shapes(paver)
-      .map(((cut, shape)) => { Kept { shape, label: cut.name, is_sliver: cut.is_sliver } })}
+    format={format}
+    pieces={pieces}
     strip={paver.second.map(((_, strip)) => strip)}
     is_border={paver.is_border}
   />
@@ -26,6 +33,7 @@ pub view Diagram(paver: SawnPaver) {
 pub view LotDiagram(picture: Picture, is_border: Bool) {
   pieces = List.filled_by(picture.shapes.size, part => Kept {
     shape: picture.shapes[part].map(mark => mark.point()),
+    dots: picture.dots(part),
     label: if picture.shapes.size == 1 { none } else if part == 0 { "1st" } else { "2nd" },
     is_sliver: picture.cuts_of(part).any(cut => cut.is_sliver),
   })
@@ -49,7 +57,7 @@ view MarkedPaver(title: Str, format: Format, pieces: [Kept], strip: Strip?, is_b
     bottom: face.bottom + 1.3 * lettering,
   }
 
-  dots = pieces.flat_map(piece => marking.dots(piece.shape, format))
+  dots = pieces.flat_map(piece => piece.dots)
 
   <svg
     class="diagram"

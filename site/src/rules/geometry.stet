@@ -160,3 +160,32 @@ fn distance_to_side(start: Point, end: Point, spot: Point) -> F64 {
   way = (end - start).normalize_or_zero()
   distance(spot, start + way * (spot - start).dot(way).clamp(0.0, distance(start, end)))
 }
+
+// Whether a straight line goes further than `reach` outside a ring. One that comes within a
+// twentieth of a millimetre of that may count too.
+pub fn strays(from: Point, to: Point, ring: [Point], reach: F64) -> Bool {
+  // A line is no further from a side than its ends are, and this settles most.
+  for i, start in ring {
+    end = around(ring, i + 1)
+    if max(distance_to_side(start, end, from), distance_to_side(start, end, to)) <= reach {
+      return false
+    }
+  }
+
+  // Each step is too short to get out of reach.
+  var walked = 0.0
+  while walked <= distance(from, to) {
+    room = reach + depth_in(ring, from + (to - from).normalize_or_zero() * walked)
+    if room < 0.05 { return true }
+    walked += room
+  }
+
+  false
+}
+
+// How far a spot is inside a ring. It's negative for one that's outside.
+pub fn depth_in(ring: [Point], spot: Point) -> F64 {
+  var nearest = F64.infinity()
+  for i, start in ring { nearest = min(nearest, distance_to_side(start, around(ring, i + 1), spot)) }
+  if encloses(ring, spot) { nearest } else { -nearest }
+}

@@ -27,7 +27,8 @@ test "a side with a hollow in it is measured on both sides of the hollow" {
 }
 
 fn dots_on(corners: [(Int, Int)]) -> List<Point> {
-  dots(corners.map(((x, y)) => point(F64(x), F64(y))), block)
+  shape = corners.map(((x, y)) => point(F64(x), F64(y)))
+  dots(shape, block, [shape])
 }
 
 test "a straight cut, an even taper and a slight curve need no dots" {
@@ -42,10 +43,25 @@ test "a deep curve, an uneven taper and a piece that keeps no side have dots" {
   expect dots_on([(10, 10), (90, 10), (10, 60)]) == [point(10, 10), point(90, 10), point(10, 60)]
 }
 
+test "a hollow has a dot once it's 2 mm deep, and more if one isn't enough" {
+  expect dots_on([(0, 0), (100, 0), (99, 50), (100, 100), (0, 100)]).is_empty()
+  expect dots_on([(0, 0), (100, 0), (98, 50), (100, 100), (0, 100)]) == [point(98, 50)]
+  expect dots_on([(0, 0), (100, 0), (95, 10), (94, 50), (95, 90), (100, 100), (0, 100)])
+    == [point(95, 10), point(94, 50), point(95, 90)]
+}
+
+// In the middle of its side, the length would start at 20.5, and leave 2.3 mm on the second piece.
+test "a length has dots where centring it would leave another piece too full" {
+  shape = [point(0, 0), point(200, 21), point(200, 80), point(0, 100)]
+  other = [point(0, 0), point(190, 22), point(200, 22), point(200, 80), point(0, 100)]
+  expect dots(shape, block, [shape]).is_empty()
+  expect dots(shape, block, [shape, other]) == [point(200, 21)]
+}
+
 // A side of this length has a direction that's a hair short of a unit.
 test "a taper that's a whole millimetre off centre has dots" {
   shape = [point(0, 0), point(249, 0), point(239, 50), point(8, 50)]
-  expect dots(shape, Format { length: 249, width: 50 }) == [point(239, 50), point(8, 50)]
+  expect dots(shape, Format { length: 249, width: 50 }, [shape]) == [point(239, 50), point(8, 50)]
 }
 
 test "a second piece is turned to the far end, and the saw goes half way between" {
@@ -66,9 +82,9 @@ test "a second piece is turned to the far end, and the saw goes half way between
 
 // The spots that someone with a tape can find from a picture's figures. They lay off each length
 // from the corner that it's drawn at, or else in the middle of its side.
-fn spots_marked(shape: [Point], format: Format) -> List<Point> {
+fn spots_marked(shape: [Point], dotted: [Point], format: Format) -> List<Point> {
   centre = format.face()[2] / 2.0
-  var spots = format.face() + dots(shape, format)
+  var spots = format.face() + dotted
   for measure in measures(shape, format) {
     half = measure.outward.perpendicular() * (F64(measure.length) / 2.0)
     is_at_corner =
@@ -85,7 +101,7 @@ test "straight cuts between the spots that are marked give each piece" (choices:
   set_time_limit(4m)
   design = choices.design()
   for (_, shape) in cutting_list(Plan(design)).flat_map(paver => shapes(paver)) {
-    spots = spots_marked(shape, design.paver())
+    spots = spots_marked(shape, dots(shape, design.paver(), [shape]), design.paver())
     sawn = shape.filter(corner => spots.any(spot => distance(spot, corner) <= 1.0))
     for corner in shape { expect distance_to_edge(sawn, corner) <= 6.0 }
   }
@@ -99,7 +115,7 @@ test "cutting to a shared picture's marks gives each of its pavers' pieces" (cho
   for it in pictures(pavers, design.kerf).filter(it => it.pavers.size > 1) {
     for part, marks in it.shapes {
       shape = marks.map(mark => mark.point())
-      spots = spots_marked(shape, design.paver())
+      spots = spots_marked(shape, it.dots(part), design.paver())
       sawn = shape.filter(corner => spots.any(spot => distance(spot, corner) <= 1.0))
       for corner in it.pavers.flat_map(paver => paver.parts[part].corners) {
         expect distance_to_edge(sawn, corner.point()) <= 6.0

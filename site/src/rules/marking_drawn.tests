@@ -61,13 +61,13 @@ fn expect_a_fit(shape: [Point], dotted: [Point], format: Format, piece: [Point])
 fn expect_all_to_fit(pavers: [SawnPaver], design: Design) {
   format = design.paver()
   for (_, piece) in pavers.flat_map(paver => marking.shapes(paver)) {
-    expect_a_fit(piece, dots(piece, format), format, piece)
+    expect_a_fit(piece, dots(piece, format, [piece]), format, piece)
   }
 
   for it in pictures(pavers, design.kerf).filter(it => it.pavers.size > 1) {
     for part, marks in it.shapes {
       shape = marks.map(mark => mark.point())
-      dotted = dots(shape, format)
+      dotted = it.dots(part)
       for paver in it.pavers {
         (_, piece) = marking.shapes(pavers[paver.place])
             .first_where(((cut, _)) => cut.name == paver.parts[part].cut.name)

@@ -1,8 +1,9 @@
 // The pictures on the cutting list, each of which stands for a lot of pavers that are cut alike.
 import ./clearance { lies_between }
 import ./cutting { Cut, SawnPaver }
-import ./geometry { around }
+import ./geometry { Point, around }
 import ./likeness { Lot, Tracing, are_all_alike, pair_off }
+import ./marking
 import ./piece { Mark }
 import ./saw { Kerf, Strip }
 
@@ -103,6 +104,12 @@ fn doubled_area(corners: [Mark]) -> Int {
 // The pieces that one of the picture's shapes stands for, in the list's order.
 pub fn Picture.cuts_of(self, part: Size) -> List<Cut> {
   @pavers.map(paver => paver.parts[part].cut)
+}
+
+// The dots that one of the picture's shapes needs, to do for every piece that it stands for.
+pub fn Picture.dots(self, part: Size) -> List<Point> {
+  pieces = @pavers.map(paver => paver.parts[part].corners.map(mark => mark.point()))
+  marking.dots(@shapes[part].map(mark => mark.point()), @cuts_of(part)[0].piece.format, pieces)
 }
 
 // The numbers to write under the picture. A pair's are in the order of the picture's shapes.
