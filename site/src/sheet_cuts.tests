@@ -1,6 +1,7 @@
 import test_tabs { BrowserTab, css }
 import ./helpers {
   circle, figures, half_circle, kidney, listed_pavers, listed_slivers, open_design, ring_in,
+  saved_design,
 }
 import ./rules/border { Course }
 import ./rules/cutting { cutting_list }
@@ -112,6 +113,49 @@ test "bricks along a wall share pictures, and a pair's pieces are marked 1st and
   expect size_of(tab, "42 +", 1) == (97.0, 100.0) and size_of(tab, "42 +", 2) == (97.0, 100.0)
   expect read(tab, "42 +", ".name") == ["1st", "2nd"]
   expect tab.count(css("{card("42 +")} .saw")) == 1
+}
+
+fn caption_from(tab: BrowserTab, start: Str) -> Text {
+  captions(tab).first_where(it => it.starts_with(start)) else panic("no list begins {start}")
+}
+
+test "a straight cut along the kidney's wall shares a picture, though a spot on it is rounded off it" {
+  tab = open_design(kidney())
+  tab.click("Against a house wall")
+  expect saved_design(tab).wall == 1064
+  tab.click("Laying plan")
+  expect headings(tab)[0] == "Cutting list for the pattern: 58 pavers in 40 pictures"
+  expect caption_from(tab, "× 13: 12 + 6").ends_with("47 + 41")
+  expect (figures(tab)[1], figures(tab)[3]) == ("406", "29")
+}
+
+test "so do those along the circle's wall" {
+  tab = open_list(Design { ..half_circle(), course: :bare })
+  expect headings(tab) == ["Cutting list for the pattern: 38 pavers in 26 pictures"]
+  expect captions(tab).has("× 5: 50 + 42, 45 + 65, 68 + 47, 57 + 53, 63 + 60")
+  expect caption_from(tab, "× 9: 43 + 46").contains("58 + 55")
+}
+
+test "with no wall, the kidney has 67 pictures for its pattern and 19 for its border" {
+  tab = open_list(kidney())
+  expect tab.count(css(".cutting-list:last-of-type li")) == 19
+  expect tab.count(css(".cutting-list li")) == 67 + 19
+}
+
+test "a piece with a tail of no width shares the picture of those without one" {
+  handles = [(28, 2210), (1699, 191), (4344, 432), (5509, 2452), (2710, 3995)]
+  tab = open_list(Design {
+    outline: Outline(handles.map(((x, y)) => Spot { x, y })),
+    wall: 1219,
+    course: :stretcher,
+    shift: Shift { along: 148, across: 2 },
+    kerf: 1,
+    sliver_limit: 48,
+    cut_back: :small_pieces,
+  })
+
+  expect headings(tab)[0] == "Cutting list for the pattern: 99 pavers in 71 pictures"
+  expect captions(tab).any(it => it.starts_with("× 15: 13, 18, 21, 22"))
 }
 
 test "strips along a wall share a picture, and both are still marked as slivers" {
