@@ -9,21 +9,62 @@ import ./plan { Plan }
 import ./samples { sawn, sawn_in_two }
 import ./saw { Kerf }
 
-fn corners_of(ring: [Point]) -> Ring {
-  List
-    .filled_by(ring.size, i => Int(i))
-    .filter(i => {
-      (back, on) = (around(ring, i - 1) - ring[i], around(ring, i + 1) - ring[i])
-      back.cross(on) != 0.0 or back.dot(on) > 0.0
-    })
-    .map(i => ring[i])
+fn is_on_a_side(spot: Point, far: Point) -> Bool { runs_along_a_side(spot, spot, far) }
+
+fn runs_along_a_side(a: Point, b: Point, far: Point) -> Bool {
+  a.x == b.x and (a.x == 0.0 or a.x == far.x) or a.y == b.y and (a.y == 0.0 or a.y == far.y)
+}
+
+// Leaves out the tip of each tail, and each spot that's exactly on a straight edge.
+fn turning_points(ring: [Point]) -> Ring {
+  for i, spot in ring {
+    if (around(ring, i - 1) - spot).cross(around(ring, i + 1) - spot) == 0.0 {
+      return turning_points(ring[..i] + ring[i + 1..])
+    }
+  }
+
+  ring
+}
+
+// Whether the spot is part way along a straight cut. A cut runs between two spots where the piece
+// leaves a side and takes to one again. If it isn't straight, it ends wherever it touches a side.
+fn is_part_way(ring: [Point], position: Int, far: Point) -> Bool {
+  [false, true].any(ends_at_a_touch => {
+    [from, to] = [-1, 1].map(step => {
+      var end = position
+      while (end - position).abs() < ring.size {
+        spot = around(ring, end)
+        if ends_at_a_touch and is_on_a_side(spot, far) { break }
+        if [-1, 1].any(it => runs_along_a_side(spot, around(ring, end + it), far)) { break }
+        end += step
+      }
+
+      end
+    }) else panic("a cut has two ends")
+
+    0 < to - from < ring.size
+      and List
+        .filled_by(to - from, i => around(ring, from + i))
+        .all(spot => drawn.distance_to_line(around(ring, from), around(ring, to), spot) < 1.000001)
+  })
+}
+
+fn corners_of(marks: [Point], far: Point) -> Ring {
+  ring = turning_points(marks)
+  turning_points(
+    List
+      .filled_by(ring.size, i => Int(i))
+      .filter(i => not is_part_way(ring, i, far))
+      .map(i => ring[i])
+  )
 }
 
 // Each piece's name and corners.
 type Drawing = List<(Text, Ring)>
 
 fn drawing(paver: SawnPaver) -> Drawing {
-  marking.shapes(paver).map(((cut, ring)) => (cut.name, corners_of(ring)))
+  far = paver.first.piece.format.face()[2]
+  marking.shapes(paver).map(((cut, ring)) => (cut.name, corners_of(ring, far)))
 }
 
 // The second ring's corners, in the order of the first's that they match.
@@ -42,9 +83,7 @@ fn paired_off(ring: [Point], other: [Point]) -> Ring? {
 fn are_alike(one: Drawing, other: Drawing, far: Point) -> Bool {
   one.size == other.size
     and one.all(((_, ring)) => other.any(((_, twin)) => paired_off(ring, twin) is not none))
-    and (one + other).all(((_, ring)) => {
-      ring.all(it => it.x == 0.0 or it.y == 0.0 or it.x == far.x or it.y == far.y)
-    })
+    and (one + other).all(((_, ring)) => ring.all(it => is_on_a_side(it, far)))
 }
 
 fn model_lots(pavers: [SawnPaver]) -> List<List<Int>> {
@@ -146,4 +185,23 @@ test "pavers that differ by a millimetre or two agree with the model" (splits: L
     }),
     3,
   )
+}
+
+type Along = Int where 20 <= it <= 180
+type Down = Int where 1 <= it <= 99
+type Tail = Int where 0 <= it <= 15
+
+// Rounding moves a spot by under 1 mm, and can fold a sharp corner into a tail along a side.
+test "one straight cut has one picture, wherever its spots are rounded to" (
+  top: Along,
+  bottom: Along,
+  spots: List<Down>,
+  tails: (Tail, Tail),
+) {
+  var ragged: List<(Int, Int)> = [(0, 0), (top + tails.0, 0), (top, 0)]
+  for y in spots.sorted() { ragged.push(((top * (100 - y) + bottom * y + 50) / 100, y)) }
+  ragged += [(bottom, 100), (bottom + tails.1, 100), (0, 100)]
+  plain: List<(Int, Int)> = [(0, 0), (top, 0), (bottom, 100), (0, 100)]
+  expect pictures([sawn(ragged, 1), sawn(plain, 2)], 3).map(it => it.shapes)
+    == [[sawn(plain).first.piece.marks]]
 }
