@@ -74,13 +74,16 @@ own paver.
 
 - Two pavers are alike if their pieces' corners pair off, one to one, each within 1 mm of its
   match in a straight line. They're compared as each is drawn alone, and are never turned or
-  mirrored to match. A spot that's exactly on a straight edge isn't a corner.
+  mirrored to match.
+- A cut is straight if all of it is within 1 mm of the line between its ends, and then only its ends
+  are corners. A spot on a straight edge isn't a corner, and nor is the tip of a tail with no width.
 - Every corner must lie on a side of the paver, so a curved cut keeps its own picture.
 - Pavers share a picture only if every two of them are alike. Each one, in the list's order, joins
   the first picture that can take it, or else starts another. The pattern's list and the border's
   stay separate.
 - The picture has each corner where most of its pavers have it. A tie keeps more stone, and if
-  that's level too, the earlier paver decides. Its lengths and dots are those of what's drawn.
+  that's level too, the earlier paver decides. Its lengths and dots are those of what's drawn,
+  and it has as many dots as any of its pavers needs to fit.
 - **Room for the saw comes first.** If those corners would bring two pieces too close for the saw
   cut, the picture is of one of its own pavers: the one with the most corners in those places, and
   then the most stone.
@@ -126,8 +129,8 @@ The rules are in site/src/rules. The gaps that they all share are under "Where t
   list's. Pavers share a picture only if every two are alike, with all their corners on the paver's
   sides. Each of the picture's corners is within 1 mm of its match on every one of them
   (likeness.stet, picture.stet).
-- **Only tested:** Finding a piece's corners, and joining them in the right order. The proof covers
-  just the corners that were found.
+- **Only tested:** Finding a piece's corners, which includes telling a straight cut from a curved
+  one, and joining them in the right order. The proof covers just the corners that were found.
 - **Only tested:** That pavers which are alike do share, that each joins the first picture that can
   take it, and that each corner goes where most have it. These are compared with a plain model.
 

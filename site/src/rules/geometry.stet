@@ -156,7 +156,7 @@ fn landmarks_from(ring: [Point], from: Int, to: Int, slack: F64) -> List<Int> {
   landmarks_from(ring, from, furthest, slack) + landmarks_from(ring, furthest, to, slack)
 }
 
-fn distance_to_side(start: Point, end: Point, spot: Point) -> F64 {
+pub fn distance_to_side(start: Point, end: Point, spot: Point) -> F64 {
   way = (end - start).normalize_or_zero()
   distance(spot, start + way * (spot - start).dot(way).clamp(0.0, distance(start, end)))
 }

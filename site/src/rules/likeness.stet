@@ -1,11 +1,12 @@
 // Which pavers are cut so alike that one setting of the saw does for them all.
 import ./clearance { on_shared_paver }
+import ./corners { corners_among, is_on_a_side }
 import ./cutting { Cut, SawnPaver }
-import ./geometry { around }
-import ./piece { Format, Mark }
+import ./piece { Mark }
 
-// One of a paver's pieces, with its corners in order where it lies on the paver.
-pub data Part { cut: Cut, corners: List<Mark> }
+// One of a paver's pieces where it lies on the paver. `marks` are its whole outline, and `corners`
+// are those that it's compared and drawn by, in order.
+pub data Part { cut: Cut, marks: List<Mark>, corners: List<Mark> }
 
 // A paver's pieces as they're drawn. `place` is where it comes in its list.
 pub data Tracing { place: Size, parts: List<Part> }
@@ -43,7 +44,7 @@ pub spec fn are_all_alike(lot: [Tracing]) -> Bool {
 }
 
 spec fn Part.is_same_as(self, other: Part) -> Bool {
-  identical(@cut, other.cut) and is_permutation(@corners, other.corners)
+  identical(@cut, other.cut) and @marks == other.marks and is_permutation(@corners, other.corners)
 }
 
 // The same pieces with the same corners, in any order. So nothing has been turned or mirrored.
@@ -129,24 +130,14 @@ fn parts_of(paver: SawnPaver) -> List<Part> {
     }
   }
 
-  first = Part { cut: paver.first, corners: corners_among(paver.first.piece.marks) }
+  first = Part(paver.first, paver.first.piece.marks)
   (cut, strip) = paver.second else return [first]
   marks = cut.piece.marks.map(mark => strip.place(cut.piece, mark))
-  [first, Part { cut, corners: corners_among(marks) }]
+  [first, Part(cut, marks)]
 }
 
-fn corners_among(marks: [Mark]) -> List<Mark> {
-  var corners = List<Mark>()
-  for i, mark in marks {
-    if not is_on_the_way(around(marks, i - 1), mark, around(marks, i + 1)) { corners.push(mark) }
-  }
-
-  corners
-}
-
-fn is_on_the_way(from: Mark, spot: Mark, to: Mark) -> Bool {
-  (in_x, in_y, out_x, out_y) = (spot.x - from.x, spot.y - from.y, to.x - spot.x, to.y - spot.y)
-  in_x * out_y == in_y * out_x and in_x * out_x + in_y * out_y > 0
+fn Part.new(cut: Cut, marks: [Mark]) -> Part {
+  Part { cut, marks, corners: corners_among(marks, cut.piece.format) }
 }
 
 // Each cut runs from one of the paver's sides to another.
@@ -154,10 +145,6 @@ fn Tracing.is_cut_straight(self) -> Bool {
   claim result == @keeps_to_the_sides()
 
   @parts.all(part => part.corners.all(corner => is_on_a_side(corner, part.cut.piece.format)))
-}
-
-fn is_on_a_side(mark: Mark, format: Format) -> Bool {
-  mark.x == 0 or mark.x == format.length or mark.y == 0 or mark.y == format.width
 }
 
 // The same drawing, with its parts and corners in the order of another's. Nothing is moved.
@@ -184,7 +171,7 @@ fn Part.lined_up_with(self, model: Part) -> Part? {
   for start, corner in @corners {
     if not is_near(corner, model.corners[0]) { continue }
     corners = @corners[start..] + @corners[..start]
-    if are_near(corners, model.corners) { return Part { cut: @cut, corners } }
+    if are_near(corners, model.corners) { return Part { ..self, corners } }
   }
 
   none

@@ -27,12 +27,37 @@ test "it doesn't matter where the corners start, or whether a straight edge has 
   )
 }
 
+test "a cut is straight if all of it is within 1 mm of the line between its ends" {
+  end = box(0, 0, 120, 100)
+  expect are_alike(end, [(0, 0), (120, 0), (121, 30), (119, 70), (120, 100), (0, 100)])
+
+  // Each of these spots is within 1 mm of the line between its neighbours.
+  bowed = [(0, 0), (120, 0), (121, 20), (122, 50), (121, 80), (120, 100), (0, 100)]
+  expect not are_alike(end, bowed) and not are_alike(bowed, bowed)
+
+  // These are 1 mm and 1.2 mm off the line.
+  slant = [(0, 0), (80, 0), (0, 60)]
+  expect are_alike(slant, [(0, 0), (80, 0), (43, 29), (0, 60)])
+  expect not are_alike(slant, [(0, 0), (80, 0), (42, 30), (0, 60)])
+}
+
+test "a straight cut may graze a side, and either of a point's two cuts may be ragged" {
+  expect are_alike(box(0, 1, 200, 100), [(0, 1), (100, 0), (200, 1), (200, 100), (0, 100)])
+  expect are_alike([(0, 0), (90, 0), (40, 100)], [(0, 0), (90, 0), (66, 50), (40, 100), (21, 50)])
+}
+
+test "the tip of a tail is a corner only if the tail has some width" {
+  end = box(0, 0, 120, 100)
+  expect are_alike(end, [(0, 0), (140, 0), (130, 0), (120, 0), (120, 100), (0, 100)])
+  expect not are_alike(end, [(0, 0), (140, 0), (120, 1), (120, 100), (0, 100)])
+}
+
 test "corners pair off, so a blunt tip isn't a sharp one" {
   expect not are_alike([(0, 0), (90, 0), (0, 100)], [(0, 0), (90, 0), (1, 100), (0, 100)])
 }
 
 test "a curved cut keeps its own picture, even beside its twin" {
-  curved = [(0, 0), (120, 0), (121, 50), (120, 100), (0, 100)]
+  curved = [(0, 0), (120, 0), (122, 50), (120, 100), (0, 100)]
   expect not are_alike(curved, curved)
   (on_side, off_side) = ([(0, 0), (90, 0), (40, 100)], [(0, 0), (90, 0), (40, 99)])
   expect not are_alike(on_side, off_side) and not are_alike(off_side, on_side)

@@ -51,6 +51,9 @@ pub fn measures(shape: [Point], format: Format) -> List<Measure> {
 // A straight cut may miss a piece's curve by this many millimetres, where that takes stone off.
 const cut_slack = 5.0
 
+// A shared picture has less, since its pieces' corners may be 1 mm out, and their cuts 1 mm more.
+const shared_slack = 3.5
+
 // Stone that's left on has to go in the joint, so there may be only this much.
 const most_too_full = 2.0
 
@@ -61,6 +64,7 @@ pub fn dots(shape: [Point], format: Format, pieces: [Ring]) -> List<Point> {
   lengths = measures(shape, format)
   placed = face + lengths.flat_map(measure => measure.placed_ends(face))
   is_placed = shape.map(corner => is_among(placed, corner))
+  slack = if pieces.size == 1 { cut_slack } else { shared_slack }
   positions = List.filled_by(shape.size, i => Int(i))
   var marked = Marked {
     shape,
@@ -70,7 +74,7 @@ pub fn dots(shape: [Point], format: Format, pieces: [Ring]) -> List<Point> {
 
   loop {
     given = positions.filter(i => is_placed[i] or marked.has_dot[i])
-    marks = geometry.landmarks(shape, if given.is_empty() { [0] } else { given }, cut_slack)
+    marks = geometry.landmarks(shape, if given.is_empty() { [0] } else { given }, slack)
     for i in marks.filter(i => not is_placed[i]) { marked.has_dot[i] = true }
     wanted = marked.next_dots(marks, pieces)
     if wanted.is_empty() {

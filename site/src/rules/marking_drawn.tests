@@ -53,7 +53,13 @@ fn fullness(cut: [Point], piece: [Point]) -> F64 {
 
 fn expect_a_fit(shape: [Point], dotted: [Point], format: Format, piece: [Point]) {
   for ignores in [false, true] {
-    expect fullness(sawn_to(shape, dotted, format, ignores), piece) <= 2.0 + 1e-9
+    cut = sawn_to(shape, dotted, format, ignores)
+    expect fullness(cut, piece) <= 2.0 + 1e-9
+    for i, mark in piece {
+      // A mark that's in line with its neighbours may be on a tail, which has no stone to lose.
+      turns = (around(piece, i - 1) - mark).cross(around(piece, i + 1) - mark) != 0.0
+      if turns { expect distance_to(cut, mark) <= 6.0 }
+    }
   }
 }
 
@@ -85,11 +91,11 @@ fn check(design: Design) {
   }
 }
 
-test "no piece of a stock shape is over 2 mm too full" {
+test "no piece of a stock shape is over 2 mm too full or 6 mm short" {
   check(Design { outline: each(Shape.all).outline(), course: each(Course.all) })
 }
 
-test "no piece of a drawn patio is over 2 mm too full" (choices: Choices) {
+test "no piece of a drawn patio is over 2 mm too full or 6 mm short" (choices: Choices) {
   set_time_limit(4m)
   check(choices.design())
 }
@@ -100,7 +106,7 @@ type Nudge = Int where 0 <= it <= 1
 type Hollow = Int where -6 <= it <= 6
 data Taper { top: Nudge, bottom: Nudge, hollow: Hollow, is_near_the_end: Bool }
 
-test "no taper is over 2 mm too full, alone or in a lot" (tapers: List<Taper>) {
+test "no taper is over 2 mm too full or 6 mm short, alone or in a lot" (tapers: List<Taper>) {
   pavers = List.filled_by(tapers.size, i => {
     Taper { top, bottom, hollow, is_near_the_end } = tapers[i]
     (x, y) = if is_near_the_end { (190, 19) } else { (100, 10) }

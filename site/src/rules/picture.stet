@@ -108,7 +108,7 @@ pub fn Picture.cuts_of(self, part: Size) -> List<Cut> {
 
 // The dots that one of the picture's shapes needs, to do for every piece that it stands for.
 pub fn Picture.dots(self, part: Size) -> List<Point> {
-  pieces = @pavers.map(paver => paver.parts[part].corners.map(mark => mark.point()))
+  pieces = @pavers.map(paver => paver.parts[part].marks.map(mark => mark.point()))
   marking.dots(@shapes[part].map(mark => mark.point()), @cuts_of(part)[0].piece.format, pieces)
 }
 
