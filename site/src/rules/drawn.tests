@@ -85,3 +85,23 @@ pub fn distance_to_edge(ring: [Point], spot: Point) -> F64 {
 pub fn distance_to(ring: [Point], spot: Point) -> F64 {
   if geometry.encloses(ring, spot) { 0.0 } else { distance_to_edge(ring, spot) }
 }
+
+// The corners of a rectangle that's turned clockwise by this many degrees.
+pub fn rectangle(middle: Point, width: F64, height: F64, degrees: F64) -> geometry.Ring {
+  along = geometry.heading(degrees.to_radians())
+  [point(-1, -1), point(1, -1), point(1, 1), point(-1, 1)]
+    .map(corner => middle + (corner * point(width, height) / 2.0).rotate(along))
+}
+
+// Two convex rings are apart if one lies wholly outside a side of the other.
+pub fn are_apart(one: [Point], other: [Point]) -> Bool {
+  is_beyond_a_side(one, other) or is_beyond_a_side(other, one)
+}
+
+fn is_beyond_a_side(ring: [Point], spots: [Point]) -> Bool {
+  for i, from in ring {
+    if spots.all(spot => (around(ring, i + 1) - from).cross(spot - from) < 0.0) { return true }
+  }
+
+  false
+}

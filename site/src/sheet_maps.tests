@@ -1,0 +1,74 @@
+// The maps' numbers, as a browser really draws them.
+import test_tabs { BrowserTab, css }
+import ./helpers { circle, figures, kidney, open_design }
+import ./rules/design { Design }
+import ./rules/drawn { are_apart, rectangle }
+import ./rules/geometry { Bounds, Ring, point }
+import ./rules/piece { Format }
+import ./rules/shapes { Shape }
+
+with test_tabs
+
+fn peanut() -> Design { Design { outline: Shape.peanut.outline() } }
+
+fn paved_in(design: Design, length: piece.Length, width: piece.Width) -> Design {
+  Design { ..design, format: Format { length, width } }
+}
+
+fn nth_map(number: Int) -> Text { ":nth-child({number} of .piece-map)" }
+
+fn degrees_turned(tab: BrowserTab, selector: Str) -> F64 {
+  transform = tab.attribute(css(selector), "transform") else return 0.0
+  transform.replace("rotate(", "").cut(' ').0.to_float() else panic("that isn't a turn")
+}
+
+// The browser gives an upright box round each number. One that's turned is as high as a level one,
+// and its length follows from that.
+fn outlines(tab: BrowserTab, map: Str) -> List<Ring> {
+  boxes = tab.bounding_boxes(css("{map} .name"))
+  height = tab.bounding_boxes(css("{map} .name:not([transform])"))[0].height
+  List.filled_by(boxes.size, i => {
+    box = boxes[i]
+    is_level = (box.height - height).abs() < 0.01
+    degrees = if is_level { 0.0 } else { degrees_turned(tab, "{map} text:nth-of-type({i + 1})") }
+    way = geometry.heading(degrees.to_radians())
+    length = (box.width + box.height) / (way.x.abs() + way.y.abs()) - height
+    rectangle(point(box.x + box.width / 2.0, box.y + box.height / 2.0), length, height, degrees)
+  })
+}
+
+// A4 is 703 pixels wide inside its margins.
+test "each number is whole and clear of the others, on a screen, a phone and paper" {
+  set_time_limit(5m)
+  (design, cut_count) = each(
+    (paved_in(peanut(), 200, 50), 369),
+    (paved_in(circle(), 240, 60), 248),
+    (paved_in(kidney(), 150, 50), 250),
+    (peanut(), 246),
+  )
+
+  tab = open_design(design)
+  tab.click("Laying plan")
+  names = Set.of(tab.texts(css(".piece-map .name")))
+  expect names.size == cut_count and figures(tab)[2] == "{cut_count}"
+  for number in 1..=tab.count(css(".overview .cut.taper")) { expect names.has("B{number}") }
+  for (width, is_paper) in [(1280, false), (375, false), (703, true)] {
+    tab.resize(width, 1032)
+    tab.set_printing(is_paper)
+    for number in 1..=tab.count(css(".piece-map")) {
+      box = tab.bounding_box(css("{nth_map(number)} svg"))
+      frame = Bounds {
+        left: box.x,
+        top: box.y,
+        right: box.x + box.width,
+        bottom: box.y + box.height,
+      }
+
+      numbers = outlines(tab, nth_map(number))
+      for i, outline in numbers {
+        expect frame.holds(Bounds.of(outline))
+        expect numbers[..i].all(other => are_apart(outline, other))
+      }
+    }
+  }
+}
