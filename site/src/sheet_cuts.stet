@@ -1,24 +1,15 @@
 // The parts of the laying plan that say how to cut each piece, and where it goes.
 import ./diagram { Diagram, LotDiagram }
 import ./paving { Ties }
-import ./rules/geometry { Bounds, centroid }
+import ./rules/geometry { Bounds }
+import ./rules/maps { Label }
 import ./rules/picture { Picture }
 import ./rules/piece { Piece }
-import ./rules/setting_out
 import ./session
 import ./svg
 
-// A piece's name has to fit on it, and still be readable when a section fills the paper's width.
-live lettering = 0.4 * F64(session.design.paver().width.clamp(75, 120))
-
-live cuts = session.sawn_pavers.flat_map(paver => paver.cuts())
-
-// The middle of a large patio has no cuts, and needs no map.
-live sections = setting_out.sections(
-  session.plan.bounds().grown(1.0),
-  90.0 * @lettering,
-  115.0 * @lettering,
-).filter(section => @cuts.any(cut => section.grown(0.5).surrounds(centroid(cut.piece.ring()))))
+live lettering = maps.lettering(session.design.paver())
+live piece_maps = maps.maps(session.plan.bounds(), session.sawn_pavers, @lettering)
 
 fn reaches(piece: Piece, frame: Bounds) -> Bool { Bounds.of(piece.ring()).overlaps(frame) }
 
@@ -45,17 +36,17 @@ pub view CutBackList() {
 }
 
 pub view PieceMaps() {
-  for i, section in @sections key i {
+  for i, map in @piece_maps key i {
     <section class="piece-map">
       <h3>
-        "Where the cut pieces go" if @sections.size > 1 { ", part {i + 1} of {@sections.size}" }
+        "Where the cut pieces go" if @piece_maps.size > 1 { ", part {i + 1} of {@piece_maps.size}" }
       </h3>
-      <PieceMap frame={section.grown(2.0 * @lettering)}/>
+      <PieceMap frame={map.frame} labels={map.labels}/>
     </section>
   }
 }
 
-view PieceMap(frame: Bounds) {
+view PieceMap(frame: Bounds, labels: [Label]) {
   whole = (session.plan.field.pieces + session.plan.border.pieces).filter(
     piece => piece.is_whole() and reaches(piece, frame)
   )
@@ -75,13 +66,9 @@ view PieceMap(frame: Bounds) {
       }
     }
     <Ties share={0.25}/>
-    for cut in @cuts key cut.name {
-      middle = centroid(cut.piece.ring())
-      if frame.grown(-@lettering).surrounds(middle) {
-        <text class="name" class.of-sliver={cut.is_sliver} x={middle.x} y={middle.y}>
-          {cut.name}
-        </text>
-      }
+    for label in labels key label.cut.name {
+      Label { cut, middle, .. } = label
+      <text class="name" class.of-sliver={cut.is_sliver} x={middle.x} y={middle.y}>{cut.name}</text>
     }
   </svg>
 }
