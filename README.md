@@ -95,6 +95,19 @@ own paver.
 - A picture of just one paver has its numbers on its pieces, and no count.
 - Where there are fewer pictures than pavers, the heading says so: "92 pavers in 2 pictures".
 
+## The maps' numbers
+
+Every cut piece's number is whole on a map, and clear of every other. They're all one size.
+
+- A number is level, in the middle of its piece, if there's room. Otherwise it slides on its piece
+  or is turned, and the smallest pieces choose first.
+- A border number turns along its paver. One in the pattern turns by 45° at most, so that 68 can't
+  be read as 89.
+- If its middle can't be on its piece, it stands near it, with a line to a dot on the piece. It
+  keeps off other cut pieces where it can.
+- Room is left for lettering as wide as DejaVu Sans Bold, so some are turned that would just have
+  fitted in a narrower one.
+
 ## The rules that it keeps
 
 The rules are in site/src/rules. The gaps that they all share are under "Where the proofs stop".
@@ -138,6 +151,12 @@ The rules are in site/src/rules. The gaps that they all share are under "Where t
 
 - **Only tested:** That it's nowhere over 2 mm too full or 6 mm short, whether the picture is its
   own or a shared one. The tests cut the pieces of drawn patios from their pictures' figures.
+
+### Every cut piece's number can be read
+
+- **Only tested:** That each is on a map, whole, clear of the rest, and on its piece or joined to
+  it. That's tried on drawn patios, and measured in Chromium for a screen, a phone and paper. A map
+  with no room anywhere for a number would be a panic.
 
 ### Cutting back does no harm
 

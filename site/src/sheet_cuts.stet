@@ -2,7 +2,8 @@
 import ./diagram { Diagram, LotDiagram }
 import ./paving { Ties }
 import ./rules/geometry { Bounds }
-import ./rules/maps { Label }
+import ./rules/labels { Label }
+import ./rules/maps
 import ./rules/picture { Picture }
 import ./rules/piece { Piece }
 import ./session
@@ -67,8 +68,21 @@ view PieceMap(frame: Bounds, labels: [Label]) {
     }
     <Ties share={0.25}/>
     for label in labels key label.cut.name {
-      Label { cut, middle, .. } = label
-      <text class="name" class.of-sliver={cut.is_sliver} x={middle.x} y={middle.y}>{cut.name}</text>
+      (from, to) = label.line else continue
+      <line class="leader" x1={from.x} y1={from.y} x2={to.x} y2={to.y}/>
+      <circle class="leader" cx={to.x} cy={to.y} r={0.12 * @lettering}/>
+    }
+    for label in labels key label.cut.name {
+      Label { cut, middle, degrees, .. } = label
+      <text
+        class="name"
+        class.of-sliver={cut.is_sliver}
+        x={middle.x}
+        y={middle.y}
+        transform={if degrees == 0.0 { none } else { "rotate({degrees} {middle.x} {middle.y})" }}
+      >
+        {cut.name}
+      </text>
     }
   </svg>
 }

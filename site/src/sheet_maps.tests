@@ -1,10 +1,12 @@
 // The maps' numbers, as a browser really draws them.
 import test_tabs { BrowserTab, css }
-import ./helpers { circle, figures, kidney, open_design }
+import ./helpers { circle, figures, kidney, open_design, point_in }
+import ./rules/cutting { cutting_list }
 import ./rules/design { Design }
 import ./rules/drawn { are_apart, rectangle }
-import ./rules/geometry { Bounds, Ring, point }
+import ./rules/geometry { Bounds, Ring, distance, encloses, point }
 import ./rules/piece { Format }
+import ./rules/plan { Plan }
 import ./rules/shapes { Shape }
 
 with test_tabs
@@ -71,4 +73,27 @@ test "each number is whole and clear of the others, on a screen, a phone and pap
       }
     }
   }
+}
+
+test "a number that's off its piece has a line to it, and none is made smaller" {
+  set_time_limit(2m)
+  design = paved_in(peanut(), 200, 50)
+  tab = open_design(design)
+  tab.click("Laying plan")
+  cuts = cutting_list(Plan(design)).flat_map(paver => paver.cuts())
+  map = ".piece-map:has(+ .cutting-list)"
+  var lines = 0
+  for i, name in tab.texts(css("{map} .name")) {
+    piece = (cuts.first_where(cut => cut.name == name) else panic("no such piece")).piece.ring()
+    middle = point_in(tab, "{map} text:nth-of-type({i + 1})", "x", "y")
+    if encloses(piece, middle) { continue }
+    lines += 1
+    line = "{map} line:nth-of-type({lines})"
+    expect distance(point_in(tab, line, "x1", "y1"), middle) < 35.0
+    expect encloses(piece, point_in(tab, line, "x2", "y2"))
+  }
+
+  expect lines > 0 and lines == tab.count(css("{map} line"))
+  expect tab.count(css(".piece-map svg[font-size='30']")) == 3
+  expect tab.count(css(".piece-map text[font-size]")) == 0
 }

@@ -96,6 +96,7 @@
 }
 
 .piece-map .kept { stroke-width: 2 }
+.leader { fill: white; stroke: #1b1813; stroke-width: 0.09em }
 .uncut { fill: none; stroke: #a39c90; stroke-width: 2 }
 
 .cutting-list ul {

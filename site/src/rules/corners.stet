@@ -54,7 +54,8 @@ fn straightened(marks: [Mark], is_end: [Bool]) -> List<Mark> {
 // The millionth is for a mark that's just 1 mm off a slanting line.
 fn is_straight(marks: [Mark], from: Int, to: Int) -> Bool {
   (start, end) = (around(marks, from).point(), around(marks, to).point())
-  List.filled_by(to - from, step => around(marks, from + step).point())
+  List
+    .filled_by(to - from, step => around(marks, from + step).point())
     .all(spot => distance_to_side(start, end, spot) < 1.000001)
 }
 

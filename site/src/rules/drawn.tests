@@ -89,8 +89,9 @@ pub fn distance_to(ring: [Point], spot: Point) -> F64 {
 // The corners of a rectangle that's turned clockwise by this many degrees.
 pub fn rectangle(middle: Point, width: F64, height: F64, degrees: F64) -> geometry.Ring {
   along = geometry.heading(degrees.to_radians())
-  [point(-1, -1), point(1, -1), point(1, 1), point(-1, 1)]
-    .map(corner => middle + (corner * point(width, height) / 2.0).rotate(along))
+  [point(-1, -1), point(1, -1), point(1, 1), point(-1, 1)].map(
+    corner => middle + (corner * point(width, height) / 2.0).rotate(along)
+  )
 }
 
 // Two convex rings are apart if one lies wholly outside a side of the other.

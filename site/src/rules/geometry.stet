@@ -186,6 +186,9 @@ pub fn strays(from: Point, to: Point, ring: [Point], reach: F64) -> Bool {
 // How far a spot is inside a ring. It's negative for one that's outside.
 pub fn depth_in(ring: [Point], spot: Point) -> F64 {
   var nearest = F64.infinity()
-  for i, start in ring { nearest = min(nearest, distance_to_side(start, around(ring, i + 1), spot)) }
+  for i, start in ring {
+    nearest = min(nearest, distance_to_side(start, around(ring, i + 1), spot))
+  }
+
   if encloses(ring, spot) { nearest } else { -nearest }
 }
