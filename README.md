@@ -31,6 +31,7 @@ tried in Chromium.
 - A tap in the garden never changes the job, and leaves nothing to undo. On a point it chooses that
   point. On a **+** it goes to whatever is underneath, so a finger has to drag a **+** to add a
   point, though a mouse can click one.
+- An entry that's half typed is still handed in when a tap takes the focus from its field.
 - A tap just inside the garden's edge doesn't press Remove point, Undo or Redo beyond it.
 
 ## Cutting back

@@ -45,7 +45,11 @@ fn press(event: PointerEvent, grip: Grip) {
 // The press is no tap, so a + that it holds becomes a handle.
 fn start_to_pull() {
   some(:adder(position)) = session.drag?.grip else return
-  design = with_handle_after(position) else return session.abandon_drag()
+  design = with_handle_after(position) else {
+    @holder = none
+    return session.abandon_drag()
+  }
+
   @touched = position + 1
   session.grab(:handle(position + 1), design)
 }

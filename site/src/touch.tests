@@ -5,6 +5,7 @@ import test_tabs { BoundingBox, BrowserTab, css, open_blank_tab, wait }
 import ./helpers { circle, figures, kidney, load_design, saved_design }
 import ./rules/design { Design }
 import ./rules/geometry { Point, distance, heading, point }
+import ./rules/outline { Outline, Spot }
 import ./rules/piece { Format }
 
 with test_tabs
@@ -210,4 +211,16 @@ test "a second finger, or a change, while a + is being touched adds no point" {
   tab.finger_move(css("#garden"), 1500, 1500)
   tab.finger_up()
   expect saved_design(tab) == circle()
+}
+
+test "a + that can't make a point says so when it's dragged, but not when it's tapped" {
+  set_time_limit(2m)
+  handles = List.filled_by(24, i => Spot.near(heading(tau * F64(i) / 24.0) * 2000.0))
+  tab = open_phone(800, 1000)
+  load_design(tab, Design { outline: Outline(handles) })
+  (adder, refusal) = ("Add a point after point 6", "An edge can have 24 points at most.")
+  touch_on(tab, adder)
+  expect not tab.is_visible(refusal)
+  touch_on(tab, adder, point(0, 20))
+  expect tab.is_visible(refusal) and tab.is_disabled("Undo")
 }
