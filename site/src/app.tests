@@ -1,5 +1,5 @@
 import json
-import test_tabs { css, open_tab }
+import test_tabs { css, open_tab, wait }
 import ./helpers { circle, dimensions, figures, open_design, whole_pavers_drawn }
 import ./rules/border { Course }
 import ./rules/design { Design }
@@ -13,6 +13,27 @@ test "the first visit shows a kidney, with its slivers marked" {
   expect tab.is_visible("Shares a paver") and tab.count(css(".shows-cuts .sliver-ring")) > 0
   tab.click("Show cuts")
   expect not tab.is_visible("Shares a paver") and tab.count(css(".shows-cuts")) == 0
+}
+
+test "the README's example takes the kidney from 24 slivers to none" {
+  set_time_limit(2m)
+  tab = open_tab("/")
+  wait(1s)
+  expect figures(tab) == ["11.8 m²", "578", "222", "24"]
+  expect tab.texts(css(".advice p")) == [
+    "Slide the pattern 38 mm right and 37 mm up to go from 24 slivers to 6. That uses 2 pavers more.",
+  ]
+  tab.click("Shift the pattern")
+  tab.click("Slivers")
+  for _ in 0..2 {
+    expect figures(tab) == ["11.8 m²", "580", "209", "0"]
+    expect tab.texts(css(".order tbody :is(span, strong, small)"))[..8] == [
+      "Buff pavers", "449 on the plan + 23 spares", "5 packs", "500 pavers",
+      "Charcoal pavers", "131 on the plan + 7 spares", "2 packs", "200 pavers",
+    ]
+    tab.click("Print")
+    expect tab.is_visible("Setting out")
+  }
 }
 
 test "the figures are what you'd get by counting the drawing" {

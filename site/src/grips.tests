@@ -57,6 +57,22 @@ test "Escape abandons a drag, and moving on afterward does nothing" {
   expect dimensions(tab) == ["3.00 m", "3.00 m"] and tab.is_disabled("Undo")
 }
 
+test "Undo during a drag only abandons it, and the next Undo takes back the change before" {
+  tab = open_tab("/")
+  tab.click("Circle")
+  wait(1s)
+  hold_and_pull(tab, right_handle, point(300, 0))
+  expect figures(tab)[1] != "351"
+  tab.press("ctrl+z")
+  expect figures(tab)[1] == "351" and dimensions(tab) == ["3.00 m", "3.00 m"]
+  tab.point_at(garden, 3200, 1700)
+  expect figures(tab)[1] == "351"
+  tab.pointer_up()
+  expect figures(tab)[1] == "351" and saved_design(tab) == circle()
+  tab.press("ctrl+z")
+  expect figures(tab)[1] == "578" and saved_design(tab) == kidney()
+}
+
 test "an interrupted touch leaves the patio as it was, and a second finger is ignored" {
   tab = open_design(circle())
   tab.finger_down(garden, 3000, 1500)
@@ -102,6 +118,22 @@ test "the keys move, add and remove points" {
   expect tab.count(css(".handle")) == 4
   tab.press("ctrl+z")
   expect tab.count(css(".handle")) == 5
+}
+
+test "Space on a + adds a point, the keys undo and redo that, and a reload keeps just the point" {
+  tab = open_tab("/")
+  tab.press_in("Add a point after point 1", "space")
+  expect tab.count(css(".handle")) == 8 and tab.is_focused("Point 2")
+  expect figures(tab) == ["11.7 m²", "578", "219", "22"]
+  for redo in ["ctrl+y", "ctrl+shift+z"] {
+    tab.press("ctrl+z")
+    expect tab.count(css(".handle")) == 7
+    tab.press(redo)
+    expect tab.count(css(".handle")) == 8
+  }
+
+  tab.reload()
+  expect tab.count(css(".handle")) == 8 and tab.is_disabled("Undo")
 }
 
 test "Delete on the wall's knob doesn't take a point from the edge" {

@@ -1,4 +1,4 @@
-import test_tabs { BrowserTab, css }
+import test_tabs { BrowserTab, css, open_tab }
 import ./helpers {
   circle, figures, half_circle, kidney, listed_pavers, listed_slivers, open_design, ring_in,
   saved_design,
@@ -6,6 +6,7 @@ import ./helpers {
 import ./rules/border { Course }
 import ./rules/cutting { cutting_list }
 import ./rules/design { Design }
+import ./rules/geometry { around, point }
 import ./rules/marking
 import ./rules/outline { Outline, Spot }
 import ./rules/pattern { Shift }
@@ -134,6 +135,15 @@ test "so do those along the circle's wall" {
   expect headings(tab) == ["Cutting list for the pattern: 38 pavers in 26 pictures"]
   expect captions(tab).has("× 5: 50 + 42, 45 + 65, 68 + 47, 57 + 53, 63 + 60")
   expect caption_from(tab, "× 9: 43 + 46").contains("58 + 55")
+}
+
+test "a paver with a picture to itself is drawn as it's marked, though its cut is all but straight" {
+  tab = open_tab("/")
+  for choice in ["Against a house wall", "Laying plan"] { tab.click(choice) }
+  expect read(tab, "63 + 2", ":is(.name, .numbers)") == ["63", "2"]
+  drawn = ring_in(tab, "{card("63 + 2")} path:nth-of-type(1)")
+  start = drawn.find(point(99, 0)) else panic("the cut doesn't start there")
+  expect [1, 2].map(step => around(drawn, start + step)) == [point(99, 36), point(97, 100)]
 }
 
 test "with no wall, the kidney has 67 pictures for its pattern and 19 for its border" {

@@ -97,3 +97,19 @@ test "a number that's off its piece has a line to it, and none is made smaller" 
   expect tab.count(css(".piece-map svg[font-size='30']")) == 3
   expect tab.count(css(".piece-map text[font-size]")) == 0
 }
+
+test "the peanut in narrow pavers has just four of its pattern's numbers turned, each by 45°" {
+  set_time_limit(2m)
+  tab = open_design(paved_in(peanut(), 200, 50))
+  tab.click("Laying plan")
+  var turned = Set<(Text, Text)>()
+  for number in 1..=tab.count(css(".piece-map")) {
+    for i, name in tab.texts(css("{nth_map(number)} .name")) {
+      if name.starts_with("B") { continue }
+      degrees = degrees_turned(tab, "{nth_map(number)} text:nth-of-type({i + 1})")
+      if degrees != 0.0 { _ = turned.add((name, "{degrees}")) }
+    }
+  }
+
+  expect turned == Set.of([("128", "45"), ("137", "-45"), ("166", "-45"), ("167", "45")])
+}

@@ -156,6 +156,28 @@ test "a tap at the garden's edge doesn't press the button that's beyond it" {
   expect saved_design(tab) != design
 }
 
+test "a tap just inside the garden doesn't press Redo, and one on Redo does" {
+  set_time_limit(2m)
+  tab = open_phone(375, 667)
+  for button in ["Circle", "Undo"] { tab.click(button) }
+  tab.scroll_by("Print", 0.0, -1000.0)
+  wait(1s)
+  frame = tab.bounding_box(css(".zoomable-frame"))
+  touch(tab, point(middle(tab.bounding_box("Redo")).x, frame.y + 1.0))
+  expect saved_design(tab) == kidney()
+  pause()
+  tab.tap("Redo")
+  expect saved_design(tab) == circle()
+}
+
+test "a tap on a point hands in an entry that's half typed" {
+  set_time_limit(2m)
+  tab = open_phone(1180, 820)
+  tab.type("Sliver under (mm)", "20")
+  touch_on(tab, "Point 5")
+  expect chosen(tab) == "Point 5" and figures(tab) == ["11.8 m²", "578", "222", "16"]
+}
+
 test "a tap on a + shows the piece that's under it" {
   set_time_limit(3m)
   tab = open_phone(390, 800)

@@ -61,6 +61,14 @@ test "the paver that's drawn instead has the most corners in their usual places"
   expect corners(picture) == [slant(98, 97), box(101, 0, 200, 100)]
 }
 
+test "a shared picture has a dot that only one of its pavers needs" {
+  first = [(0, 0), (200, 21), (200, 80), (0, 100)]
+  second = [(0, 0), (182, 21), (200, 22), (200, 80), (0, 100)]
+  expect only_picture([sawn(first)]).dots(0).is_empty()
+  shared = only_picture([sawn(first, 1), sawn(second, 2)])
+  expect corners(shared) == [first] and shared.dots(0) == [geometry.point(200, 21)]
+}
+
 test "three or more numbers in a row make a range, and two don't" {
   pavers = [1, 2, 3, 5, 7, 8, 10, 11, 12, 13].map(number => sawn(slant(120, 100), number))
   expect only_picture(pavers).numbers() == ["1–3", "5", "7", "8", "10–13"]
