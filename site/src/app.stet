@@ -5,9 +5,9 @@ import widgets/tabs
 import widgets/toasts
 import widgets/tooltips
 import ./advice { Advice }
+import ./edge
 import ./fingers
 import ./garden { Garden }
-import ./grips
 import ./inspector { Inspector }
 import ./order_table { OrderTable }
 import ./session
@@ -25,7 +25,7 @@ const commands = [
 ]
 
 fn run(action: Action) {
-  grips.choose_nothing()
+  edge.choose_nothing()
   match action {
     :undo => session.undo()
     :redo => session.redo()

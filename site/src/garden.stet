@@ -2,6 +2,7 @@
 import extra/zoomable { Zoomable }
 import ./annotations { Dimensions, House, Key }
 import ./camera
+import ./edge
 import ./fingers
 import ./grips { Grips }
 import ./inspector { PieceStepper, Spotlight }
@@ -48,8 +49,8 @@ pub view Garden() {
 // The button's place is kept while it's away, since the garden has whatever room the key leaves.
 view PointRemover() {
   <div class="point-remover">
-    if session.drag is none and grips.chosen is some(position) {
-      <button class="small" on.click={if fingers.is_meant(event) { grips.remove_handle(position) }}>
+    if session.drag is none and edge.chosen is some(position) {
+      <button class="small" on.click={if fingers.is_meant(event) { edge.remove_handle(position) }}>
         "Remove point"
       </button>
     }

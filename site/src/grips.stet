@@ -1,31 +1,17 @@
 // The things on the drawing that can be pulled, with a pointer or with the arrow keys.
-import widgets/toasts
 import ./camera
+import ./edge
 import ./fingers
-import ./rules/design { Design }
+import ./keys
 import ./rules/drag { Grip }
 import ./rules/geometry { Point, point }
-import ./rules/outline { Flaw }
 import ./session
-import ./words
 
 // The pointer that began the drag, and where it was in the garden then. For as long as it may be a
 // tap, `tapped` is the pixel that it landed on.
 data Holder { id: Int, start: Point, tapped: Point? }
 
 var holder: Holder? = none
-
-// The handle that was last touched, which is the one that "Remove point" takes away.
-var touched: Size? = none
-
-pub live chosen = if @touched is some(position) and position < session.design.outline.handles.size {
-  @touched
-} else {
-  none
-}
-
-// Another design has other handles, so what was chosen in this one means nothing there.
-pub fn choose_nothing() { @touched = none }
 
 fn press(event: PointerEvent, grip: Grip) {
   // The garden pans at any press that reaches it.
@@ -35,7 +21,7 @@ fn press(event: PointerEvent, grip: Grip) {
   tapped = if fingers.is_finger(event) { fingers.pixel_of(event) } else { none }
   @holder = Holder { id: event.id, start, tapped }
   if grip is not :adder(_) {
-    @touched = if grip is :handle(position) { position } else { none }
+    if grip is :handle(position) { edge.choose(position) } else { edge.choose_nothing() }
   }
 
   session.grab(grip, session.design)
@@ -45,12 +31,12 @@ fn press(event: PointerEvent, grip: Grip) {
 // The press is no tap, so a + that it holds becomes a handle.
 fn start_to_pull() {
   some(:adder(position)) = session.drag?.grip else return
-  design = with_handle_after(position) else {
+  design = edge.with_handle_after(position) else {
     @holder = none
     return session.abandon_drag()
   }
 
-  @touched = position + 1
+  edge.choose(position + 1)
   session.grab(:handle(position + 1), design)
 }
 
@@ -79,60 +65,7 @@ fn release(event: PointerEvent, is_cancelled: Bool) {
   session.let_go()
 
   // A handle that was pulled out of a + takes the keys from here on.
-  if @chosen is some(position) { Window.focus("handle-{position}") }
-}
-
-fn press_key(event: KeyEvent, grip: Grip) {
-  if event.key is not "Delete" | "Backspace" { return nudge(event, grip) }
-
-  // The focus passes to the next handle, which a key that's held down mustn't remove as well.
-  if grip is :handle(position) and not event.repeat { remove_handle(position) }
-}
-
-fn nudge(event: KeyEvent, grip: Grip) {
-  way = match event.key {
-    "ArrowLeft" => point(-1, 0)
-    "ArrowRight" => point(1, 0)
-    "ArrowUp" => point(0, -1)
-    "ArrowDown" => point(0, 1)
-    else => return
-  }
-
-  event.prevent_default()
-  event.stop_propagation()
-  if session.drag is not none { return }
-  step = if grip == :pattern { 5.0 } else { 50.0 }
-  session.grab(grip, session.design)
-  session.pull(way * if event.shift { step / 5.0 } else { step })
-  if session.drag?.refusal is some(refusal) { refuse(refusal.flaw) }
-  session.let_go()
-}
-
-pub fn refuse(flaw: Flaw) {
-  toasts.show(words.explain(flaw, session.design.wall), kind: :warning)
-}
-
-fn with_handle_after(position: Size) -> Design? {
-  outline = session.design.outline.with_handle_after(position) catch flaw {
-    refuse(flaw)
-    return none
-  }
-
-  Design { ..session.design, outline }
-}
-
-fn add_handle_after(position: Size) {
-  design = with_handle_after(position) else return
-  session.change(job => job.design = design)
-  @touched = position + 1
-  Window.focus("handle-{position + 1}")
-}
-
-pub fn remove_handle(position: Size) {
-  if session.drag is not none { return }
-  outline = session.design.outline.without_handle(position) catch flaw { return refuse(flaw) }
-  session.change(job => job.design.outline = outline)
-  @touched = none
+  edge.focus_chosen()
 }
 
 // `size` is a handle's radius, in the garden's millimetres.
@@ -182,9 +115,9 @@ pub view Grips(size: F64) {
         size={size}
         id="handle-{position}"
         class="handle"
-        class.chosen={@chosen == position}
+        class.chosen={edge.chosen == position}
         aria-label="Point {position + 1}"
-        on.focus={@touched = position}
+        on.focus={edge.choose(position)}
       />
     }
   </g>
@@ -199,7 +132,7 @@ view Knob(grip: Grip, place: Point, size: F64, children: view() = view() {}, ...
     transform="translate({place.x} {place.y}) scale({size / 10.0})"
     on.pointerdown={press(event, grip)}
     on.pointermove={}
-    on.keydown={press_key(event, grip)}
+    on.keydown={keys.press(event, grip)}
     ...
   >
     <circle class="reach" r="10"/>
@@ -222,8 +155,8 @@ view Adder(position: Size, place: Point, size: F64) {
       press(event, :adder(position))
     }
     on.pointermove={}
-    on.keydown.enter={add_handle_after(position)}
-    on.keydown.space.prevent={add_handle_after(position)}
+    on.keydown.enter={edge.add_handle_after(position)}
+    on.keydown.space.prevent={edge.add_handle_after(position)}
   >
     <circle class="reach" r="10"/>
     <circle r="10"/>

@@ -1,5 +1,6 @@
 import test_tabs { BrowserTab, css, open_tab, wait }
 import ./helpers { circle, dimensions, enter, figures, kidney, open_design, saved_design }
+import ./rules/design { Design }
 import ./rules/geometry { Point, point }
 import ./rules/outline { Spot }
 import ./rules/pattern { Shift }

@@ -1,6 +1,6 @@
 // The clerk's choices.
+import ./edge
 import ./entries { SizeField, WholeField }
-import ./grips
 import ./rules/border { Course }
 import ./rules/cut_back { Cure }
 import ./rules/design { Angle }
@@ -27,12 +27,12 @@ pub view Settings() {
 }
 
 fn start_from(shape: Shape) {
-  grips.choose_nothing()
+  edge.choose_nothing()
   session.change(job => siting.replace_outline(edit job.design, shape.outline()))
 }
 
 fn resize(width: F64, depth: F64) {
-  design = siting.resized(session.design, width, depth) catch flaw { return grips.refuse(flaw) }
+  design = siting.resized(session.design, width, depth) catch flaw { return edge.refuse(flaw) }
   session.change(job => job.design = design)
 }
 
