@@ -6,10 +6,10 @@ import widgets/toasts
 import widgets/tooltips
 import ./advice { Advice }
 import ./edge
-import ./fingers
 import ./garden { Garden }
 import ./inspector { Inspector }
 import ./order_table { OrderTable }
+import ./press { ButtonByTheGarden }
 import ./session
 import ./settings { Settings }
 import ./sheet { Sheet }
@@ -71,9 +71,8 @@ action print() {
 view Page() {
   var listener = shortcuts.Listener()
 
-  <div
+  <press.Watched
     class="app"
-    on.pointerdown={fingers.note_press(event)}
     on.keydown={if @listener.press(event, commands) is some(command) { run(command) }}
   >
     <Bar/>
@@ -87,7 +86,7 @@ view Page() {
     </main>
     <toasts.ToastList/>
     <tooltips.Tooltips/>
-  </div>
+  </press.Watched>
 }
 
 view Bar() {
@@ -103,24 +102,24 @@ view Bar() {
       view label(item) { {item.label} }
     </tabs.Tabs>
     <div class="tools">
-      <button
+      <ButtonByTheGarden
         class="ghost icon"
         aria-label="Undo"
         data-tip="Undo"
         disabled={not session.can_undo}
-        on.click={if fingers.is_meant(event) { run(:undo) }}
+        on.press={run(:undo)}
       >
         <Icon name={icons.undo_2}/>
-      </button>
-      <button
+      </ButtonByTheGarden>
+      <ButtonByTheGarden
         class="ghost icon"
         aria-label="Redo"
         data-tip="Redo"
         disabled={not session.can_redo}
-        on.click={if fingers.is_meant(event) { run(:redo) }}
+        on.press={run(:redo)}
       >
         <Icon name={icons.redo_2}/>
-      </button>
+      </ButtonByTheGarden>
       <button on.click={print()}><Icon name={icons.printer}/>"Print"</button>
     </div>
   </header>

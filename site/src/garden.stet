@@ -3,10 +3,10 @@ import extra/zoomable { Zoomable }
 import ./annotations { Dimensions, House, Key }
 import ./camera
 import ./edge
-import ./fingers
 import ./grips { Grips }
 import ./inspector { PieceStepper, Spotlight }
 import ./paving { BorderMarks, Paving, Ties }
+import ./press { ButtonByTheGarden }
 import ./session
 import ./svg
 import ./words
@@ -50,9 +50,9 @@ pub view Garden() {
 view PointRemover() {
   <div class="point-remover">
     if session.drag is none and edge.chosen is some(position) {
-      <button class="small" on.click={if fingers.is_meant(event) { edge.remove_handle(position) }}>
+      <ButtonByTheGarden class="small" on.press={edge.remove_handle(position)}>
         "Remove point"
-      </button>
+      </ButtonByTheGarden>
     }
   </div>
 }

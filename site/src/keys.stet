@@ -24,8 +24,8 @@ fn nudge(event: KeyEvent, grip: Grip) {
   event.stop_propagation()
   if session.drag is not none { return }
   step = if grip == :pattern { 5.0 } else { 50.0 }
-  session.grab(grip, session.design)
-  session.pull(way * if event.shift { step / 5.0 } else { step })
+  session.grab(session.design)
+  session.pull(grip, way * if event.shift { step / 5.0 } else { step })
   if session.drag?.refusal is some(refusal) { edge.refuse(refusal.flaw) }
   session.let_go()
 }

@@ -69,10 +69,10 @@ pub fn redo() {
 }
 
 // `from` is the job's design, or that with a new handle to hold.
-pub fn grab(grip: Grip, from: Design) { @drag = Drag(grip, from) }
+pub fn grab(from: Design) { @drag = Drag(from) }
 
-pub fn pull(offset: Point) {
-  if edit @drag is some(drag) { drag.move(offset) }
+pub fn pull(grip: Grip, offset: Point) {
+  if edit @drag is some(drag) { drag.move(grip, offset) }
 }
 
 pub fn let_go() {

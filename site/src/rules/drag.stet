@@ -4,32 +4,30 @@ import ./geometry { Point, Ring, heading }
 import ./outline { Flaw, Spot }
 import ./pattern { Shift }
 
-// An adder is the + after a handle. It moves nothing, and has to be swapped for a new handle first.
-pub type Grip = handle(Size) | adder(Size) | wall | pattern
+pub type Grip = handle(Size) | wall | pattern
 
 // A curve that was asked for, and can't be paved.
 pub data Refusal { flaw: Flaw, curve: Ring }
 
+// `slide` is how far the pattern has been pulled, to the right and down the plan.
 pub type Drag {
-  pub readonly grip: Grip,
   pub readonly start: Design,
   pub readonly design: Design,
   pub readonly refusal: Refusal? = none,
-  pub readonly pull: Point = Point.zero(),
+  pub readonly slide: Point = Point.zero(),
 }
 
-pub fn Drag.new(grip: Grip, design: Design) -> Drag { Drag { grip, start: design, design } }
+pub fn Drag.new(design: Design) -> Drag { Drag { start: design, design } }
 
 // `pull` is how far the pointer has come since the drag began.
-pub fn Drag.move(edit self, pull: Point) {
-  @pull = pull
-  match @grip {
+pub fn Drag.move(edit self, grip: Grip, pull: Point) {
+  match grip {
     :handle(position) => @move_handle(position, @start.outline.handles[position].point() + pull)
-    :adder(_) => {}
     :wall => @design.wall = @start.wall.map(level => wall_near(@start, F64(level) + pull.y))
     :pattern => {
-      slide = @start.shift.offset() + pull.rotate(heading(-@start.radians()))
-      @design.shift = Shift.near(@start.pattern().shortest(slide))
+      @slide = pull
+      offset = @start.shift.offset() + pull.rotate(heading(-@start.radians()))
+      @design.shift = Shift.near(@start.pattern().shortest(offset))
     }
   }
 }

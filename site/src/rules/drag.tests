@@ -6,8 +6,8 @@ fn circle() -> Design {
 }
 
 fn dragged(grip: Grip, pulls: [Point]) -> Drag {
-  var drag = Drag(grip, circle())
-  for pull in pulls { drag.move(pull) }
+  var drag = Drag(circle())
+  for pull in pulls { drag.move(grip, pull) }
   drag
 }
 
