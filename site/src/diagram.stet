@@ -3,7 +3,7 @@ import ./rules/cutting { SawnPaver }
 import ./rules/geometry { Bounds, Point, Ring }
 import ./rules/marking
 import ./rules/picture { Picture }
-import ./rules/piece { Format }
+import ./rules/piece { Format, shape_of }
 import ./rules/saw { Strip }
 import ./session
 import ./svg
@@ -32,7 +32,7 @@ pub view Diagram(paver: SawnPaver) {
 // One picture for several pavers. Their numbers go under it, so two pieces are just 1st and 2nd.
 pub view LotDiagram(picture: Picture, is_border: Bool) {
   pieces = List.filled_by(picture.shapes.size, part => Kept {
-    shape: picture.shapes[part].map(mark => mark.point()),
+    shape: shape_of(picture.shapes[part]),
     dots: picture.dots(part),
     label: if picture.shapes.size == 1 { none } else if part == 0 { "1st" } else { "2nd" },
     is_sliver: picture.cuts_of(part).any(cut => cut.is_sliver),

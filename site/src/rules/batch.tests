@@ -65,7 +65,7 @@ test "the check turns down a strip that's too narrow, or that runs through eithe
 }
 
 test "the check turns down pieces that are marked on different sizes of paver" {
-  shape = left_end(77, 77).marks.map(mark => mark.point())
+  shape = left_end(77, 77).shape()
   longer = Piece.cut(Format { length: 300, width: 100 }, unmoved, shape) else panic("too thin")
   expect not may_share(longer, 120, 123)
 }

@@ -1,7 +1,7 @@
 // Which of a piece's marks are its corners. Marks are whole millimetres, so rounding can put one
 // just off a straight cut, or fold a sharp point into a tail with no width.
-import ./geometry { around, distance_to_side }
-import ./piece { Format, Mark }
+import ./geometry { around, distance_to_side, turns_of }
+import ./piece { Format, Mark, shape_of }
 
 pub fn corners_among(marks: [Mark], format: Format) -> List<Mark> {
   claim every corner in result { marks.has(corner) }
@@ -10,29 +10,19 @@ pub fn corners_among(marks: [Mark], format: Format) -> List<Mark> {
 
   // A cut that only grazes a side is still one cut, if it's straight.
   whole_cuts = straightened(turns, List.filled_by(turns.size, i => keeps_a_side(turns, i, format)))
-  corners =
-    turns_among(straightened(whole_cuts, whole_cuts.map(mark => is_on_a_side(mark, format))))
+  cuts = straightened(whole_cuts, whole_cuts.map(mark => is_on_a_side(mark, format)))
+  corners = turns_among(cuts)
 
   // A piece that's barely a millimetre wide would have nothing left to draw.
   if corners.size < 3 { marks } else { corners }
 }
 
-// Leaves out each mark that's in line with its neighbours, whether it's between them or at the tip
-// of a tail.
+// A piece has no mark twice, so each turn is just one of them.
 fn turns_among(marks: [Mark]) -> List<Mark> {
   claim every turn in result { marks.has(turn) }
 
-  var turns: List<Mark> = marks
-  loop {
-    position = List.filled_by(turns.size, i => Int(i)).first_where(i => is_in_line(turns, i))
-      else return turns
-    _ = turns.remove(position)
-  }
-}
-
-fn is_in_line(marks: [Mark], position: Int) -> Bool {
-  (from, spot, to) = (around(marks, position - 1), marks[position], around(marks, position + 1))
-  (spot.x - from.x) * (to.y - spot.y) == (spot.y - from.y) * (to.x - spot.x)
+  turns = turns_of(shape_of(marks))
+  marks.filter(mark => turns.has(mark.point()))
 }
 
 // Leaves out the marks between two ends, wherever they're all within 1 mm of the line between them.
@@ -61,10 +51,8 @@ fn is_straight(marks: [Mark], from: Int, to: Int) -> Bool {
 
 // Whether the piece runs along one of its paver's sides, to this mark or from it.
 fn keeps_a_side(marks: [Mark], position: Int, format: Format) -> Bool {
-  mark = marks[position]
-  [around(marks, position - 1), around(marks, position + 1)].any(other => {
-    other.x == mark.x and (mark.x == 0 or mark.x == format.length)
-      or other.y == mark.y and (mark.y == 0 or mark.y == format.width)
+  [-1, 1].any(step => {
+    format.has_side_through(marks[position].point(), around(marks, position + step).point())
   })
 }
 

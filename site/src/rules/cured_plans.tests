@@ -21,7 +21,7 @@ fn slivers_of(pieces: [Piece]) -> List<Piece> { pieces.filter(piece => piece.is_
 
 // As it's marked on its paver, with the longer side first.
 fn size_of(piece: Piece) -> (F64, F64) {
-  bounds = Bounds.of(piece.marks.map(mark => mark.point()))
+  bounds = Bounds.of(piece.shape())
   (max(bounds.width(), bounds.height()), min(bounds.width(), bounds.height()))
 }
 

@@ -133,6 +133,21 @@ pub fn encloses(ring: [Point], spot: Point) -> Bool {
   is_inside
 }
 
+// A ring without the points that it goes straight through, or that end a tail with no width.
+pub fn turns_of(ring: [Point]) -> Ring {
+  var turns: Ring = ring
+  while first_in_line(turns) is some(position) { _ = turns.remove(position) }
+  turns
+}
+
+fn first_in_line(ring: [Point]) -> Size? {
+  for i, here in ring {
+    if (here - around(ring, i - 1)).cross(around(ring, i + 1) - here) == 0.0 { return i }
+  }
+
+  none
+}
+
 // The positions of enough of a ring's corners that straight lines between them come within `slack`
 // of all the rest. They go in order round the ring, and include the `given` ones, which ascend.
 pub fn landmarks(ring: [Point], given: [Int], slack: F64) -> List<Int> {

@@ -24,6 +24,11 @@ test "a pose turns a shape without flipping it, and can be undone" {
   expect area(ell().map(corner => pose.to_outer(corner))) == 500.0
 }
 
+test "an L turns at its six corners, and not part way along a side or at the tip of a tail" {
+  ragged = [point(0, 0), point(12, 0), point(45, 0)] + ell()[1..] + [point(0, 9)]
+  expect turns_of(ell()) == ell() and turns_of(ragged) == ell()
+}
+
 // The L's inner corner is 14.1 mm from the line between the corners on each side of it.
 test "an L's landmarks go round from the first that's given, and skip a corner within the slack" {
   expect landmarks(ell(), [2, 4], 1.0) == [2, 3, 4, 5, 0, 1]

@@ -6,7 +6,7 @@ import ./saw { Strip }
 
 // Each of a paver's pieces, with its shape where it lies on the paver.
 pub fn shapes(paver: SawnPaver) -> List<(Cut, Ring)> {
-  first = (paver.first, paver.first.piece.marks.map(mark => mark.point()))
+  first = (paver.first, paver.first.piece.shape())
   (second, strip) = paver.second else return [first]
   [first, (second, second.piece.marks.map(mark => strip.place(second.piece, mark).point()))]
 }

@@ -11,7 +11,7 @@ fn lengths(corners: [(Int, Int)]) -> List<Int> {
 }
 
 test "a slanting end is measured along the two sides that it shortens" {
-  shape = left_end(150, 40).marks.map(mark => mark.point())
+  shape = left_end(150, 40).shape()
   expect measures(shape, block) == [
     Measure { length: 150, middle: point(75, 0), outward: point(0, -1) },
     Measure { length: 40, middle: point(20, 100), outward: point(0, 1) },
@@ -114,7 +114,7 @@ test "cutting to a shared picture's marks gives each of its pavers' pieces" (cho
   pavers = cutting_list(Plan(design)).filter(paver => paver.is_border == is_border)
   for it in pictures(pavers, design.kerf).filter(it => it.pavers.size > 1) {
     for part, marks in it.shapes {
-      shape = marks.map(mark => mark.point())
+      shape = piece.shape_of(marks)
       spots = spots_marked(shape, it.dots(part), design.paver())
       sawn = shape.filter(corner => spots.any(spot => distance(spot, corner) <= 1.0))
       for corner in it.pavers.flat_map(paver => paver.parts[part].corners) {

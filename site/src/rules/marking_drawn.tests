@@ -6,7 +6,7 @@ import ./drawn { Choices, distance_to, distance_to_line }
 import ./geometry { Point, Ring, around, distance }
 import ./marking { dots, measures }
 import ./picture { pictures }
-import ./piece { Format }
+import ./piece { Format, shape_of }
 import ./plan { Plan }
 import ./samples { sawn }
 import ./shapes { Shape }
@@ -72,7 +72,7 @@ fn expect_all_to_fit(pavers: [SawnPaver], design: Design) {
 
   for it in pictures(pavers, design.kerf).filter(it => it.pavers.size > 1) {
     for part, marks in it.shapes {
-      shape = marks.map(mark => mark.point())
+      shape = shape_of(marks)
       dotted = it.dots(part)
       for paver in it.pavers {
         (_, piece) = marking.shapes(pavers[paver.place])

@@ -1,10 +1,10 @@
 // The pictures on the cutting list, each of which stands for a lot of pavers that are cut alike.
 import ./clearance { lies_between }
 import ./cutting { Cut, SawnPaver }
-import ./geometry { Point, around }
+import ./geometry { Point, area, around }
 import ./likeness { Lot, Tracing, are_all_alike, pair_off }
 import ./marking
-import ./piece { Mark }
+import ./piece { Mark, shape_of }
 import ./saw { Kerf, Strip }
 
 // `shapes` has the corners to draw for each of the pavers' parts. If there are two, the saw goes
@@ -76,7 +76,7 @@ fn usual_shape(pavers: [Tracing], part: Size) -> List<Mark> {
   List.filled_by(first.size, i => {
     spots = pavers.map(paver => paver.parts[part].corners[i])
     (before, after) = (around(first, i - 1), around(first, i + 1))
-    spots.max_by(spot => (spots.count(it => it == spot), doubled_area([before, spot, after])))
+    spots.max_by(spot => (spots.count(it => it == spot), area(shape_of([before, spot, after]))))
       else panic("no pavers")
   })
 }
@@ -88,18 +88,8 @@ fn agreement(paver: Tracing, shapes: [List<Mark>]) -> Int {
   count
 }
 
-fn stone(paver: Tracing) -> Int { paver.parts.sum(part => doubled_area(part.corners)) }
-
-// Twice an area is a whole number, so equal ones compare as equal.
-fn doubled_area(corners: [Mark]) -> Int {
-  var doubled = 0
-  for i, corner in corners {
-    next = around(corners, i + 1)
-    doubled += corner.x * next.y - corner.y * next.x
-  }
-
-  doubled
-}
+// Whole millimetres give an area that's exact, so equal ones compare as equal.
+fn stone(paver: Tracing) -> F64 { paver.parts.sum(part => area(shape_of(part.corners))) }
 
 // The pieces that one of the picture's shapes stands for, in the list's order.
 pub fn Picture.cuts_of(self, part: Size) -> List<Cut> {
@@ -108,8 +98,8 @@ pub fn Picture.cuts_of(self, part: Size) -> List<Cut> {
 
 // The dots that one of the picture's shapes needs, to do for every piece that it stands for.
 pub fn Picture.dots(self, part: Size) -> List<Point> {
-  pieces = @pavers.map(paver => paver.parts[part].marks.map(mark => mark.point()))
-  marking.dots(@shapes[part].map(mark => mark.point()), @cuts_of(part)[0].piece.format, pieces)
+  pieces = @pavers.map(paver => shape_of(paver.parts[part].marks))
+  marking.dots(shape_of(@shapes[part]), @cuts_of(part)[0].piece.format, pieces)
 }
 
 // The numbers to write under the picture. A pair's are in the order of the picture's shapes.

@@ -5,6 +5,7 @@ import ./drawn { Choices }
 import ./geometry { Point, Ring, around, distance }
 import ./marking
 import ./picture { Picture, pictures }
+import ./piece { shape_of }
 import ./plan { Plan }
 import ./samples { sawn, sawn_in_two }
 import ./saw { Kerf }
@@ -123,7 +124,7 @@ fn model_shape(rings: [Ring]) -> Ring {
 
 fn check_picture(picture: Picture, pavers: [SawnPaver], kerf: Kerf) {
   drawings = picture.pavers.map(paver => drawing(pavers[paver.place]))
-  shapes = picture.shapes.map(shape => shape.map(mark => mark.point()))
+  shapes = picture.shapes.map(shape => shape_of(shape))
   usual = List.filled_by(shapes.size, part => {
     model_shape(List.filled_by(drawings.size, i => {
       name = picture.cuts_of(part)[i].name

@@ -22,11 +22,19 @@ pub fn Format.face(self) -> Ring {
   geometry.Bounds { left: 0, top: 0, right: F64(@length), bottom: F64(@width) }.corners()
 }
 
+// Whether the line between two spots on the face lies along one of its four sides.
+pub fn Format.has_side_through(self, from: Point, to: Point) -> Bool {
+  from.x == to.x and (to.x == 0.0 or to.x == F64(@length))
+    or from.y == to.y and (to.y == 0.0 or to.y == F64(@width))
+}
+
 // A spot on a paver's face, in whole millimetres along and across it.
 pub data Mark { x: Offset, y: Offset }
 pub type Offset = Int where 0 <= it <= longest_paver
 
 pub fn Mark.point(self) -> Point { point(F64(@x), F64(@y)) }
+
+pub fn shape_of(marks: [Mark]) -> Ring { marks.map(mark => mark.point()) }
 
 // A piece's shape is marked out on the paver that it's cut from, and its pose says where that
 // paver would lie in the garden. The plan is drawn from the very marks that the rules check.
@@ -69,7 +77,10 @@ pub fn Piece.cut(format: Format, pose: Pose, shape: [Point]) -> Piece? {
   if piece.is_whole() { Piece.whole(format, pose) } else { piece }
 }
 
-pub fn Piece.area(self) -> F64 { geometry.area(@marks.map(mark => mark.point())) }
+// The piece's corners on its paver.
+pub fn Piece.shape(self) -> Ring { shape_of(@marks) }
+
+pub fn Piece.area(self) -> F64 { geometry.area(@shape()) }
 
 pub fn Piece.is_whole(self) -> Bool { @area() == F64(@format.length * @format.width) }
 
@@ -90,7 +101,7 @@ pub fn Piece.is_small(self, limit: Int) -> Bool {
 pub fn Piece.waist(self) -> Int? {
   // Most pieces are whole, and measuring them would slow every redraw.
   if @is_whole() { return none }
-  waist.narrowest(@marks.map(mark => mark.point()))
+  waist.narrowest(@shape())
 }
 
 // Whether the piece would pass through a gap that's narrower than the limit.

@@ -268,8 +268,7 @@ test "a border piece that's 36 mm from the patio, and spans no hollow, is a stra
 
   // Nor is it excused if the rest of its paver would lie over the hidden curve, which bulges there.
   pose = Pose { origin: point(1709, 2998), along: point(-1, 0) }
-  turned =
-    Piece.cut(stray.format, pose, stray.marks.map(mark => mark.point())) else panic("too thin")
+  turned = Piece.cut(stray.format, pose, stray.shape()) else panic("too thin")
   expect reach_from(patio, turned).round() == 36.0 and not stays_by_the_patio(turned, design, patio)
 }
 

@@ -3,7 +3,7 @@
 // It's worked out from a corner of the neighbour's paver, with x along a long side. Every piece of
 // the pattern is square to that frame, so its marks are whole millimetres there too.
 import ./clip { Edge }
-import ./geometry { Bounds, Point, Pose, Ring, around, distance, point }
+import ./geometry { Bounds, Point, Pose, Ring, around, distance, point, turns_of }
 import ./piece { Format, Piece, joint, thinnest_piece }
 
 // The split may move this many millimetres to line up with the bad piece's side.
@@ -47,8 +47,8 @@ fn splice(bad: Piece, neighbour: Piece, frame: Pose) -> Splice? {
   if not reach.overlaps(Bounds.of(bad.ring().map(corner => frame.to_inner(corner)))) { return none }
 
   place = seen_from(frame, bad.pose, format.face())
-  shape = corners_of(seen_from(frame, bad.pose, bad.marks.map(mark => mark.point())))
-  stone = clip.edges_of(seen_from(frame, neighbour.pose, neighbour.marks.map(mark => mark.point())))
+  shape = turns_of(seen_from(frame, bad.pose, bad.shape()))
+  stone = clip.edges_of(seen_from(frame, neighbour.pose, neighbour.shape()))
   lined_up = Bounds.of(place).right
   var splits: List<F64> = [middle]
   if 0.0 < (lined_up - middle).abs() <= leeway { splits.push(lined_up) }
@@ -111,7 +111,7 @@ fn parts_between(stone: [Edge], left: F64, right: F64) -> List<Ring> {
     rounded_toward(part[i].map(x => (8.0 * x).round() / 8.0), inward)
   }))
 
-  parts.map(part => corners_of(part)).filter(part => not part.is_empty())
+  parts.map(part => turns_of(part)).filter(part => not part.is_empty())
 }
 
 fn seam_at(split: F64, half: [Point]) -> Pose {
@@ -133,7 +133,7 @@ fn join(half: [Point], bad: [Point], place_corners: [Point]) -> (Ring, Pose)? {
       there = try crossing(first, second, place_corners)
       back = try crossing(second, first, place_corners)
       middle = Pose { origin: point(start + end, -F64(joint)) / 2.0, along: point(0, 1) }
-      return (corners_of(first + there + second + back), side.frame.carry(middle))
+      return (turns_of(first + there + second + back), side.frame.carry(middle))
     }
   }
 
@@ -189,9 +189,7 @@ fn kept_length(format: Format, shape: [Point]) -> F64 {
   var kept = 0.0
   for i, from in shape {
     to = around(shape, i + 1)
-    is_on_end = from.x == to.x and (to.x == 0.0 or to.x == F64(format.length))
-    is_on_side = from.y == to.y and (to.y == 0.0 or to.y == F64(format.width))
-    if is_on_end or is_on_side { kept += distance(from, to) }
+    if format.has_side_through(from, to) { kept += distance(from, to) }
   }
 
   kept
@@ -205,19 +203,4 @@ fn sides_of(ring: [Point]) -> List<Side> {
     way = around(ring, i + 1) - ring[i]
     Side { frame: Pose { origin: ring[i], along: way / way.length() }, length: way.length() }
   })
-}
-
-// A ring without the points that it goes straight through, or that end a tail with no width.
-fn corners_of(ring: [Point]) -> Ring {
-  var corners: Ring = ring
-  while needless_point(corners) is some(position) { _ = corners.remove(position) }
-  corners
-}
-
-fn needless_point(ring: [Point]) -> Size? {
-  for i, here in ring {
-    if (here - around(ring, i - 1)).cross(around(ring, i + 1) - here) == 0.0 { return i }
-  }
-
-  none
 }

@@ -18,7 +18,7 @@ fn only_way(bad: Piece, neighbour: Piece = whole) -> Splice {
 }
 
 fn cut_lengths(piece: Piece) -> List<Int> {
-  marking.measures(piece.marks.map(mark => mark.point()), piece.format).map(it => it.length)
+  marking.measures(piece.shape(), piece.format).map(it => it.length)
 }
 
 test "a strip at a paver's end takes 100 mm of it, and leaves a joint and 97 mm" {
@@ -141,8 +141,7 @@ test "the pieces are the same at any angle" (degrees: u8) {
   turn = Pose { origin: point(1234, -567), along: heading(F64(degrees).to_radians()) }
   wedge = wedge_ending_at(97)
   [bad, neighbour] = [wedge, whole].map(piece => {
-    Piece.cut(block, turn.carry(piece.pose), piece.marks.map(mark => mark.point()))
-      else panic("thin")
+    Piece.cut(block, turn.carry(piece.pose), piece.shape()) else panic("thin")
   }) else panic("there are two")
 
   expect only_way(bad, neighbour).pieces().map(piece => piece.marks)
