@@ -1,9 +1,4 @@
 import ./batch { Batch }
-import ./cutting { cutting_list }
-import ./drawn { Choices, distance_to_edge }
-import ./geometry { distance }
-import ./picture { pictures }
-import ./plan { Plan }
 import ./samples { block, left_end }
 
 fn lengths(corners: [(Int, Int)]) -> List<Int> {
@@ -78,48 +73,4 @@ test "a second piece is turned to the far end, and the saw goes half way between
   placed = shapes(SawnPaver { first: cuts[0], second: (cuts[1], pair.strip), is_border: false })
   expect placed[1].1 == [point(200, 100), point(140, 100), point(140, 0), point(200, 0)]
   expect saw_line(pair.strip) == (point(130, -400), point(130, 400))
-}
-
-// The spots that someone with a tape can find from a picture's figures. They lay off each length
-// from the corner that it's drawn at, or else in the middle of its side.
-fn spots_marked(shape: [Point], dotted: [Point], format: Format) -> List<Point> {
-  centre = format.face()[2] / 2.0
-  var spots = format.face() + dotted
-  for measure in measures(shape, format) {
-    half = measure.outward.perpendicular() * (F64(measure.length) / 2.0)
-    is_at_corner =
-      format.face().any(corner => distance(corner, measure.middle) < half.length() + 0.1)
-    middle = if is_at_corner { measure.middle } else { centre + measure.outward * centre }
-    spots.extend([middle - half, middle + half])
-  }
-
-  spots
-}
-
-// A mark may be 1 mm out, and a straight cut may miss a curve by 5 mm more.
-test "straight cuts between the spots that are marked give each piece" (choices: Choices) {
-  set_time_limit(4m)
-  design = choices.design()
-  for (_, shape) in cutting_list(Plan(design)).flat_map(paver => shapes(paver)) {
-    spots = spots_marked(shape, dots(shape, design.paver(), [shape]), design.paver())
-    sawn = shape.filter(corner => spots.any(spot => distance(spot, corner) <= 1.0))
-    for corner in shape { expect distance_to_edge(sawn, corner) <= 6.0 }
-  }
-}
-
-test "cutting to a shared picture's marks gives each of its pavers' pieces" (choices: Choices) {
-  set_time_limit(4m)
-  design = choices.design()
-  is_border = each(false, true)
-  pavers = cutting_list(Plan(design)).filter(paver => paver.is_border == is_border)
-  for it in pictures(pavers, design.kerf).filter(it => it.pavers.size > 1) {
-    for part, marks in it.shapes {
-      shape = piece.shape_of(marks)
-      spots = spots_marked(shape, it.dots(part), design.paver())
-      sawn = shape.filter(corner => spots.any(spot => distance(spot, corner) <= 1.0))
-      for corner in it.pavers.flat_map(paver => paver.parts[part].corners) {
-        expect distance_to_edge(sawn, corner.point()) <= 6.0
-      }
-    }
-  }
 }

@@ -2,7 +2,7 @@
 import ./border { Course }
 import ./cutting { SawnPaver, cutting_list }
 import ./design { Design }
-import ./drawn { Choices, distance_to, distance_to_line }
+import ./drawn { Choices, distance_to, distance_to_edge, distance_to_line }
 import ./geometry { Point, Ring, around, distance }
 import ./marking { dots, measures }
 import ./picture { pictures }
@@ -11,10 +11,13 @@ import ./plan { Plan }
 import ./samples { sawn }
 import ./shapes { Shape }
 
-// What's left after straight cuts from mark to mark. A length is laid off from a corner of the
-// paver, or else in the middle of its side if it looks to be there. One that's neither may be put
-// in its right place, or ignored.
-fn sawn_to(shape: [Point], dotted: [Point], format: Format, ignores: Bool) -> Ring {
+// What a layer does with a length that neither starts at a corner nor looks to be in the middle of
+// its side. One who centres it anyway works by eye, and cuts to any corner within 1 mm of a mark.
+type Habit = places_it | ignores_it | centres_it
+
+// What's left after straight cuts from mark to mark. Each mark is paired with where it's meant to
+// be.
+fn sawn_to(shape: [Point], dotted: [Point], format: Format, habit: Habit) -> Ring {
   face = format.face()
   var marks = (face + dotted).map(spot => (spot, spot))
   for measure in measures(shape, format) {
@@ -23,11 +26,15 @@ fn sawn_to(shape: [Point], dotted: [Point], format: Format, ignores: Bool) -> Ri
     slip = face[2] / 2.0 + measure.outward * face[2] / 2.0 - measure.middle
     if ends.any(end => face.any(corner => distance(corner, end) < 0.1)) {
       marks += ends.map(end => (end, end))
-    } else if slip.length() < 0.6 {
+    } else if slip.length() < 0.6 or habit == :centres_it {
       marks += ends.map(end => (end, end + slip))
-    } else if not ignores {
+    } else if habit == :places_it {
       marks += ends.map(end => (end, end))
     }
+  }
+
+  if habit == :centres_it {
+    return shape.filter(corner => marks.any(mark => distance(mark.1, corner) <= 1.0))
   }
 
   shape.filter_map(corner => marks.first_where(mark => distance(mark.0, corner) < 0.1)?.1)
@@ -51,14 +58,17 @@ fn fullness(cut: [Point], piece: [Point]) -> F64 {
   most
 }
 
-fn expect_a_fit(shape: [Point], dotted: [Point], format: Format, piece: [Point]) {
-  for ignores in [false, true] {
-    cut = sawn_to(shape, dotted, format, ignores)
-    expect fullness(cut, piece) <= 2.0 + 1e-9
+// The cut has to come near each of the `corners`, and wherever else the piece turns. Any other mark
+// may be on a tail, which has no stone to lose.
+fn expect_a_fit(shape: [Point], dotted: [Point], format: Format, piece: [Point], corners: [Point]) {
+  for habit in Habit.all {
+    cut = sawn_to(shape, dotted, format, habit)
+
+    // The 2 mm is for cuts that go by the figures, and not by eye.
+    if habit != :centres_it { expect fullness(cut, piece) <= 2.0 + 1e-9 }
     for i, mark in piece {
-      // A mark that's in line with its neighbours may be on a tail, which has no stone to lose.
       turns = (around(piece, i - 1) - mark).cross(around(piece, i + 1) - mark) != 0.0
-      if turns { expect distance_to(cut, mark) <= 6.0 }
+      if turns or corners.has(mark) { expect distance_to_edge(cut, mark) <= 6.0 }
     }
   }
 }
@@ -67,7 +77,7 @@ fn expect_a_fit(shape: [Point], dotted: [Point], format: Format, piece: [Point])
 fn expect_all_to_fit(pavers: [SawnPaver], design: Design) {
   format = design.paver()
   for (_, piece) in pavers.flat_map(paver => marking.shapes(paver)) {
-    expect_a_fit(piece, dots(piece, format, [piece]), format, piece)
+    expect_a_fit(piece, dots(piece, format, [piece]), format, piece, piece)
   }
 
   for it in pictures(pavers, design.kerf).filter(it => it.pavers.size > 1) {
@@ -78,7 +88,7 @@ fn expect_all_to_fit(pavers: [SawnPaver], design: Design) {
         (_, piece) = marking.shapes(pavers[paver.place])
             .first_where(((cut, _)) => cut.name == paver.parts[part].cut.name)
           else panic("no piece")
-        expect_a_fit(shape, dotted, format, piece)
+        expect_a_fit(shape, dotted, format, piece, shape_of(paver.parts[part].corners))
       }
     }
   }
