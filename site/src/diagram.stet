@@ -15,7 +15,7 @@ pub view Diagram(paver: SawnPaver) {
   format = paver.first.piece.format
   pieces = marking.shapes(paver).map(((cut, shape)) => Kept {
     shape,
-    dots: marking.dots(shape, format, [shape]),
+    dots: marking.dots(shape, format),
     label: cut.name,
     is_sliver: cut.is_sliver,
   })

@@ -57,74 +57,94 @@ const shared_slack = 3.5
 // Stone that's left on has to go in the joint, so there may be only this much.
 const most_too_full = 2.0
 
-// The further spots to cut to, where the measures aren't enough to mark a shape out. `pieces` are
-// all those that will be cut to this shape, as they lie on the paver.
-pub fn dots(shape: [Point], format: Format, pieces: [Ring]) -> List<Point> {
-  face = format.face()
-  lengths = measures(shape, format)
-  placed = face + lengths.flat_map(measure => measure.placed_ends(face))
-  is_placed = shape.map(corner => is_among(placed, corner))
-  slack = if pieces.size == 1 { cut_slack } else { shared_slack }
-  positions = List.filled_by(shape.size, i => Int(i))
-  var marked = Marked {
-    shape,
-    laid_off: shape.map(corner => lengths.flat_map(measure => measure.spots_for(corner, face))),
-    has_dot: shape.map(_ => false),
-  }
+// The further spots to cut to, where the measures aren't enough to mark out a piece that's drawn
+// just as it is.
+pub fn dots(piece: [Point], format: Format) -> List<Point> {
+  dots_to_fit(piece, format, [piece], cut_slack)
+}
 
+// The dots for one shape that all of these pieces will be cut to.
+pub fn shared_dots(shape: [Point], format: Format, pieces: [Ring]) -> List<Point> {
+  dots_to_fit(shape, format, pieces, shared_slack)
+}
+
+// Each round dots enough corners that no cut takes too much off, and then mends one that leaves too
+// much on. That splits or moves the cut, so the next round has to look again.
+fn dots_to_fit(shape: [Point], format: Format, pieces: [Ring], slack: F64) -> List<Point> {
+  (lengths, face) = (measures(shape, format), format.face())
+  var corners = shape.map(spot => Corner(spot, lengths, face))
   loop {
-    given = positions.filter(i => is_placed[i] or marked.has_dot[i])
-    marks = geometry.landmarks(shape, if given.is_empty() { [0] } else { given }, slack)
-    for i in marks.filter(i => not is_placed[i]) { marked.has_dot[i] = true }
-    wanted = marked.next_dots(marks, pieces)
-    if wanted.is_empty() {
-      return marks.filter(i => marked.has_dot[i]).map(i => shape[i])
-    }
-
-    for i in wanted { marked.has_dot[i.floor_mod(shape.size)] = true }
+    marks = dot_the_curves(edit corners, shape, slack)
+    wanted = first_mend(corners, marks, pieces)
+      else return marks.filter(i => corners[i].found_by == :dot).map(i => shape[i])
+    for i in wanted { corners[i].give_dot() }
   }
 }
 
-// `laid_off` has the spots where a length might lead someone to put each corner, if it has no dot.
-data Marked { shape: Ring, laid_off: List<List<Point>>, has_dot: List<Bool> }
+// How someone with a tape finds a corner. The paver's own corners count as measured.
+type Finding = nothing | measure | dot
 
-// More corners to dot, for the first cut from mark to mark that leaves a piece too full.
-fn Marked.next_dots(self, marks: [Int], pieces: [Ring]) -> List<Int> {
+// A corner of the shape. `readings` are the spots where its lengths might lead someone to put it.
+data Corner { spot: Point, found_by: Finding, readings: List<Point> }
+
+fn Corner.new(spot: Point, lengths: [Measure], face: [Point]) -> Corner {
+  own = lengths.filter(length => is_among(length.ends(), spot))
+  is_measured = is_among(face, spot) or own.any(length => length.has_a_place(face))
+  Corner {
+    spot,
+    found_by: if is_measured { :measure } else { :nothing },
+    readings: own.flat_map(length => length.readings_of(spot, face)),
+  }
+}
+
+// A dot says just where it is, so its lengths can't mislead anyone.
+fn Corner.give_dot(edit self) {
+  @found_by = :dot
+  @readings.clear()
+}
+
+// Dots whichever corners it takes for straight cuts to come within `slack` of all the rest. Gives
+// the positions of the marks that those cuts join, in order round the shape.
+fn dot_the_curves(edit corners: [Corner], shape: [Point], slack: F64) -> List<Int> {
+  found = List.filled_by(shape.size, i => Int(i)).filter(i => corners[i].found_by != :nothing)
+  marks = geometry.landmarks(shape, if found.is_empty() { [0] } else { found }, slack)
+  for i in marks {
+    if corners[i].found_by == :nothing { corners[i].give_dot() }
+  }
+
+  marks
+}
+
+// The corners to dot next, for the first cut that leaves a piece too full and can be mended. A cut
+// is given as the positions of all the corners that it passes, from one mark to the next.
+fn first_mend(corners: [Corner], marks: [Int], pieces: [Ring]) -> List<Int>? {
   for i, from in marks {
     next = around(marks, i + 1)
-    to = if next > from { next } else { next + @shape.size }
-    if not @is_too_full(from, to, pieces) { continue }
-    start = around(@shape, from)
-    way = around(@shape, to) - start
-    between = List.filled_by(to - from - 1, step => from + 1 + step)
-    if between.max_by(it => way.cross(around(@shape, it) - start)) is some(hollow) {
-      return [hollow]
-    }
+    to = if next > from { next } else { next + corners.size }
+    cut = List.filled_by(to - from + 1, step => (from + step) % corners.size)
+    if not is_too_full(corners, cut, pieces) { continue }
+    (start, end) = (corners[from].spot, corners[next].spot)
+    hollow = cut[1..cut.size - 1].max_by(it => (end - start).cross(corners[it].spot - start))
+    if hollow is some(deepest) { return [deepest] }
 
     // The cut has no hollow, so it's the ends that have to be found more exactly.
-    ends = [from, to].filter(end => @spots_for(end).any(spot => spot != around(@shape, end)))
-    if not ends.is_empty() { return ends }
+    misread = cut.filter(it => corners[it].readings.any(spot => spot != corners[it].spot))
+    if not misread.is_empty() { return misread }
   }
 
-  []
+  none
 }
 
-fn Marked.spots_for(self, position: Int) -> List<Point> {
-  if around(@has_dot, position) { [] } else { around(@laid_off, position) }
-}
-
-// Whether any of the ways to read the figures between two marks makes a cut that's too full.
-fn Marked.is_too_full(self, from: Int, to: Int, pieces: [Ring]) -> Bool {
-  var spots: List<Point> = [around(@shape, from), around(@shape, to)]
-  for position in from..=to {
-    spots += @spots_for(position).filter(spot => not spots.has(spot))
+// Whether any of the ways to read the figures along a cut leaves a piece too full.
+fn is_too_full(corners: [Corner], cut: [Int], pieces: [Ring]) -> Bool {
+  var spots: List<Point> = [corners[cut[0]].spot, corners[cut[cut.size - 1]].spot]
+  for position in cut {
+    spots += corners[position].readings.filter(spot => not spots.has(spot))
   }
 
   for i, end in spots {
-    if spots[..i].any(
-      start => pieces.any(piece => geometry.strays(start, end, piece, most_too_full))
-    ) {
-      return true
+    for start in spots[..i] {
+      if pieces.any(piece => geometry.strays(start, end, piece, most_too_full)) { return true }
     }
   }
 
@@ -144,15 +164,13 @@ fn Measure.slide_to_middle(self, face: [Point]) -> Point? {
 }
 
 // A length says where its ends are only if it starts at a corner, or is in the middle of its side.
-fn Measure.placed_ends(self, face: [Point]) -> List<Point> {
-  is_centred = @slide_to_middle(face) is not none
-  if is_centred or @ends().any(end => is_among(face, end)) { @ends() } else { [] }
+fn Measure.has_a_place(self, face: [Point]) -> Bool {
+  @slide_to_middle(face) is not none or @ends().any(end => is_among(face, end))
 }
 
-// Where this length may be taken to put a corner, if that's one of its ends.
-fn Measure.spots_for(self, corner: Point, face: [Point]) -> List<Point> {
-  if not is_among(@ends(), corner) { return [] }
-  if @slide_to_middle(face) is some(slide) { [corner, corner + slide] } else { [corner] }
+// One of its ends may be put where it belongs, or where it would be if the length were centred.
+fn Measure.readings_of(self, end: Point, face: [Point]) -> List<Point> {
+  if @slide_to_middle(face) is some(slide) { [end, end + slide] } else { [end] }
 }
 
 fn is_among(spots: [Point], spot: Point) -> Bool { spots.any(other => distance(other, spot) < 0.5) }

@@ -22,8 +22,7 @@ test "a side with a hollow in it is measured on both sides of the hollow" {
 }
 
 fn dots_on(corners: [(Int, Int)]) -> List<Point> {
-  shape = corners.map(((x, y)) => point(F64(x), F64(y)))
-  dots(shape, block, [shape])
+  dots(corners.map(((x, y)) => point(F64(x), F64(y))), block)
 }
 
 test "a straight cut, an even taper and a slight curve need no dots" {
@@ -49,14 +48,14 @@ test "a hollow has a dot once it's 2 mm deep, and more if one isn't enough" {
 test "a length has dots where centring it would leave another piece too full" {
   shape = [point(0, 0), point(200, 21), point(200, 80), point(0, 100)]
   other = [point(0, 0), point(190, 22), point(200, 22), point(200, 80), point(0, 100)]
-  expect dots(shape, block, [shape]).is_empty()
-  expect dots(shape, block, [shape, other]) == [point(200, 21)]
+  expect dots(shape, block).is_empty()
+  expect shared_dots(shape, block, [shape, other]) == [point(200, 21)]
 }
 
 // A side of this length has a direction that's a hair short of a unit.
 test "a taper that's a whole millimetre off centre has dots" {
   shape = [point(0, 0), point(249, 0), point(239, 50), point(8, 50)]
-  expect dots(shape, Format { length: 249, width: 50 }, [shape]) == [point(239, 50), point(8, 50)]
+  expect dots(shape, Format { length: 249, width: 50 }) == [point(239, 50), point(8, 50)]
 }
 
 test "a second piece is turned to the far end, and the saw goes half way between" {

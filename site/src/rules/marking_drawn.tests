@@ -77,7 +77,7 @@ fn expect_a_fit(shape: [Point], dotted: [Point], format: Format, piece: [Point],
 fn expect_all_to_fit(pavers: [SawnPaver], design: Design) {
   format = design.paver()
   for (_, piece) in pavers.flat_map(paver => marking.shapes(paver)) {
-    expect_a_fit(piece, dots(piece, format, [piece]), format, piece, piece)
+    expect_a_fit(piece, dots(piece, format), format, piece, piece)
   }
 
   for it in pictures(pavers, design.kerf).filter(it => it.pavers.size > 1) {

@@ -98,8 +98,9 @@ pub fn Picture.cuts_of(self, part: Size) -> List<Cut> {
 
 // The dots that one of the picture's shapes needs, to do for every piece that it stands for.
 pub fn Picture.dots(self, part: Size) -> List<Point> {
-  pieces = @pavers.map(paver => shape_of(paver.parts[part].marks))
-  marking.dots(shape_of(@shapes[part]), @cuts_of(part)[0].piece.format, pieces)
+  (shape, format) = (shape_of(@shapes[part]), @cuts_of(part)[0].piece.format)
+  if @pavers.size == 1 { return marking.dots(shape, format) }
+  marking.shared_dots(shape, format, @pavers.map(paver => shape_of(paver.parts[part].marks)))
 }
 
 // The numbers to write under the picture. A pair's are in the order of the picture's shapes.
