@@ -4,6 +4,7 @@ import ./diagram { Diagram }
 import ./rules/cutting { Cut, SawnPaver }
 import ./rules/design { Design }
 import ./rules/geometry
+import ./rules/picture { Picture }
 import ./rules/piece { Piece }
 import ./session
 import ./svg
@@ -90,7 +91,7 @@ fn describe_cut_back(name: Str) -> Text? {
 pub view Inspector() {
   if @inspected is some((cut, paver)) {
     <section class="inspector" aria-label="Picked piece">
-      <div><Diagram paver={paver}/></div>
+      <div><Diagram picture={Picture.of(paver, session.design.kerf)}/></div>
       <div>
         <h2>"Piece {cut.name}"</h2>
         <p>

@@ -1,5 +1,5 @@
 import test_tabs { BrowserTab, css }
-import ./helpers { circle, open_design }
+import ./helpers { circle, enter, open_design }
 import ./rules/cutting { cutting_list }
 import ./rules/plan { Plan }
 
@@ -57,6 +57,18 @@ test "a shared piece gives the job's own saw cut" {
   shared = cutting_list(Plan(design)).first_where(paver => paver.second is not none)
   click_piece(tab, shared?.first else panic("no paver is shared"))
   expect tab.has_text(css(".inspector p"), "leaves room for the 8 mm saw cut.")
+}
+
+test "a wider saw cut puts away a shared paver that has no room for it" {
+  tab = open_design(circle())
+  paver = paver_where(it => {
+    it.second is some((cut, strip)) and not strip.separates(it.first.piece, cut.piece, 10)
+  })
+
+  click_piece(tab, paver.first)
+  expect tab.count(css(".inspector .saw")) == 1
+  enter(tab, "Saw cut (mm)", "10")
+  expect tab.count(css(".inspector")) == 0
 }
 
 test "the keys can pick a cut piece" {

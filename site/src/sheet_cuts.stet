@@ -1,5 +1,5 @@
 // The parts of the laying plan that say how to cut each piece, and where it goes.
-import ./diagram { Diagram, LotDiagram }
+import ./diagram { Diagram }
 import ./paving { Ties }
 import ./rules/geometry { Bounds }
 import ./rules/labels { Label }
@@ -108,13 +108,7 @@ view SawnPavers(title: Str, is_border: Bool, children: view()) {
       </h3>
       <p>children()</p>
       <ul>
-        for i, it in pictures key i {
-          if it.pavers is [only] {
-            <li><Diagram paver={pavers[only.place]}/></li>
-          } else {
-            <LotCard lot={it} is_border={is_border}/>
-          }
-        }
+        for i, it in pictures key i { <PictureCard picture={it}/> }
       </ul>
     </section>
   }
@@ -123,15 +117,19 @@ view SawnPavers(title: Str, is_border: Bool, children: view()) {
 // This is about six lines of one column. A list that's longer has a row to itself.
 const letters_in_a_column = 120
 
-view LotCard(lot: Picture, is_border: Bool) {
-  (numbers, slivers) = (lot.numbers(), lot.slivers_to_name())
+view PictureCard(picture: Picture) {
+  (numbers, slivers) = (picture.numbers(), picture.slivers_to_name())
 
   <li class.wide={(numbers + slivers).join(", ").char_count() > letters_in_a_column}>
-    <LotDiagram picture={lot} is_border={is_border}/>
-    <p class="numbers">
-      <b>"× {lot.pavers.size.with_commas()}:"</b>
-      <Entries entries={numbers}/>
-    </p>
+    <Diagram picture={picture}/>
+
+    // A lone paver has its numbers on its pieces.
+    if picture.pavers.size > 1 {
+      <p class="numbers">
+        <b>"× {picture.pavers.size.with_commas()}:"</b>
+        <Entries entries={numbers}/>
+      </p>
+    }
     if not slivers.is_empty() {
       <p class="some-slivers">"Slivers: only" <Entries entries={slivers}/></p>
     }

@@ -6,8 +6,8 @@ import ./helpers {
 import ./rules/border { Course }
 import ./rules/cutting { cutting_list }
 import ./rules/design { Design }
+import ./rules/drawn { shapes_on }
 import ./rules/geometry { around, point }
-import ./rules/marking
 import ./rules/outline { Outline, Spot }
 import ./rules/pattern { Shift }
 import ./rules/piece { Format }
@@ -84,9 +84,9 @@ test "a piece with a hollow has a dot in it" {
   tab = open_list(Design { ..kidney(), course })
   pavers = cutting_list(Plan(Design { ..kidney(), course }))
   paver = pavers.first_where(it => it.cuts().any(cut => cut.name == name)) else panic("no paver")
-  (_, shape) = marking.shapes(paver).first_where(it => it.0.name == name) else panic("no piece")
-  written =
-    tab.texts(css(".cutting-list li:has([aria-label='How to cut {paver.title()}']) .dots span"))
+  (_, shape) = shapes_on(paver).first_where(it => it.0.name == name) else panic("no piece")
+  title = paver.cuts().map(cut => cut.name).join(" + ")
+  written = tab.texts(css(".cutting-list li:has([aria-label='How to cut {title}']) .dots span"))
   expect shape.any(corner => written.has("○ {corner.x} across, {corner.y} down"))
 }
 

@@ -2,7 +2,7 @@
 import ./batch { Batch }
 import ./clearance { leaves_room }
 import ./geometry { Pose }
-import ./piece { Piece }
+import ./piece { Format, Piece }
 import ./plan { Plan }
 import ./saw { Strip }
 
@@ -16,7 +16,9 @@ pub fn SawnPaver.cuts(self) -> List<Cut> {
   if @second is some((second, _)) { [@first, second] } else { [@first] }
 }
 
-pub fn SawnPaver.title(self) -> Text { @cuts().map(cut => cut.name).join(" + ") }
+pub fn SawnPaver.format(self) -> Format { @first.piece.format }
+
+pub fn SawnPaver.strip(self) -> Strip? { @second.map(((_, strip)) => strip) }
 
 // How many times this paver gives the piece at a position of the border's batch, or the field's.
 spec fn SawnPaver.yield_of(self, is_border: Bool, position: Int) -> Int {

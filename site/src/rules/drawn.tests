@@ -2,8 +2,9 @@
 import random
 import ./border { Course }
 import ./cut_back { Cure }
+import ./cutting { Cut, SawnPaver }
 import ./design { Angle, Design }
-import ./geometry { Point, around, distance, point }
+import ./geometry { Point, Ring, around, distance, point }
 import ./outline { Outline }
 import ./pattern { Pattern }
 import ./saw { Kerf }
@@ -68,6 +69,16 @@ pub fn Choices.design(self) -> Design {
   design
 }
 
+// Each of a paver's pieces, with its shape where it lies on the paver.
+pub fn shapes_on(paver: SawnPaver) -> List<(Cut, Ring)> {
+  first = (paver.first, paver.first.piece.marks.map(mark => mark.point()))
+  (second, strip) = paver.second else return [first]
+  far = second.piece.format.face()[2]
+  placed =
+    second.piece.marks.map(it => if strip.turns_second { far - it.point() } else { it.point() })
+  [first, (second, placed)]
+}
+
 pub fn distance_to_line(from: Point, to: Point, spot: Point) -> F64 {
   way = to - from
   distance(spot, from + way * ((spot - from).dot(way) / way.length_squared()).clamp(0.0, 1.0))
@@ -87,7 +98,7 @@ pub fn distance_to(ring: [Point], spot: Point) -> F64 {
 }
 
 // The corners of a rectangle that's turned clockwise by this many degrees.
-pub fn rectangle(middle: Point, width: F64, height: F64, degrees: F64) -> geometry.Ring {
+pub fn rectangle(middle: Point, width: F64, height: F64, degrees: F64) -> Ring {
   along = geometry.heading(degrees.to_radians())
   [point(-1, -1), point(1, -1), point(1, 1), point(-1, 1)].map(
     corner => middle + (corner * point(width, height) / 2.0).rotate(along)

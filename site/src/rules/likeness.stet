@@ -119,8 +119,15 @@ fn find_lot(found: [Lot], open: [Size], tracing: Tracing) -> (Size, Tracing)? {
 }
 
 fn parts_of(paver: SawnPaver) -> List<Part> {
-  // The parts are the paver's own pieces, and their corners are where those are marked on it.
+  // The parts are the paver's own pieces, and their marks and corners are where those lie on it.
   claim identical(result.map(part => part.cut), paver.cuts())
+  claim result[0].marks == paver.first.piece.marks
+  claim if paver.second is some((second, between)) {
+    result[1].marks.size == second.piece.marks.size and every i, mark in result[1].marks {
+      on_shared_paver(between, second.piece, second.piece.marks[i]) == (mark.x, mark.y)
+    }
+  }
+
   claim every corner in result[0].corners { paver.first.piece.marks.has(corner) }
   claim if paver.second is some((second, between)) {
     every corner in result[1].corners {

@@ -1,15 +1,7 @@
 // How a paver is marked out for the saw.
-import ./cutting { Cut, SawnPaver }
 import ./geometry { Point, Ring, around, distance, point }
 import ./piece { Format }
 import ./saw { Strip }
-
-// Each of a paver's pieces, with its shape where it lies on the paver.
-pub fn shapes(paver: SawnPaver) -> List<(Cut, Ring)> {
-  first = (paver.first, paver.first.piece.shape())
-  (second, strip) = paver.second else return [first]
-  [first, (second, second.piece.marks.map(mark => strip.place(second.piece, mark).point()))]
-}
 
 // Two points on the line down the middle of a strip, which are well clear of the paver.
 pub fn saw_line(strip: Strip) -> (Point, Point) {

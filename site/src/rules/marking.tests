@@ -1,4 +1,7 @@
 import ./batch { Batch }
+import ./cutting { Cut, SawnPaver }
+import ./picture { Picture }
+import ./piece { shape_of }
 import ./samples { block, left_end }
 
 fn lengths(corners: [(Int, Int)]) -> List<Int> {
@@ -69,7 +72,8 @@ test "a second piece is turned to the far end, and the saw goes half way between
     is_sliver: false,
   })
 
-  placed = shapes(SawnPaver { first: cuts[0], second: (cuts[1], pair.strip), is_border: false })
-  expect placed[1].1 == [point(200, 100), point(140, 100), point(140, 0), point(200, 0)]
+  paver = SawnPaver { first: cuts[0], second: (cuts[1], pair.strip), is_border: false }
+  expect shape_of(Picture.of(paver, 3).shapes[1])
+    == [point(200, 100), point(140, 100), point(140, 0), point(200, 0)]
   expect saw_line(pair.strip) == (point(130, -400), point(130, 400))
 }

@@ -2,10 +2,10 @@
 import ./border { Course }
 import ./cutting { SawnPaver, cutting_list }
 import ./design { Design }
-import ./drawn { Choices, distance_to, distance_to_edge, distance_to_line }
+import ./drawn { Choices, distance_to, distance_to_edge, distance_to_line, shapes_on }
 import ./geometry { Point, Ring, around, distance }
-import ./marking { dots, measures }
-import ./picture { pictures }
+import ./marking { measures }
+import ./picture { Picture, pictures }
 import ./piece { Format, shape_of }
 import ./plan { Plan }
 import ./samples { sawn }
@@ -76,8 +76,11 @@ fn expect_a_fit(shape: [Point], dotted: [Point], format: Format, piece: [Point],
 // A paver that shares a picture still has its own, which is shown when it's picked.
 fn expect_all_to_fit(pavers: [SawnPaver], design: Design) {
   format = design.paver()
-  for (_, piece) in pavers.flat_map(paver => marking.shapes(paver)) {
-    expect_a_fit(piece, dots(piece, format), format, piece, piece)
+  for paver in pavers {
+    own = Picture.of(paver, design.kerf)
+    for part, (_, piece) in shapes_on(paver) {
+      expect_a_fit(shape_of(own.shapes[part]), own.dots(part), format, piece, piece)
+    }
   }
 
   for it in pictures(pavers, design.kerf).filter(it => it.pavers.size > 1) {
@@ -85,7 +88,7 @@ fn expect_all_to_fit(pavers: [SawnPaver], design: Design) {
       shape = shape_of(marks)
       dotted = it.dots(part)
       for paver in it.pavers {
-        (_, piece) = marking.shapes(pavers[paver.place])
+        (_, piece) = shapes_on(pavers[paver.place])
             .first_where(((cut, _)) => cut.name == paver.parts[part].cut.name)
           else panic("no piece")
         expect_a_fit(shape, dotted, format, piece, shape_of(paver.parts[part].corners))

@@ -1,21 +1,30 @@
-// The pictures on the cutting list, each of which stands for a lot of pavers that are cut alike.
+// The pictures of pavers to be sawn. Each is of one paver, or of a lot that are cut alike.
 import ./clearance { lies_between }
 import ./cutting { Cut, SawnPaver }
 import ./geometry { Point, area, around }
 import ./likeness { Lot, Tracing, are_all_alike, pair_off }
 import ./marking
-import ./piece { Mark, shape_of }
+import ./piece { Format, Mark, shape_of }
 import ./saw { Kerf, Strip }
 
 // `shapes` has the corners to draw for each of the pavers' parts. If there are two, the saw goes
 // down `strip`.
-pub data Picture { pavers: Lot, shapes: List<List<Mark>>, strip: Strip? }
+pub data Picture {
+  pavers: Lot,
+  format: Format,
+  is_border: Bool,
+  shapes: List<List<Mark>>,
+  strip: Strip?,
+}
 
-// No corner that's drawn is over 1 mm from where any of the pavers has it.
+// A lone paver is drawn just as it's marked. Otherwise no corner that's drawn is over 1 mm from
+// where any of the pavers has it.
 spec fn Picture.is_true_to_its_pavers(self) -> Bool {
   every paver in @pavers {
-    paver.parts.size == @shapes.size
-      and every i, shape in @shapes { pair_off(shape, paver.parts[i].corners) }
+    paver.parts.size == @shapes.size and every i, shape in @shapes {
+      part = paver.parts[i]
+      if @pavers.size == 1 { shape == part.marks } else { pair_off(shape, part.corners) }
+    }
   }
 }
 
@@ -43,26 +52,46 @@ pub fn pictures(pavers: [SawnPaver], kerf: Kerf) -> List<Picture> {
     picture.is_true_to_its_pavers() and picture.leaves_room(kerf)
   }
 
-  likeness.lots(pavers).map(lot => Picture(lot, kerf))
+  likeness.lots(pavers).map(lot => Picture(lot, pavers[lot[0].place], kerf))
 }
 
-fn Picture.new(take pavers: Lot, kerf: Kerf) -> Picture {
+// A paver's own picture, whichever others it's like.
+pub fn Picture.of(paver: SawnPaver, kerf: Kerf) -> Picture { pictures([paver], kerf)[0] }
+
+fn Picture.new(take pavers: Lot, first: SawnPaver, kerf: Kerf) -> Picture {
   proved require are_all_alike(pavers) and 1 <= pavers[0].parts.size <= 2
   claim identical(result.pavers, pavers)
   claim result.is_true_to_its_pavers() and result.leaves_room(kerf)
 
-  usual = List.filled_by(pavers[0].parts.size, part => usual_shape(pavers, part))
-  if usual.size == 1 { return Picture { pavers, shapes: usual, strip: none } }
-  if saw.strip_between(usual[0], usual[1], kerf) is some(strip) {
-    return Picture { pavers, shapes: usual, strip }
+  (shapes, strip) = if pavers is [only] {
+    own_shapes(only, first.strip(), kerf)
+  } else {
+    shared_shapes(pavers, kerf)
   }
+
+  Picture { pavers, format: first.format(), is_border: first.is_border, shapes, strip }
+}
+
+// A lone paver has no others to agree with, so it keeps every mark, and the plan's own strip. Its
+// corners alone would lose whatever its cuts stray from straight.
+fn own_shapes(paver: Tracing, strip: Strip?, kerf: Kerf) -> (List<List<Mark>>, Strip?) {
+  shapes = paver.parts.map(part => part.marks)
+  if shapes.size == 1 { return (shapes, none) }
+  if strip is some(it) and it.is_between(shapes[0], shapes[1], kerf) { return (shapes, strip) }
+  panic("there's no room for the saw")
+}
+
+fn shared_shapes(pavers: [Tracing], kerf: Kerf) -> (List<List<Mark>>, Strip?) {
+  usual = List.filled_by(pavers[0].parts.size, part => usual_shape(pavers, part))
+  if usual.size == 1 { return (usual, none) }
+  if saw.strip_between(usual[0], usual[1], kerf) is some(strip) { return (usual, strip) }
 
   // Each piece's corners were chosen without regard to the other's, and they've come too close.
   // Any one of the pavers has room, and is within 1 mm of the rest.
   nearest = pavers.max_by(paver => (agreement(paver, usual), stone(paver))) else panic("no pavers")
   shapes = nearest.parts.map(part => part.corners)
   strip = saw.strip_between(shapes[0], shapes[1], kerf) else panic("there's no room for the saw")
-  Picture { pavers, shapes, strip }
+  (shapes, strip)
 }
 
 // Each of a part's corners goes where most of the pavers have it, and a tie keeps more stone.
@@ -98,9 +127,20 @@ pub fn Picture.cuts_of(self, part: Size) -> List<Cut> {
 
 // The dots that one of the picture's shapes needs, to do for every piece that it stands for.
 pub fn Picture.dots(self, part: Size) -> List<Point> {
-  (shape, format) = (shape_of(@shapes[part]), @cuts_of(part)[0].piece.format)
-  if @pavers.size == 1 { return marking.dots(shape, format) }
-  marking.shared_dots(shape, format, @pavers.map(paver => shape_of(paver.parts[part].marks)))
+  shape = shape_of(@shapes[part])
+  if @pavers.size == 1 { return marking.dots(shape, @format) }
+  marking.shared_dots(shape, @format, @pavers.map(paver => shape_of(paver.parts[part].marks)))
+}
+
+// What's written on one of the picture's shapes. Several pavers' numbers go under their picture, so
+// there two shapes are just 1st and 2nd.
+pub fn Picture.label(self, part: Size) -> Text? {
+  if @pavers is [only] { return only.parts[part].cut.name }
+  if @shapes.size == 1 { none } else if part == 0 { "1st" } else { "2nd" }
+}
+
+pub fn Picture.has_sliver(self, part: Size) -> Bool {
+  @pavers.any(paver => paver.parts[part].cut.is_sliver)
 }
 
 // The numbers to write under the picture. A pair's are in the order of the picture's shapes.

@@ -1,9 +1,8 @@
 // Compares the pictures with a plain model of the ticket's words, which starts from the shapes that
 // each paver has when it's drawn alone.
 import ./cutting { SawnPaver, cutting_list }
-import ./drawn { Choices }
+import ./drawn { Choices, shapes_on }
 import ./geometry { Point, Ring, around, distance }
-import ./marking
 import ./picture { Picture, pictures }
 import ./piece { shape_of }
 import ./plan { Plan }
@@ -65,7 +64,7 @@ type Drawing = List<(Text, Ring)>
 
 fn drawing(paver: SawnPaver) -> Drawing {
   far = paver.first.piece.format.face()[2]
-  marking.shapes(paver).map(((cut, ring)) => (cut.name, corners_of(ring, far)))
+  shapes_on(paver).map(((cut, ring)) => (cut.name, corners_of(ring, far)))
 }
 
 // The second ring's corners, in the order of the first's that they match.
@@ -158,7 +157,14 @@ fn check(pavers: [SawnPaver], kerf: Kerf) {
   found = pictures(pavers, kerf)
   expect found.map(picture => picture.pavers.map(paver => Int(paver.place))) == model_lots(pavers)
   for picture in found {
-    if picture.pavers.size > 1 { check_picture(picture, pavers, kerf) }
+    first = pavers[picture.pavers[0].place]
+    expect (picture.format, picture.is_border) == (first.first.piece.format, first.is_border)
+    if picture.pavers.size > 1 {
+      check_picture(picture, pavers, kerf)
+    } else {
+      expect picture.shapes.map(shape => shape_of(shape)) == shapes_on(first).map(it => it.1)
+      expect picture.strip == first.second?.1
+    }
   }
 }
 

@@ -1,8 +1,8 @@
 // Pieces for tests to share.
 import ./cutting { Cut, SawnPaver }
 import ./geometry { Pose, point }
-import ./piece { Format, Piece }
-import ./saw { Direction, Strip }
+import ./piece { Format, Mark, Piece }
+import ./saw { Strip }
 
 pub const block = Format { length: 200, width: 100 }
 pub const unmoved = Pose { origin: point(0, 0), along: point(1, 0) }
@@ -36,13 +36,16 @@ pub fn sawn(corners: [(Int, Int)], number: Int = 1) -> SawnPaver {
   SawnPaver { first: numbered(number, corners), second: none, is_border: false }
 }
 
-// A block that gives two pieces. Its strip only says whether the second is turned.
+// A block that gives two pieces. The saw goes where there's most room between them.
 pub fn sawn_in_two(
   first: [(Int, Int)],
   second: [(Int, Int)],
   numbers: (Int, Int) = (1, 2),
   turns_second: Bool = false,
 ) -> SawnPaver {
-  strip = Strip { across: Direction { x: 1, y: 0 }, near: 0, far: 0, turns_second }
-  SawnPaver { ..sawn(first, numbers.0), second: (numbered(numbers.1, second), strip) }
+  (paver, cut) = (sawn(first, numbers.0), numbered(numbers.1, second))
+  placed =
+    cut.piece.marks.map(it => if turns_second { Mark { x: 200 - it.x, y: 100 - it.y } } else { it })
+  strip = saw.strip_between(paver.first.piece.marks, placed, 1) else panic("the pieces touch")
+  SawnPaver { ..paver, second: (cut, Strip { ..strip, turns_second }) }
 }

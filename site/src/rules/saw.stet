@@ -38,6 +38,15 @@ pub fn Strip.separates(self, first: Piece, second: Piece, kerf: Kerf) -> Bool {
     and second.marks.all(mark => @across.level(@place(second, mark)) >= @far)
 }
 
+// The same, for two shapes that are already where they lie on the paver.
+pub fn Strip.is_between(self, first: [Mark], second: [Mark], kerf: Kerf) -> Bool {
+  claim result == lies_between(self, first, second, kerf)
+
+  @is_as_wide_as(kerf)
+    and first.all(mark => @across.level(mark) <= @near)
+    and second.all(mark => @across.level(mark) >= @far)
+}
+
 fn Strip.is_as_wide_as(self, kerf: Kerf) -> Bool {
   gap = @far - @near
   gap > 0 and gap * gap >= kerf * kerf * (@across.x * @across.x + @across.y * @across.y)
