@@ -12,8 +12,8 @@
 :root {
   --font-size: 14px;
   --font-heading: "Iowan Old Style", "Palatino Linotype", Palatino, Georgia, serif;
-  --single: #f3cb5f;
-  --taper: #c9953f;
+  --pattern-cut: #f3cb5f;
+  --border-cut: #c9953f;
   --shared: #8ccbd3;
   --sliver: #e5202e;
 }

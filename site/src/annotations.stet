@@ -27,8 +27,8 @@ const swatch_middle = Pose { origin: point(0, 0), along: point(1, 0) }
 
 pub view Key(marks_border: Bool = false, marks_cut_backs: Bool) {
   <ul class="swatches">
-    <li class="is-single">"Cut"</li>
-    <li class="is-taper">
+    <li class="is-pattern-cut">"Cut"</li>
+    <li class="is-border-cut">
       if marks_border {
         <svg viewBox="-5 -5 10 10" aria-hidden="true">
           <CutMark middle={swatch_middle} size={10.0}/>

@@ -52,7 +52,7 @@ test "the figures are what you'd get by counting the drawing" {
 
 test "the circle's 92 tapered soldiers are marked as cut" {
   tab = open_design(circle())
-  expect tab.count(css(".shows-cuts .cut.taper")) == 92 and tab.is_visible("Cut border")
+  expect tab.count(css(".shows-cuts .cut.border-cut")) == 92 and tab.is_visible("Cut border")
 }
 
 test "every cut piece is of a kind that the key shows, on both screens" {

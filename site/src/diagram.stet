@@ -31,7 +31,7 @@ pub view Diagram(picture: Picture) {
     for part, shape in shapes key part {
       <path
         class="kept"
-        class.taper={picture.is_border}
+        class.border-cut={picture.is_border}
         class.shared={picture.strip is not none}
         class.sliver={picture.has_sliver(part)}
         d={svg.path(shape)}

@@ -95,9 +95,9 @@ pub fn listed_pavers(tab: BrowserTab) -> List<List<Text>> {
   for name in tab.texts(css("{alone}:not(:has(.saw)) .name")) { pavers.push([name]) }
   for pair in tab.texts(css("{alone}:has(.saw) .name")).chunks(2) { pavers.push(pair) }
   for line in tab.texts(css(".cutting-list .numbers")) {
-    (count, lot) = read_numbers(line)
-    if count != "× {lot.size}" { panic("{line} is miscounted") }
-    for paver in lot {
+    (count, entries) = read_numbers(line)
+    if count != "× {entries.size}" { panic("{line} is miscounted") }
+    for paver in entries {
       pavers.push(paver.split_text(" + ").list().map(name => Text(name)))
     }
   }

@@ -33,8 +33,8 @@ live slivers = session.sawn_pavers.flat_map(paver => paver.cuts()).filter(cut =>
 pub view Paving(on.pick: Text) {
   <g class="paving">
     <path class="bed" d={svg.paths(session.plan.patio)}/>
-    <Course is_border={false} on.pick={on.pick(value)}/>
-    <Course is_border={true} on.pick={on.pick(value)}/>
+    <Pieces is_border={false} on.pick={on.pick(value)}/>
+    <Pieces is_border={true} on.pick={on.pick(value)}/>
 
     // A sliver can be too small to see, so each has a ring round it.
     for cut in @slivers key cut.name {
@@ -51,7 +51,8 @@ pub view Paving(on.pick: Text) {
   </g>
 }
 
-view Course(is_border: Bool, on.pick: Text) {
+// The border's pieces, or else the pattern's.
+view Pieces(is_border: Bool, on.pick: Text) {
   live colour = if is_border { session.supplies.border_colour } else { session.supplies.colour }
   live origin = if is_border { Point.zero() } else { @pattern_origin }
   live paths = if is_border {
@@ -67,8 +68,8 @@ view Course(is_border: Bool, on.pick: Text) {
       for j, cut in paver.cuts() key j {
         <path
           class="cut shade-{shade_of(cut.piece, @origin)}"
-          class.single={not is_border}
-          class.taper={is_border}
+          class.pattern-cut={not is_border}
+          class.border-cut={is_border}
           class.shared={paver.second is not none}
           class.sliver={cut.is_sliver}
           d={svg.path(cut.piece.ring())}

@@ -42,7 +42,7 @@ test "a mark lies on each cut border paver that has no colour of its own, and no
   expect tab.count(css(".cut-mark")) == 0
   expect rules_that_colour(tab, ".border .cut:not(.shared, .sliver)")
       .last()
-      ?.contains("var(--taper)")
+      ?.contains("var(--border-cut)")
     == true
 }
 

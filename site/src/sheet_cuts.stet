@@ -59,7 +59,7 @@ view PieceMap(frame: Bounds, labels: [Label]) {
         if not reaches(cut.piece, frame) { continue }
         <path
           class="kept"
-          class.taper={paver.is_border}
+          class.border-cut={paver.is_border}
           class.shared={paver.second is not none}
           class.sliver={cut.is_sliver}
           d={svg.path(cut.piece.ring())}

@@ -48,7 +48,7 @@ test "the circle's border has two pictures, and its pattern one for each paver" 
   expect read(tab, "B1–", ".measure") == ["86"] and read(tab, "B1–", ".name").is_empty()
   expect read(tab, "B91", ".measure") == ["64", "74"]
   expect tab.count(css(".cutting-list li")) == 41 + 2
-  expect tab.count(css(".cutting-list .taper")) == 2
+  expect tab.count(css(".cutting-list .border-cut")) == 2
 }
 
 test "the circle's figures and maps are as they were, and a picked piece shows its own paver" {

@@ -53,7 +53,7 @@ test "each number is whole and clear of the others, on a screen, a phone and pap
   tab.click("Laying plan")
   names = Set.of(tab.texts(css(".piece-map .name")))
   expect names.size == cut_count and figures(tab)[2] == "{cut_count}"
-  for number in 1..=tab.count(css(".overview .cut.taper")) { expect names.has("B{number}") }
+  for number in 1..=tab.count(css(".overview .cut.border-cut")) { expect names.has("B{number}") }
   for (width, is_paper) in [(1280, false), (375, false), (703, true)] {
     tab.resize(width, 1032)
     tab.set_printing(is_paper)

@@ -19,8 +19,8 @@
 
 :is(.diagram, .piece-map) .of-sliver { fill: #c81420 }
 .offcut { fill: #ece8e1; stroke: #8f887c }
-.kept { fill: var(--single); stroke: #1b1813; stroke-linejoin: round }
-.kept.taper { fill: var(--taper) }
+.kept { fill: var(--pattern-cut); stroke: #1b1813; stroke-linejoin: round }
+.kept.border-cut { fill: var(--border-cut) }
 .kept.shared { fill: var(--shared) }
 .kept.sliver { fill: var(--sliver) }
 .saw { stroke: #1b1813; stroke-dasharray: 9 5 }

@@ -14,10 +14,10 @@
 .shade-2 { --tint: #5a3418 5% }
 .shade-3 { --tint: #3a2a20 11% }
 
-.shows-cuts .paving .cut.single { fill: var(--single) }
-.sheet .paving .cut.taper { fill: var(--taper); --joint: #1b1813 }
+.shows-cuts .paving .cut.pattern-cut { fill: var(--pattern-cut) }
+.sheet .paving .cut.border-cut { fill: var(--border-cut); --joint: #1b1813 }
 .shows-cuts .paving .cut.shared { fill: var(--shared) }
-.shows-cuts .paving .cut.shared.taper { --joint: #1b1813 }
+.shows-cuts .paving .cut.shared.border-cut { --joint: #1b1813 }
 
 .shows-cuts .paving .cut.sliver {
   fill: var(--sliver);
@@ -50,7 +50,7 @@
 .swatches svg { width: 0.8rem; height: 0.8rem }
 .swatches li:has(svg)::before { content: none }
 
-.is-single { --swatch: var(--single) }
-.is-taper { --swatch: var(--taper) }
+.is-pattern-cut { --swatch: var(--pattern-cut) }
+.is-border-cut { --swatch: var(--border-cut) }
 .is-shared { --swatch: var(--shared) }
 .is-sliver { --swatch: var(--sliver) }

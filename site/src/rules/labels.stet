@@ -26,8 +26,9 @@ fn home_in(ring: [Point]) -> Point {
 // That runs from the number to the piece.
 pub data Label { cut: Cut, middle: Point, degrees: F64 = 0.0, line: (Point, Point)? = none }
 
-// `size` is the height of the lettering, and `taken` has the patches that each subject has so far.
-data Layout { subjects: [Subject], frame: Bounds, size: F64, taken: List<List<Patch>> }
+// A map that's being numbered. `size` is the height of the lettering, and `taken` has the patches
+// that each subject has so far.
+data Numbering { subjects: [Subject], frame: Bounds, size: F64, taken: List<List<Patch>> }
 
 // Gives each subject a label that's inside the frame and clear of the rest.
 pub fn place(subjects: [Subject], frame: Bounds, size: F64) -> List<Label> {
@@ -38,16 +39,16 @@ pub fn place(subjects: [Subject], frame: Bounds, size: F64) -> List<Label> {
   })
 
   // Until a piece has its number, its home is kept clear, so that a line to it can be seen.
-  var layout = Layout { subjects, frame, size, taken: at_home.map(patch => [patch]) }
-  for i in crowded { layout.taken[i] = [Patch.dot(subjects[i].home, size)] }
+  var numbering = Numbering { subjects, frame, size, taken: at_home.map(patch => [patch]) }
+  for i in crowded { numbering.taken[i] = [Patch.dot(subjects[i].home, size)] }
 
   // Small pieces go first, since a large one has more room for its number to give way.
   for i in crowded.sorted_by(i => geometry.area(subjects[i].ring)) {
-    layout.taken[i] = []
-    labels[i] = layout.label_for(subjects[i])
-    layout.taken[i].push(subjects[i].patch(labels[i].middle, labels[i].degrees, size))
+    numbering.taken[i] = []
+    labels[i] = numbering.label_for(subjects[i])
+    numbering.taken[i].push(subjects[i].patch(labels[i].middle, labels[i].degrees, size))
     if labels[i].line is some((from, to)) {
-      layout.taken[i] += [Patch.line(from, to, size), Patch.dot(to, size)]
+      numbering.taken[i] += [Patch.line(from, to, size), Patch.dot(to, size)]
     }
   }
 
@@ -62,7 +63,7 @@ table Berth      | avoids_pieces: Bool | has_clear_line: Bool | reach: F64 {
   anywhere       | false               | false                | 150.0
 }
 
-fn Layout.label_for(self, subject: Subject) -> Label {
+fn Numbering.label_for(self, subject: Subject) -> Label {
   if @on_the_piece(subject) is some(label) { return label }
   for berth in Berth.all {
     if @beside_the_piece(subject, berth) is some(label) { return label }
@@ -71,7 +72,7 @@ fn Layout.label_for(self, subject: Subject) -> Label {
   panic("the map has no room for a number")
 }
 
-fn Layout.on_the_piece(self, subject: Subject) -> Label? {
+fn Numbering.on_the_piece(self, subject: Subject) -> Label? {
   spots = subject.spots(@size)
   others = @patches_near(subject.home, distance(subject.home, spots[spots.size - 1]))
   for degrees in subject.turns() {
@@ -84,7 +85,7 @@ fn Layout.on_the_piece(self, subject: Subject) -> Label? {
 }
 
 // Tries ever wider circles round the piece's home, half a letter's height apart.
-fn Layout.beside_the_piece(self, subject: Subject, berth: Berth) -> Label? {
+fn Numbering.beside_the_piece(self, subject: Subject, berth: Berth) -> Label? {
   home = subject.home
   for circle in 3..=(2.0 * berth.reach).to_int_clamped() {
     radius = F64(circle) * @size / 2.0
@@ -112,13 +113,13 @@ fn Layout.beside_the_piece(self, subject: Subject, berth: Berth) -> Label? {
 
 // All that could be in the way of a number whose middle is within `radius` of the spot. No number
 // reaches three times its height from its middle.
-fn Layout.patches_near(self, spot: Point, radius: F64) -> List<Patch> {
+fn Numbering.patches_near(self, spot: Point, radius: F64) -> List<Patch> {
   @taken.flat_map(patches => {
     patches.filter(it => distance(it.middle, spot) < radius + 3.0 * @size + it.half.length())
   })
 }
 
-fn Layout.has_room(self, patch: Patch, others: [Patch]) -> Bool {
+fn Numbering.has_room(self, patch: Patch, others: [Patch]) -> Bool {
   patch.is_inside(@frame) and not others.any(other => other.overlaps(patch))
 }
 

@@ -89,7 +89,7 @@ pub fn lots(pavers: [SawnPaver]) -> List<Lot> {
     invariant every index in open { index < found.size and found[index][0].keeps_to_the_sides() }
 
     tracing = Tracing { place, parts: parts_of(paver) }
-    if not tracing.is_cut_straight() {
+    if not tracing.has_corners_on_the_sides() {
       found.push([tracing])
     } else if find_lot(found, open, tracing) is some((index, lined_up)) {
       found[index].push(lined_up)
@@ -147,8 +147,8 @@ fn Part.new(cut: Cut, marks: [Mark]) -> Part {
   Part { cut, marks, corners: corners_among(marks, cut.piece.format) }
 }
 
-// Each cut runs from one of the paver's sides to another.
-fn Tracing.is_cut_straight(self) -> Bool {
+// A curved cut has corners away from the paver's sides, and so keeps its own picture.
+fn Tracing.has_corners_on_the_sides(self) -> Bool {
   claim result == @keeps_to_the_sides()
 
   @parts.all(part => part.corners.all(corner => is_on_a_side(corner, part.cut.piece.format)))

@@ -69,3 +69,10 @@ test "and of a patio that's all but hidden by the wall" {
     wall,
   })
 }
+
+test "sections are equal, and cover the bounds" {
+  found = sections(Bounds { left: 100, top: 0, right: 1000, bottom: 500 }, 400.0, 300.0)
+  expect found.size == 6
+  expect found[1] == Bounds { left: 400, top: 0, right: 700, bottom: 250 }
+  expect found[5] == Bounds { left: 700, top: 250, right: 1000, bottom: 500 }
+}

@@ -55,13 +55,14 @@ fn Strip.is_as_wide_as(self, kerf: Kerf) -> Bool {
 // Cuts are tried at every five degrees.
 const direction_count = 72
 
-data Trial { across: Direction, unit: F64 }
+// `unit` is how many of the direction's levels make a millimetre.
+data Bearing { across: Direction, unit: F64 }
 
-const trials: List<Trial> = List.filled_by(direction_count, i => {
+const bearings: List<Bearing> = List.filled_by(direction_count, i => {
   way = heading(tau * F64(i) / F64(direction_count)) * 1000.0
   x = way.x.round().to_int_clamped(-1000, 1000)
   y = way.y.round().to_int_clamped(-1000, 1000)
-  Trial { across: Direction { x, y }, unit: F64(x).hypot(F64(y)) }
+  Bearing { across: Direction { x, y }, unit: F64(x).hypot(F64(y)) }
 })
 
 // The lowest and highest levels of a piece in each direction that's tried. They're all that the
@@ -69,11 +70,11 @@ const trials: List<Trial> = List.filled_by(direction_count, i => {
 pub type Profile { corner: Mark, spans: List<(Level, Level)> }
 
 pub fn Profile.of(piece: Piece) -> Profile {
-  spans = trials.map(trial => {
+  spans = bearings.map(bearing => {
     var low: Level = 600_000, high: Level = -600_000
     for mark in piece.marks {
-      low = min(low, trial.across.level(mark))
-      high = max(high, trial.across.level(mark))
+      low = min(low, bearing.across.level(mark))
+      high = max(high, bearing.across.level(mark))
     }
 
     (low, high)
@@ -85,14 +86,14 @@ pub fn Profile.of(piece: Piece) -> Profile {
 // Looks for the widest strip that leaves room for the blade between two pieces.
 pub fn widest_strip(first: Profile, second: Profile, kerf: Kerf) -> Strip? {
   var best: Strip? = none, best_width = F64(kerf)
-  for i, trial in trials {
+  for i, bearing in bearings {
     near = first.spans[i].1
     (as_laid, highest) = second.spans[i]
-    turned = trial.across.level(second.corner) - highest
+    turned = bearing.across.level(second.corner) - highest
     far = max(as_laid, turned)
-    if F64(far - near) >= best_width * trial.unit {
-      best = Strip { across: trial.across, near, far, turns_second: turned > as_laid }
-      best_width = F64(far - near) / trial.unit
+    if F64(far - near) >= best_width * bearing.unit {
+      best = Strip { across: bearing.across, near, far, turns_second: turned > as_laid }
+      best_width = F64(far - near) / bearing.unit
     }
   }
 
@@ -104,11 +105,11 @@ pub fn strip_between(first: [Mark], second: [Mark], kerf: Kerf) -> Strip? {
   claim if result is some(strip) { lies_between(strip, first, second, kerf) }
 
   var best: Strip? = none, best_width = 0.0
-  for trial in trials {
-    near = try first.map(mark => trial.across.level(mark)).max()
-    far = try second.map(mark => trial.across.level(mark)).min()
-    strip = Strip { across: trial.across, near, far, turns_second: false }
-    width = F64(far - near) / trial.unit
+  for bearing in bearings {
+    near = try first.map(mark => bearing.across.level(mark)).max()
+    far = try second.map(mark => bearing.across.level(mark)).min()
+    strip = Strip { across: bearing.across, near, far, turns_second: false }
+    width = F64(far - near) / bearing.unit
     if strip.is_as_wide_as(kerf) and width >= best_width { (best, best_width) = (strip, width) }
   }
 

@@ -52,18 +52,3 @@ pub fn measure(place: Point, strings: Bounds) -> (Int, Int) {
   offset = (place - point(strings.left, strings.top)).map(F64.round)
   (offset.x.to_int_clamped(), offset.y.to_int_clamped())
 }
-
-// Splits bounds into equal sections that are no larger than this, in reading order.
-pub fn sections(bounds: Bounds, widest: F64, tallest: F64) -> List<Bounds> {
-  (columns, rows) = ((bounds.width() / widest).ceil(), (bounds.height() / tallest).ceil())
-  size = point(bounds.width() / columns, bounds.height() / rows)
-  var found = List<Bounds>()
-  for row in 0..rows.to_int_clamped() {
-    for column in 0..columns.to_int_clamped() {
-      corner = point(bounds.left, bounds.top) + point(F64(column), F64(row)) * size
-      found.push(Bounds.of([corner, corner + size]))
-    }
-  }
-
-  found
-}

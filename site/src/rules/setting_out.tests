@@ -50,10 +50,3 @@ test "the first paver is a whole one near the middle, if there's any" {
   expect paver.is_whole() and distance(paver.pose.origin, point(1500, 1500)) < 150.0
   expect first_paver(Plan(Design { ..circle(), wall: 2900 })) is none
 }
-
-test "sections are equal, and cover the bounds" {
-  found = sections(Bounds { left: 100, top: 0, right: 1000, bottom: 500 }, 400.0, 300.0)
-  expect found.size == 6
-  expect found[1] == Bounds { left: 400, top: 0, right: 700, bottom: 250 }
-  expect found[5] == Bounds { left: 700, top: 250, right: 1000, bottom: 500 }
-}
