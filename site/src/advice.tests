@@ -1,12 +1,10 @@
 import test_tabs { BrowserTab, css, open_tab, wait }
-import ./helpers { circle, enter, figures, kidney, open_design, saved_design }
+import ./helpers { advice, enter, figures, open_design, saved_design }
 import ./rules/geometry { heading, point }
+import ./rules/patios { circle, kidney, peanut }
 import ./rules/pattern { Shift }
-import ./rules/shapes { Shape }
 
 with test_tabs
-
-fn advice(tab: BrowserTab) -> Text { tab.texts(css(".advice p")).join("") }
 
 fn figure(tab: BrowserTab, position: Size) -> Int {
   figures(tab)[position].to_int() else panic("not a number")
@@ -130,7 +128,7 @@ test "the bars and the offer count the slivers that are left after cutting back"
 
 test "a plan with no slivers is still offered fewer cut-backs" {
   set_time_limit(2m)
-  tab = open_design(Design { outline: Shape.peanut.outline(), cut_back: :slivers })
+  tab = open_design(Design { ..peanut(), cut_back: :slivers })
   wait(1s)
   expect figure(tab, 3) == 0
   expect advice(tab)

@@ -1,8 +1,9 @@
 import json
 import test_tabs { css, open_tab, wait }
-import ./helpers { circle, dimensions, figures, open_design, whole_pavers_drawn }
+import ./helpers { advice, dimensions, figures, open_design, whole_pavers_drawn }
 import ./rules/border { Course }
 import ./rules/design { Design }
+import ./rules/patios { circle, half_circle }
 import ./rules/plan { Plan }
 
 with test_tabs
@@ -20,9 +21,8 @@ test "the README's example takes the kidney from 24 slivers to none" {
   tab = open_tab("/")
   wait(1s)
   expect figures(tab) == ["11.8 m²", "578", "222", "24"]
-  expect tab.texts(css(".advice p")) == [
-    "Slide the pattern 38 mm right and 37 mm up to go from 24 slivers to 6. That uses 2 pavers more.",
-  ]
+  expect advice(tab)
+    == "Slide the pattern 38 mm right and 37 mm up to go from 24 slivers to 6. That uses 2 pavers more."
   tab.click("Shift the pattern")
   tab.click("Slivers")
   for _ in 0..2 {
@@ -69,7 +69,7 @@ test "every cut piece is of a kind that the key shows, on both screens" {
 }
 
 test "a patio against a wall is measured from the wall" {
-  tab = open_design(Design { ..circle(), wall: 1500 })
+  tab = open_design(half_circle())
   expect figures(tab)[0] == "3.5 m²"
   expect dimensions(tab) == ["3.00 m", "1.50 m"]
 }

@@ -1,15 +1,13 @@
 // All that the page shows of cutting back.
 import json
 import test_tabs { BrowserTab, css, open_tab, wait }
-import ./helpers {
-  circle, figures, half_circle, kidney, listed_pavers, open_design, ring_in, whole_pavers_drawn,
-}
+import ./helpers { advice, figures, listed_pavers, open_design, ring_in, whole_pavers_drawn }
 import ./rules/cutting { cutting_list }
 import ./rules/design { Design }
 import ./rules/geometry { centroid, encloses }
+import ./rules/patios { circle, half_circle, kidney, peanut }
 import ./rules/pattern { Shift }
 import ./rules/plan { Plan }
-import ./rules/shapes { Shape }
 import ./rules/siting
 import ./session { Job }
 
@@ -18,8 +16,6 @@ with test_tabs
 fn outcome(tab: BrowserTab) -> List<Text> { tab.texts(css(".cured")) }
 
 fn chosen(tab: BrowserTab) -> List<Text> { tab.texts(css(".cures [aria-pressed=true]")) }
-
-fn advice(tab: BrowserTab) -> Text { tab.texts(css(".advice p"))[0] }
 
 test "Cut back is Off at first, and a choice can be undone, redone and reloaded" {
   set_time_limit(2m)
@@ -87,7 +83,7 @@ test "strips along a wall are slid away, and then nothing is cut back" {
 
 test "an offer is withdrawn when the choice changes, and the next counts small pieces" {
   set_time_limit(2m)
-  tab = open_design(Design { outline: Shape.peanut.outline(), cut_back: :slivers })
+  tab = open_design(Design { ..peanut(), cut_back: :slivers })
   wait(1s)
   expect outcome(tab)[0].starts_with("14 cut-backs leave 0 slivers and ")
   expect not tab.is_disabled("Shift the pattern")

@@ -1,8 +1,9 @@
 import test_tabs { BrowserTab, css, open_tab, wait }
-import ./helpers { circle, dimensions, enter, figures, kidney, open_design, saved_design }
+import ./helpers { dimensions, enter, figures, open_design, saved_design }
 import ./rules/design { Design }
 import ./rules/geometry { Point, point }
 import ./rules/outline { Spot }
+import ./rules/patios { circle, kidney }
 import ./rules/pattern { Shift }
 
 with test_tabs

@@ -4,20 +4,17 @@ import test_tabs { BrowserTab, css, open_tab }
 import ./rules/design { Design }
 import ./rules/geometry { Point, Ring, point }
 import ./rules/order { Supplies }
-import ./rules/shapes { Shape }
 import ./session { Job }
-
-pub fn kidney() -> Design { Design { outline: Shape.kidney.outline() } }
-
-// A circle that's 3 m across, whose top left bound is the garden's origin.
-pub fn circle() -> Design { Design { outline: Shape.circle.outline() } }
-
-// The circle with a wall through its middle.
-pub fn half_circle() -> Design { Design { ..circle(), wall: 1500 } }
 
 pub fn open_design(design: Design, supplies: Supplies = Supplies {}) -> BrowserTab {
   tab = open_tab("/")
   load_design(tab, design, supplies: supplies)
+  tab
+}
+
+pub fn open_sheet(design: Design) -> BrowserTab {
+  tab = open_design(design)
+  tab.click("Laying plan")
   tab
 }
 
@@ -28,6 +25,9 @@ pub fn load_design(tab: BrowserTab, design: Design, supplies: Supplies = Supplie
 
 // The area, and the numbers of pavers, cut pieces and slivers.
 pub fn figures(tab: BrowserTab) -> List<Text> { tab.texts(css(".figures dd")) }
+
+// What's said about shifting the pattern.
+pub fn advice(tab: BrowserTab) -> Text { tab.texts(css(".advice p")).join("") }
 
 // The width and the depth that are written on the garden.
 pub fn dimensions(tab: BrowserTab) -> List<Text> { tab.texts(css(".garden .dimensions text")) }

@@ -1,6 +1,7 @@
 import test_tabs { BrowserTab, css }
-import ./helpers { circle, enter, open_design }
+import ./helpers { enter, open_design }
 import ./rules/cutting { cutting_list }
+import ./rules/patios { circle }
 import ./rules/plan { Plan }
 
 with test_tabs

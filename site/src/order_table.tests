@@ -1,6 +1,6 @@
 import test_tabs { BrowserTab, css }
-import ./helpers { circle, enter, figures, open_design }
-import ./rules/design { Design }
+import ./helpers { enter, figures, open_design }
+import ./rules/patios { circle, half_circle }
 
 with test_tabs
 
@@ -38,7 +38,7 @@ test "the order follows the colours, the pack, the spares and the sub-base" {
 }
 
 test "there's no edging along a wall" {
-  tab = open_design(Design { ..circle(), wall: 1500 })
+  tab = open_design(half_circle())
   expect read(tab)[2] == "Flexible edging | 5 m needed | 3 lengths | of 2 m"
 }
 

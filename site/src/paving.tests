@@ -1,9 +1,10 @@
 import test_tabs { BrowserTab, css, open_tab }
-import ./helpers { circle, kidney, open_design, ring_in }
+import ./helpers { open_design, ring_in }
 import ./rules/border { Course }
 import ./rules/cutting
 import ./rules/design { Design }
 import ./rules/order { Colour }
+import ./rules/patios { circle, kidney }
 import ./rules/plan { Plan }
 
 with test_tabs

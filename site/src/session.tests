@@ -1,6 +1,7 @@
 import json
 import test_tabs { BrowserTab, css, open_blank_tab, open_tab, wait }
-import ./helpers { circle, dimensions, enter }
+import ./helpers { dimensions, enter }
+import ./rules/patios { circle }
 
 with test_tabs
 

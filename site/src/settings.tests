@@ -1,6 +1,7 @@
 import test_tabs { BrowserTab, css, open_tab, wait }
-import ./helpers { circle, dimensions, enter, figures, open_design, saved_design }
+import ./helpers { dimensions, enter, figures, open_design, saved_design }
 import ./rules/design { Design }
+import ./rules/patios { circle }
 import ./rules/piece { Format }
 import ./rules/plan { Plan }
 

@@ -1,23 +1,17 @@
-import test_tabs { BrowserTab, css, open_tab, wait }
+import test_tabs { css, open_tab, wait }
 import ./helpers {
-  circle, enter, figures, kidney, listed_pavers, listed_slivers, open_design, point_in, ring_in,
+  enter, figures, listed_pavers, listed_slivers, open_design, open_sheet, point_in, ring_in,
   whole_pavers_drawn,
 }
 import ./rules/cutting { cutting_list }
 import ./rules/design { Design }
-import ./rules/geometry { encloses, point }
-import ./rules/outline { Outline, Spot }
+import ./rules/geometry { encloses }
+import ./rules/patios { circle, kidney, outline_through }
 import ./rules/pattern { Bond, Shift }
 import ./rules/piece { Format }
 import ./rules/plan { Plan }
 
 with test_tabs
-
-fn open_sheet(design: Design) -> BrowserTab {
-  tab = open_design(design)
-  tab.click("Laying plan")
-  tab
-}
 
 test "the sheet has the same figures, order and paving as the design" {
   tab = open_tab("/")
@@ -242,9 +236,9 @@ test "a winding patio's table has every peg, though there are over a hundred" {
     (-1031, 4969), (-1629, 6078), (-2024, 4242), (-3758, 2115), (-4567, 3445), (-6011, 1333),
     (-5618, -578), (-2376, 62), (-5224, -3625), (-2055, -2207), (-2991, -5570), (-512, -4737),
     (2236, -5476), (-381, -2232), (3347, -3745), (5728, -5138), (4153, -2114), (5853, -1149),
-  ].map(((x, y)) => Spot { x, y })
+  ]
   format = Format { length: 300, width: 200 }
-  tab = open_sheet(Design { outline: Outline(handles), format, course: :bare })
+  tab = open_sheet(Design { outline: outline_through(handles), format, course: :bare })
   expect tab.count(css(".pegs tbody tr")) > 100
   expect tab.count(css(".pegs tbody tr")) == tab.count(css(".overview .tag"))
 }

@@ -1,26 +1,18 @@
 import test_tabs { BrowserTab, css, open_tab }
 import ./helpers {
-  circle, figures, half_circle, kidney, listed_pavers, listed_slivers, open_design, ring_in,
-  saved_design,
+  figures, listed_pavers, listed_slivers, open_design, open_sheet, ring_in, saved_design,
 }
 import ./rules/border { Course }
 import ./rules/cutting { cutting_list }
 import ./rules/design { Design }
 import ./rules/drawn { shapes_on }
 import ./rules/geometry { around, point }
-import ./rules/outline { Outline, Spot }
+import ./rules/patios { circle, half_circle, kidney, outline_through, peanut }
 import ./rules/pattern { Shift }
 import ./rules/piece { Format }
 import ./rules/plan { Plan }
-import ./rules/shapes { Shape }
 
 with test_tabs
-
-fn open_list(design: Design) -> BrowserTab {
-  tab = open_design(design)
-  tab.click("Laying plan")
-  tab
-}
 
 fn bricks(angle: design.Angle, shift: Shift) -> Design {
   Design { ..half_circle(), bond: :brick, angle, course: :bare, shift }
@@ -43,7 +35,7 @@ fn size_of(tab: BrowserTab, numbers: Str, piece: Int) -> (F64, F64) {
 }
 
 test "the circle's border has two pictures, and its pattern one for each paver" {
-  tab = open_list(circle())
+  tab = open_sheet(circle())
   expect captions(tab) == ["× 90: B1–B90", "× 2: B91, B92"]
   expect read(tab, "B1–", ".measure") == ["86"] and read(tab, "B1–", ".name").is_empty()
   expect read(tab, "B91", ".measure") == ["64", "74"]
@@ -52,7 +44,7 @@ test "the circle's border has two pictures, and its pattern one for each paver" 
 }
 
 test "the circle's figures and maps are as they were, and a picked piece shows its own paver" {
-  tab = open_list(circle())
+  tab = open_sheet(circle())
   expect figures(tab)[1..3] == ["351", "164"]
   expect tab.texts(css(".piece-map .name")).filter(name => name.starts_with("B"))
     == List.filled_by(92, i => "B{i + 1}")
@@ -64,7 +56,7 @@ test "the circle's figures and maps are as they were, and a picked piece shows i
 }
 
 test "the kidney's tapers share a picture only where every two are alike" {
-  tab = open_list(kidney())
+  tab = open_sheet(kidney())
   expect headings(tab)[1] == "Cutting list for the border: 106 pavers in 19 pictures"
   expect tab.texts(css(".cutting-list:last-of-type li"))[0] == "86 × 16: B1–B7, B55–B57, B101–B106"
   expect read(tab, "B24", ":is(.measure, .numbers)") == ["90", "× 32: B24, B39, B67–B96"]
@@ -74,14 +66,14 @@ test "the kidney's tapers share a picture only where every two are alike" {
 
 // B18 measures 78, and lies 10 mm from one side and 12 from the other.
 test "a picture has the dots of what's drawn" {
-  tab = open_list(kidney())
+  tab = open_sheet(kidney())
   expect read(tab, "B18", ".dots span") == ["○ 200 across, 10 down", "○ 200 across, 88 down"]
 }
 
 // With no dot, these would be 4.4, 3.7, 4.8 and 4.2 mm too full.
 test "a piece with a hollow has a dot in it" {
   (course, name) = each((Course.soldier, "33"), (:soldier, "29"), (:stretcher, "26"), (:bare, "28"))
-  tab = open_list(Design { ..kidney(), course })
+  tab = open_sheet(Design { ..kidney(), course })
   pavers = cutting_list(Plan(Design { ..kidney(), course }))
   paver = pavers.first_where(it => it.cuts().any(cut => cut.name == name)) else panic("no paver")
   (_, shape) = shapes_on(paver).first_where(it => it.0.name == name) else panic("no piece")
@@ -91,19 +83,19 @@ test "a piece with a hollow has a dot in it" {
 }
 
 test "the circle's pictures have no dots" {
-  tab = open_list(circle())
+  tab = open_sheet(circle())
   expect tab.count(css(".diagram")) == 43 and tab.count(css(".dot, .dots")) == 0
 }
 
 test "two stretchers that lie 1 mm apart are drawn with the stone of both" {
-  tab = open_list(Design { ..circle(), course: :stretcher })
+  tab = open_sheet(Design { ..circle(), course: :stretcher })
   expect headings(tab)[1] == "Cutting list for the border: 47 pavers in 2 pictures"
   expect captions(tab) == ["× 45: B1–B45", "× 2: B46, B47"]
   expect read(tab, "B1–", ".measure") == ["186"] and read(tab, "B46", ".measure") == ["138", "130"]
 }
 
 test "bricks along a wall share pictures, and a pair's pieces are marked 1st and 2nd" {
-  tab = open_list(Design { ..bricks(90, Shift { along: 105 }), cut_back: :slivers })
+  tab = open_sheet(Design { ..bricks(90, Shift { along: 105 }), cut_back: :slivers })
   expect headings(tab) == ["Cutting list for the pattern: 62 pavers in 30 pictures"]
   expect captions(tab) == [
     "× 7: 42 + 24, 47 + 45, 52 + 50, 60 + 56, 65 + 63, 70 + 68, 78 + 74",
@@ -131,7 +123,7 @@ test "a straight cut along the kidney's wall shares a picture, though a spot on 
 }
 
 test "so do those along the circle's wall" {
-  tab = open_list(Design { ..half_circle(), course: :bare })
+  tab = open_sheet(Design { ..half_circle(), course: :bare })
   expect headings(tab) == ["Cutting list for the pattern: 38 pavers in 26 pictures"]
   expect captions(tab).has("× 5: 50 + 42, 45 + 65, 68 + 47, 57 + 53, 63 + 60")
   expect caption_from(tab, "× 9: 43 + 46").contains("58 + 55")
@@ -147,15 +139,15 @@ test "a paver with a picture to itself is drawn as it's marked, though its cut i
 }
 
 test "with no wall, the kidney has 67 pictures for its pattern and 19 for its border" {
-  tab = open_list(kidney())
+  tab = open_sheet(kidney())
   expect tab.count(css(".cutting-list:last-of-type li")) == 19
   expect tab.count(css(".cutting-list li")) == 67 + 19
 }
 
 test "a piece with a tail of no width shares the picture of those without one" {
   handles = [(28, 2210), (1699, 191), (4344, 432), (5509, 2452), (2710, 3995)]
-  tab = open_list(Design {
-    outline: Outline(handles.map(((x, y)) => Spot { x, y })),
+  tab = open_sheet(Design {
+    outline: outline_through(handles),
     wall: 1219,
     course: :stretcher,
     shift: Shift { along: 148, across: 2 },
@@ -169,7 +161,7 @@ test "a piece with a tail of no width shares the picture of those without one" {
 }
 
 test "strips along a wall share a picture, and both are still marked as slivers" {
-  tab = open_list(bricks(0, Shift { across: 84 }))
+  tab = open_sheet(bricks(0, Shift { across: 84 }))
   expect headings(tab) == ["Cutting list for the pattern: 31 pavers in 26 pictures"]
   expect captions(tab) == ["× 6: 44 + 43, 46 + 45, 48 + 47, 50 + 49, 52 + 51, 54 + 53"]
   expect size_of(tab, "44 +", 1) == (200.0, 20.0) and size_of(tab, "44 +", 2) == (200.0, 20.0)
@@ -179,7 +171,7 @@ test "strips along a wall share a picture, and both are still marked as slivers"
 }
 
 test "a sliver that's alike to a piece that isn't one is named under their picture" {
-  tab = open_list(Design { ..bricks(45, Shift {}), wall: 1460 })
+  tab = open_sheet(Design { ..bricks(45, Shift {}), wall: 1460 })
   expect read(tab, "32 +", "p") == ["× 2: 32 + 40, 36 + 42", "Slivers: only 40"]
   expect read(tab, "32 +", ".of-sliver") == ["2nd"]
   mapped = tab.texts(css(".piece-map .of-sliver"))
@@ -188,7 +180,7 @@ test "a sliver that's alike to a piece that isn't one is named under their pictu
 }
 
 test "the words over the lists explain a picture of several pavers" {
-  tab = open_list(Design { ..circle(), outline: Shape.peanut.outline() })
+  tab = open_sheet(peanut())
   expect headings(tab)[1] == "Cutting list for the border: 122 pavers in 15 pictures"
   expect listed_pavers(tab).count(names => names[0].starts_with("B")) == 122
   words = tab.texts(css(".cutting-list > p")).join(" ")
@@ -197,15 +189,20 @@ test "the words over the lists explain a picture of several pavers" {
 
 // The thinnest pavers, in pairs all along a 12 m wall, make a list of over a hundred.
 fn long_wall() -> Design {
-  handles = [(0, 6000), (6000, 0), (11900, 6000), (6000, 11900)].map(((x, y)) => Spot { x, y })
+  handles = [(0, 6000), (6000, 0), (11900, 6000), (6000, 11900)]
   format = Format { length: 150, width: 50 }
-  Design { ..bricks(90, Shift { along: 10 }), outline: Outline(handles), wall: 6000, format }
+  Design {
+    ..bricks(90, Shift { along: 10 }),
+    outline: outline_through(handles),
+    wall: 6000,
+    format,
+  }
 }
 
 // A4 is 703 by 1032 pixels inside its margins, and a card is never split if it fits on a page.
 test "lists of numbers wrap, and stay with their pictures, on a phone and on paper" {
   set_time_limit(3m)
-  tab = open_list(each(Design { ..circle(), outline: Shape.peanut.outline() }, long_wall()))
+  tab = open_sheet(each(peanut(), long_wall()))
   is_paper = each(false, true)
   tab.resize(if is_paper { 703 } else { 320 }, 1032)
   tab.set_printing(is_paper)

@@ -1,17 +1,15 @@
 // The maps' numbers, as a browser really draws them.
 import test_tabs { BrowserTab, css }
-import ./helpers { circle, figures, kidney, open_design, point_in }
+import ./helpers { figures, open_sheet, point_in }
 import ./rules/cutting { cutting_list }
 import ./rules/design { Design }
 import ./rules/drawn { are_apart, rectangle }
 import ./rules/geometry { Bounds, Ring, distance, encloses, point }
+import ./rules/patios { circle, kidney, peanut }
 import ./rules/piece { Format }
 import ./rules/plan { Plan }
-import ./rules/shapes { Shape }
 
 with test_tabs
-
-fn peanut() -> Design { Design { outline: Shape.peanut.outline() } }
 
 fn paved_in(design: Design, length: piece.Length, width: piece.Width) -> Design {
   Design { ..design, format: Format { length, width } }
@@ -49,8 +47,7 @@ test "each number is whole and clear of the others, on a screen, a phone and pap
     (peanut(), 246),
   )
 
-  tab = open_design(design)
-  tab.click("Laying plan")
+  tab = open_sheet(design)
   names = Set.of(tab.texts(css(".piece-map .name")))
   expect names.size == cut_count and figures(tab)[2] == "{cut_count}"
   for number in 1..=tab.count(css(".overview .cut.border-cut")) { expect names.has("B{number}") }
@@ -78,8 +75,7 @@ test "each number is whole and clear of the others, on a screen, a phone and pap
 test "a number that's off its piece has a line to it, and none is made smaller" {
   set_time_limit(2m)
   design = paved_in(peanut(), 200, 50)
-  tab = open_design(design)
-  tab.click("Laying plan")
+  tab = open_sheet(design)
   cuts = cutting_list(Plan(design)).flat_map(paver => paver.cuts())
   map = ".piece-map:has(+ .cutting-list)"
   var lines = 0
@@ -100,8 +96,7 @@ test "a number that's off its piece has a line to it, and none is made smaller" 
 
 test "the peanut in narrow pavers has just four of its pattern's numbers turned, each by 45°" {
   set_time_limit(2m)
-  tab = open_design(paved_in(peanut(), 200, 50))
-  tab.click("Laying plan")
+  tab = open_sheet(paved_in(peanut(), 200, 50))
   var turned = Set<(Text, Text)>()
   for number in 1..=tab.count(css(".piece-map")) {
     for i, name in tab.texts(css("{nth_map(number)} .name")) {

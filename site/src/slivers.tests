@@ -1,10 +1,10 @@
 // All that the page shows of a piece with a thin waist.
 import test_tabs { BrowserTab, css, wait }
-import ./helpers { enter, figures, kidney, open_design }
+import ./helpers { enter, figures, open_design }
 import ./rules/design { Design }
+import ./rules/patios { kidney, peanut }
 import ./rules/pattern { Shift }
 import ./rules/piece { Format }
-import ./rules/shapes { Shape }
 
 with test_tabs
 
@@ -49,7 +49,7 @@ test "the bars, the offer and the laying plan count a thin waist too" {
 // The piece is cut from a paver's end. It's 32 and 27 mm at its ends, and 24 between them.
 test "a waist is measured along a paver as well as across it" {
   tab = open_design(Design {
-    outline: Shape.peanut.outline(),
+    ..peanut(),
     bond: :brick,
     angle: 90,
     course: :bare,
@@ -64,12 +64,7 @@ test "a waist is measured along a paver as well as across it" {
 // One piece is 45 and 31 mm at its ends, and 29 between them.
 test "a piece that's only 2 mm wider on one side has no waist" {
   shift = Shift { along: -11, across: 97 }
-  tab = open_design(Design {
-    outline: Shape.peanut.outline(),
-    angle: 90,
-    course: :stretcher,
-    shift,
-  })
+  tab = open_design(Design { ..peanut(), angle: 90, course: :stretcher, shift })
 
   expect figures(tab)[3] == "8"
 }

@@ -2,10 +2,11 @@
 import math { tau }
 import random
 import test_tabs { BoundingBox, BrowserTab, css, open_blank_tab, wait }
-import ./helpers { circle, figures, kidney, load_design, saved_design }
+import ./helpers { figures, load_design, saved_design }
 import ./rules/design { Design }
 import ./rules/geometry { Point, distance, heading, point }
 import ./rules/outline { Outline, Spot }
+import ./rules/patios { circle, kidney }
 import ./rules/piece { Format }
 
 with test_tabs

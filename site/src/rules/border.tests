@@ -2,22 +2,23 @@ import math { pi }
 import ./design { Design }
 import ./drawn { Choices, distance_to }
 import ./geometry { distance, heading }
+import ./patios { kidney }
 import ./samples { block }
 import ./shapes { Shape }
 
-fn circle(radius: F64) -> Ring {
+fn round_edge(radius: F64) -> Ring {
   List.filled_by(720, i => heading(F64(i) * pi / 360.0) * radius)
 }
 
 fn cut_count(border: Border) -> Int { border.pieces.count(piece => not piece.is_whole()) }
 
 test "with no border, the pattern fills the whole patio" {
-  expect Border(circle(1500), :bare, block) == Border { pieces: [], inside: circle(1500) }
+  expect Border(round_edge(1500), :bare, block) == Border { pieces: [], inside: round_edge(1500) }
 }
 
 // The inner ends are on a circle of 2 pi x 3800 = 23,876 mm, which is 231.8 pavers and joints.
 test "soldiers stay whole on a gentle bend, but for the one that closes the course" {
-  border = Border(circle(4000), :soldier, block)
+  border = Border(round_edge(4000), :soldier, block)
   expect border.pieces.size == 232
   expect cut_count(border) == 1
   expect border.inside.all(corner => corner.length().is_near(3797.0, 0.5))
@@ -25,7 +26,7 @@ test "soldiers stay whole on a gentle bend, but for the one that closes the cour
 
 // The outer ends are on a circle of 2 pi x 1000 = 6283 mm, which is 60.97 pavers and joints.
 test "soldiers are tapered on a tight bend" {
-  border = Border(circle(1000), :soldier, block)
+  border = Border(round_edge(1000), :soldier, block)
   expect border.pieces.size == 61 and cut_count(border) == 61
 
   // A taper is 100 mm wide outside, and 103 x 0.8 - 3 = 79 mm wide inside.
@@ -34,7 +35,7 @@ test "soldiers are tapered on a tight bend" {
 
 // The inner sides are on a circle of 2 pi x 3900 = 24,504 mm, which is 120.7 pavers and joints.
 test "stretchers lie along the edge, and leave more room for the pattern" {
-  border = Border(circle(4000), :stretcher, block)
+  border = Border(round_edge(4000), :stretcher, block)
   expect border.pieces.size == 121 and cut_count(border) == 1
   expect border.inside.all(corner => corner.length().is_near(3897.0, 0.5))
 }
@@ -42,12 +43,12 @@ test "stretchers lie along the edge, and leave more room for the pattern" {
 type Radius = Int where 400 <= it <= 6000
 
 test "the course closes with no piece under a third of a paver" (radius: Radius, is_soldier: Bool) {
-  border = Border(circle(F64(radius)), if is_soldier { :soldier } else { :stretcher }, block)
+  border = Border(round_edge(F64(radius)), if is_soldier { :soldier } else { :stretcher }, block)
   expect border.pieces.all(piece => piece.area() > 20_000.0 / 3.0)
 }
 
 test "soldiers' joints are from 2 to 12 mm wide" (radius: Radius) {
-  rings = Border(circle(F64(radius)), :soldier, block).pieces.map(piece => piece.ring())
+  rings = Border(round_edge(F64(radius)), :soldier, block).pieces.map(piece => piece.ring())
   for i, ring in rings {
     next = around(rings, i + 1)
     gaps = ring.filter_map(corner => next.map(other => distance(corner, other)).min()).sorted()
@@ -57,7 +58,7 @@ test "soldiers' joints are from 2 to 12 mm wide" (radius: Radius) {
 
 // Here the closing bay is too narrow for a whole paver inside, and wider than one outside.
 test "a closing paver sits in the middle of its bay" {
-  pieces = Border(circle(3036), :soldier, block).pieces
+  pieces = Border(round_edge(3036), :soldier, block).pieces
   middles = pieces.map(piece => geometry.centroid(piece.ring()))
   closer = around(middles, -1)
   expect distance(closer, middles[0]).is_near(distance(closer, around(middles, -2)), 0.5)
@@ -98,8 +99,8 @@ test "narrow soldiers stay whole only as far as their joints allow, where a bend
 
 // At a radius of 3 m a joint would fan out to 3 + 103 x 200 / 2800 = 10.4 mm, and at 2.3 m to 12.8.
 test "soldiers aren't tapered until their joints would be too wide" {
-  expect cut_count(Border(circle(3000), :soldier, block)) <= 2
-  expect Border(circle(2300), :soldier, block).pieces.all(piece => not piece.is_whole())
+  expect cut_count(Border(round_edge(3000), :soldier, block)) <= 2
+  expect Border(round_edge(2300), :soldier, block).pieces.all(piece => not piece.is_whole())
 }
 
 // How far outside the curve any piece's side gets.
@@ -120,9 +121,8 @@ fn overhang_of(design: Design) -> F64 {
 }
 
 test "across the kidney's hollow, soldiers overhang by 1.3 mm and stretchers by 5.5" {
-  kidney = Design { outline: Shape.kidney.outline() }
-  expect overhang_of(kidney).to_fixed(1) == "1.3"
-  expect overhang_of(Design { ..kidney, course: :stretcher }).to_fixed(1) == "5.5"
+  expect overhang_of(kidney()).to_fixed(1) == "1.3"
+  expect overhang_of(Design { ..kidney(), course: :stretcher }).to_fixed(1) == "5.5"
 }
 
 // A straight side of 300 mm would be 29.2 mm from a bend of 400 mm radius.

@@ -1,10 +1,11 @@
 import ./geometry { point }
+import ./samples { points }
 
 const window = Bounds { left: 0, top: 0, right: 200, bottom: 100 }
 
 // The areas of the parts of this region that are in the window, to the nearest ten.
 fn areas_seen(corners: [(Int, Int)]) -> List<F64> {
-  edges = edges_of(corners.map(((x, y)) => point(F64(x), F64(y))))
+  edges = edges_of(points(corners))
   parts_in(window, edges).map(part => (geometry.area(part) / 10.0).round() * 10.0).sorted()
 }
 

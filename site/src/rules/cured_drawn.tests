@@ -5,6 +5,7 @@ import ./cut_back { Cure }
 import ./design { Design, SliverLimit }
 import ./drawn { Choices, distance_to, distance_to_edge }
 import ./geometry { Bounds, Point, Pose, Ring, area, around, centroid, distance, encloses, point }
+import ./patios { uncured }
 import ./piece { Piece, joint }
 import ./plan { Plan }
 import ./splice { splices }
@@ -14,8 +15,6 @@ fn cured(choices: Choices, sliver_limit: SliverLimit) -> Design {
   cut_back = if choices.cut_back == :slivers { Cure.slivers } else { Cure.small_pieces }
   Design { ..choices.design(), sliver_limit, cut_back }
 }
-
-fn uncured(design: Design) -> Plan { Plan(Design { ..design, cut_back: :off }) }
 
 fn pattern_region(design: Design) -> List<Ring> {
   inside = Border(design.outline.curve(), design.course, design.paver()).inside

@@ -3,16 +3,12 @@ import ./cut_back { Cure }
 import ./design { Design }
 import ./geometry { Bounds, centroid, distance }
 import ./order { Material, Supplies }
+import ./patios { circle, half_circle, kidney, uncured }
 import ./pattern { Shift }
 import ./piece { Piece }
 import ./plan { Plan }
-import ./shapes { Shape }
 
-fn stock(shape: Shape) -> Design { Design { outline: shape.outline(), cut_back: :slivers } }
-
-fn half_circle() -> Design { Design { ..stock(:circle), wall: 1500 } }
-
-fn uncured(design: Design) -> Plan { Plan(Design { ..design, cut_back: :off }) }
+fn curing_slivers(design: Design) -> Design { Design { ..design, cut_back: :slivers } }
 
 // The cut-backs, the slivers and the cut pieces.
 fn counts(plan: Plan) -> (Int, Int, Int) { (plan.cut_backs.size, plan.slivers(), plan.cut_count()) }
@@ -26,14 +22,14 @@ fn size_of(piece: Piece) -> (F64, F64) {
 }
 
 test "22 cut-backs leave the kidney two strips that are as long as a paver" {
-  plan = Plan(stock(:kidney))
-  expect counts(uncured(stock(:kidney))) == (0, 24, 222) and counts(plan) == (22, 2, 224)
+  plan = Plan(curing_slivers(kidney()))
+  expect counts(uncured(kidney())) == (0, 24, 222) and counts(plan) == (22, 2, 224)
   strips = slivers_of(plan.field.pieces).map(piece => (size_of(piece).0, piece.thickness().floor()))
   expect strips.sorted_by(strip => strip.1) == [(200.0, 23.0), (200.0, 29.0)]
 }
 
 test "the shifted kidney keeps its border, edging and sub-base, whatever is cut back" {
-  design = Design { ..stock(:kidney), shift: Shift { along: 1, across: -53 } }
+  design = Design { ..kidney(), shift: Shift { along: 1, across: -53 } }
   plans = Cure.all.map(cut_back => Plan(Design { ..design, cut_back }))
   expect plans.map(plan => counts(plan)) == [(0, 6, 209), (6, 0, 209), (18, 0, 212)]
   expect plans.map(plan => plan.small_pieces()) == [19, 19, 7]
@@ -47,7 +43,7 @@ test "the shifted kidney keeps its border, edging and sub-base, whatever is cut 
 
 test "each sliver along a wall takes half of the whole paver below it, with one straight cut each" {
   design = Design {
-    ..half_circle(),
+    ..curing_slivers(half_circle()),
     bond: :brick,
     angle: 90,
     course: :bare,
@@ -74,7 +70,7 @@ test "each sliver along a wall takes half of the whole paver below it, with one 
 
 test "strips that lie along a wall can't be cured" {
   design = Design {
-    ..half_circle(),
+    ..curing_slivers(half_circle()),
     bond: :brick,
     angle: 0,
     course: :bare,
@@ -87,7 +83,7 @@ test "strips that lie along a wall can't be cured" {
 }
 
 test "of two slivers that need the same neighbour, just the first is cured" {
-  (before, plan) = (uncured(stock(:circle)), Plan(stock(:circle)))
+  (before, plan) = (uncured(circle()), Plan(curing_slivers(circle())))
   expect before.slivers() == 14 and (plan.cut_backs.size, plan.slivers()) == (11, 3)
   rivals = slivers_of(before.field.pieces).filter(piece => {
     middle = centroid(piece.ring())
@@ -99,7 +95,7 @@ test "of two slivers that need the same neighbour, just the first is cured" {
 }
 
 test "a sliver and the cut piece below it become one, and the border's sliver stays" {
-  design = Design { ..half_circle(), angle: 0, shift: Shift { along: 150 } }
+  design = Design { ..curing_slivers(half_circle()), angle: 0, shift: Shift { along: 150 } }
   (before, plan) = (uncured(design), Plan(design))
   expect before.slivers() == 10 and (plan.cut_backs.size, plan.slivers()) == (7, 3)
   corner = geometry.point(230, 1560)

@@ -1,9 +1,9 @@
-import ./geometry
 import ./design { Design }
-import ./shapes { Shape }
+import ./geometry
+import ./patios { kidney, peanut }
 
 test "the cutting list and the whole pavers account for every piece and paver" {
-  plan = Plan(Design { outline: Shape.peanut.outline(), wall: 600 })
+  plan = Plan(Design { ..peanut(), wall: 600 })
   sawn = cutting_list(plan)
   cuts = sawn.flat_map(paver => paver.cuts())
   pieces = plan.field.pieces + plan.border.pieces
@@ -16,8 +16,7 @@ test "the cutting list and the whole pavers account for every piece and paver" {
 }
 
 test "pieces are numbered in order round the patio" {
-  cuts =
-    cutting_list(Plan(Design { outline: Shape.kidney.outline() })).flat_map(paver => paver.cuts())
+  cuts = cutting_list(Plan(kidney())).flat_map(paver => paver.cuts())
   places = Map.of(cuts, cut => (cut.name, geometry.centroid(cut.piece.ring())))
   for number in 1..150 {
     here = places.get("{number}") else panic("a number is missing")

@@ -1,12 +1,11 @@
 import ./geometry { point }
-import ./shapes { Shape }
+import ./patios { circle }
 
-fn circle() -> Design {
-  Design { outline: Shape.circle.outline(), wall: 500, angle: 90 }
-}
+// The circle against a wall, with its rows upright.
+fn start() -> Design { Design { ..circle(), wall: 500, angle: 90 } }
 
 fn dragged(grip: Grip, pulls: [Point]) -> Drag {
-  var drag = Drag(circle())
+  var drag = Drag(start())
   for pull in pulls { drag.move(grip, pull) }
   drag
 }
@@ -21,7 +20,7 @@ test "a handle that's pulled too far stops on the way, and is free once it's bro
   stuck = dragged(:handle(2), [point(-2900, 0)])
   expect stuck.refusal is not none
   expect 500 < stuck.design.outline.handles[2].x < 2500
-  expect dragged(:handle(2), [point(-2900, 0), point(0, 0)]).design == circle()
+  expect dragged(:handle(2), [point(-2900, 0), point(0, 0)]).design == start()
   expect dragged(:handle(2), [point(-2900, 0), point(0, 0)]).refusal is none
 }
 
@@ -43,5 +42,5 @@ type Reach = Int where -15_000 <= it <= 15_000
 
 test "any pulls on a handle leave the other handles alone" (pulls: List<(Reach, Reach)>) {
   drag = dragged(:handle(0), pulls.map(((x, y)) => point(F64(x), F64(y))))
-  expect drag.design.outline.handles[1..] == circle().outline.handles[1..]
+  expect drag.design.outline.handles[1..] == start().outline.handles[1..]
 }

@@ -1,12 +1,11 @@
+import ./border { Course }
 import ./cutting { cutting_list }
 import ./design { Design }
 import ./drawn { Choices, are_apart, rectangle }
 import ./geometry { Ring, distance, encloses }
-import ./outline { Outline, Spot }
+import ./patios { circle, outline_through }
 import ./pattern { Bond }
-import ./border { Course }
 import ./plan { Plan }
-import ./shapes { Shape }
 
 // These are DejaVu Sans Bold's sizes, which is as wide as a browser's own lettering comes.
 fn outline_of(label: Label, size: F64) -> Ring {
@@ -50,9 +49,9 @@ const smallest = Format { length: 150, width: 50 }
 
 test "so does every piece of the largest patio, in the smallest pavers" {
   set_time_limit(2m)
-  handles = [(0, 6000), (6000, 0), (11900, 6000), (6000, 11900)].map(((x, y)) => Spot { x, y })
+  handles = [(0, 6000), (6000, 0), (11900, 6000), (6000, 11900)]
   check(Design {
-    outline: Outline(handles),
+    outline: outline_through(handles),
     format: smallest,
     bond: each(Bond.all),
     wall: each(none, some(6000)),
@@ -62,12 +61,7 @@ test "so does every piece of the largest patio, in the smallest pavers" {
 // Its map has next to no room round the pieces.
 test "and of a patio that's all but hidden by the wall" {
   wall = 3000 - each(8, 30, 100, 170, 250)
-  check(Design {
-    outline: Shape.circle.outline(),
-    format: smallest,
-    course: each(Course.all),
-    wall,
-  })
+  check(Design { ..circle(), format: smallest, course: each(Course.all), wall })
 }
 
 test "sections are equal, and cover the bounds" {

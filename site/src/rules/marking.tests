@@ -2,10 +2,10 @@ import ./batch { Batch }
 import ./cutting { Cut, SawnPaver }
 import ./picture { Picture }
 import ./piece { shape_of }
-import ./samples { block, left_end }
+import ./samples { block, left_end, points }
 
 fn lengths(corners: [(Int, Int)]) -> List<Int> {
-  measures(corners.map(((x, y)) => point(F64(x), F64(y))), block).map(measure => measure.length)
+  measures(points(corners), block).map(measure => measure.length)
 }
 
 test "a slanting end is measured along the two sides that it shortens" {
@@ -24,9 +24,7 @@ test "a side with a hollow in it is measured on both sides of the hollow" {
   expect lengths([(0, 0), (50, 0), (90, 8), (130, 0), (200, 0), (200, 100), (0, 100)]) == [50, 70]
 }
 
-fn dots_on(corners: [(Int, Int)]) -> List<Point> {
-  dots(corners.map(((x, y)) => point(F64(x), F64(y))), block)
-}
+fn dots_on(corners: [(Int, Int)]) -> List<Point> { dots(points(corners), block) }
 
 test "a straight cut, an even taper and a slight curve need no dots" {
   expect dots_on([(0, 0), (150, 0), (40, 100), (0, 100)]).is_empty()

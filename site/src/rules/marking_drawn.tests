@@ -5,6 +5,7 @@ import ./design { Design }
 import ./drawn { Choices, distance_to, distance_to_edge, distance_to_line, shapes_on }
 import ./geometry { Point, Ring, around, distance }
 import ./marking { measures }
+import ./patios { circle }
 import ./picture { Picture, pictures }
 import ./piece { Format, shape_of }
 import ./plan { Plan }
@@ -126,5 +127,5 @@ test "no taper is over 2 mm too full or 6 mm short, alone or in a lot" (tapers: 
     sawn([(0, 0), (x, y + top + hollow), (200, 20 + top), (200, 80 - bottom), (0, 100)], i)
   })
 
-  expect_all_to_fit(pavers, Design { outline: Shape.circle.outline() })
+  expect_all_to_fit(pavers, circle())
 }

@@ -1,11 +1,8 @@
 import ./design { Design }
 import ./drawn { Choices }
 import ./geometry { Bounds, Point, around, distance }
-import ./outline { Outline, Spot }
+import ./patios { circle, half_circle, kidney, outline_through, peanut }
 import ./piece { Format }
-import ./shapes { Shape }
-
-fn round_patio() -> Design { Design { outline: Shape.circle.outline() } }
 
 fn bought(material: Material, design: Design, supplies: Supplies = Supplies {}) -> (Int, Int) {
   purchase = material.purchase(Plan(design), supplies)
@@ -23,42 +20,42 @@ test "spares are rounded up before packs are" {
 }
 
 test "a border has its own line only if it's of another colour" {
-  plan = Plan(round_patio())
+  plan = Plan(circle())
   (field, border) = (plan.field.pavers.size, plan.border.pavers.size)
   expect paver_lines(plan, Supplies {}).map(line => line.counted) == [field, border]
   expect paver_lines(plan, Supplies { border_colour: :buff }).map(line => line.counted)
     == [field + border]
-  expect paver_lines(Plan(Design { ..round_patio(), course: :bare }), Supplies {}).size == 1
+  expect paver_lines(Plan(Design { ..circle(), course: :bare }), Supplies {}).size == 1
 }
 
 // A circle of 3 m has an edge of 9.42 m and an area of 7.069 m2. With its spread it's 8.553 m2.
 test "a round patio's materials are as worked out by hand" {
-  expect bought(:edging, round_patio()) == (10, 5)
-  expect bought(:spikes, round_patio()) == (32, 1)
-  expect bought(:sub_base, round_patio()) == (1797, 3)
-  expect bought(:sub_base, round_patio(), Supplies { base_depth: 75 }) == (1348, 2)
-  expect bought(:bedding, round_patio()) == (361, 1)
+  expect bought(:edging, circle()) == (10, 5)
+  expect bought(:spikes, circle()) == (32, 1)
+  expect bought(:sub_base, circle()) == (1797, 3)
+  expect bought(:sub_base, circle(), Supplies { base_depth: 75 }) == (1348, 2)
+  expect bought(:bedding, circle()) == (361, 1)
 }
 
 // With no border, joints are 1 - 200 x 100 / (203 x 103) = 4.35% of 7.069 m2, which is 31.3 kg.
 test "jointing sand fills the pattern's joints" {
-  expect bought(:jointing, Design { ..round_patio(), course: :bare }) == (32, 2)
+  expect bought(:jointing, Design { ..circle(), course: :bare }) == (32, 2)
 }
 
 // There's room for 2 pi x 1350 / 53 = 160 soldiers, which cover 1.200 m2 of a band of 1.368 m2.
 // Joints are 7.51% of the 5.700 m2 inside that. So there's 0.597 m2 to fill, which is 60.9 kg.
 test "jointing sand also fills a border's joints, which fan out" {
-  design = Design { ..round_patio(), format: Format { length: 150, width: 50 } }
+  design = Design { ..circle(), format: Format { length: 150, width: 50 } }
   expect bought(:jointing, design) == (61, 3)
 }
 
 // The half circle's 4.71 m of edging has 16 gaps between its spikes.
 test "edging that stops at a wall has a spike at both ends" {
-  expect bought(:spikes, Design { ..round_patio(), wall: 1500 }) == (17, 1)
+  expect bought(:spikes, half_circle()) == (17, 1)
 }
 
 test "a patio that's all behind the wall needs nothing" {
-  design = Design { ..round_patio(), wall: 5000 }
+  design = Design { ..circle(), wall: 5000 }
   expect Material.all.all(material => bought(material, design) == (0, 0))
 }
 
@@ -182,7 +179,7 @@ test "a drawn patio's materials are enough, with little over" (choices: Choices,
 
 test "a patio that a wall cuts in two has materials for both parts" {
   for wall in [2400, 2450, 2600] {
-    design = Design { outline: Shape.peanut.outline(), wall }
+    design = Design { ..peanut(), wall }
     expect Plan(design).patio.size == 2
     expect_materials_to_suit(design, 300)
 
@@ -194,22 +191,23 @@ test "a patio that a wall cuts in two has materials for both parts" {
 }
 
 test "a hollow that opens onto the wall has edging, and a sub-base under that" {
-  design = Design { outline: Shape.kidney.outline(), wall: 300 }
+  design = Design { ..kidney(), wall: 300 }
   expect Plan(design).patio.size == 1 and runs_past(design.outline.curve(), 300.0).size == 2
   expect_materials_to_suit(design, 300)
 }
 
 test "a wall that just grazes the top or the bottom of the patio leaves a sound order" {
   for wall in [-3, 0, 1, 2990, 2997, 2999, 3000] {
-    expect_materials_to_suit(Design { ..round_patio(), wall }, 100)
+    expect_materials_to_suit(Design { ..circle(), wall }, 100)
   }
 }
 
 // A circle of 12 m has an edge of 37.70 m and an area of 113.1 m2. With its spread it's 118.8 m2.
 test "the largest order is as worked out by hand" {
   set_time_limit(2m)
-  handles = [(-6000, 0), (0, -6000), (6000, 0), (0, 6000)].map(((x, y)) => Spot { x, y })
-  plan = Plan(Design { outline: Outline(handles), format: Format { length: 150, width: 50 } })
+  handles = [(-6000, 0), (0, -6000), (6000, 0), (0, 6000)]
+  plan =
+    Plan(Design { outline: outline_through(handles), format: Format { length: 150, width: 50 } })
   supplies = Supplies { border_colour: :buff, pack_size: 1, spare_percent: 25, base_depth: 300 }
   packs =
     [Material.edging, :spikes, :sub_base, :bedding].map(it => it.purchase(plan, supplies).packs)

@@ -4,34 +4,33 @@ import ./border { Course }
 import ./design { Angle }
 import ./drawn { Choices, Wall, distance_to, distance_to_edge }
 import ./geometry { Point, Pose, around, point }
-import ./outline { Outline, Spot }
+import ./patios { circle, half_circle, outline_through, peanut, uncured }
 import ./pattern { Bond, Pattern, Shift }
 import ./piece { Format }
 import ./shapes { Shape }
 import ./survey { Survey }
 
 test "a round patio has a circle's area and edge" {
-  plan = Plan(Design { outline: Shape.circle.outline() })
+  plan = Plan(circle())
   expect plan.area().is_near(pi * 1500.0 * 1500.0, 5000.0)
   expect plan.edging_length().is_near(pi * 3000.0, 5.0)
 }
 
 test "a wall through the middle halves the area, and needs no edging" {
-  plan = Plan(Design { outline: Shape.circle.outline(), wall: 1500 })
+  plan = Plan(half_circle())
   expect plan.area().is_near(pi * 1500.0 * 750.0, 2500.0)
   expect plan.edging_length().is_near(pi * 1500.0, 5.0)
 }
 
 test "a wall can miss the patio, cut it in two, or leave none of it" {
-  peanut = Design { outline: Shape.peanut.outline() }
-  expect Plan(Design { ..peanut, wall: -500 }).paver_count() == Plan(peanut).paver_count()
-  expect Plan(Design { ..peanut, wall: 2450 }).patio.size == 2
-  expect Plan(Design { ..peanut, wall: 4000 }).piece_count() == 0
+  expect Plan(Design { ..peanut(), wall: -500 }).paver_count() == Plan(peanut()).paver_count()
+  expect Plan(Design { ..peanut(), wall: 2450 }).patio.size == 2
+  expect Plan(Design { ..peanut(), wall: 4000 }).piece_count() == 0
 }
 
 test "slivers are counted in the border as well as the field" {
   // The wall shaves the stretchers at the top of the circle.
-  plan = Plan(Design { outline: Shape.circle.outline(), course: :stretcher, wall: 85 })
+  plan = Plan(Design { ..circle(), course: :stretcher, wall: 85 })
   in_border = plan.border.pieces.count(piece => piece.thickness() < 30.0)
   expect in_border > 0
   expect plan.slivers() == in_border + plan.field.pieces.count(piece => piece.thickness() < 30.0)
@@ -109,8 +108,7 @@ fn stays_by_the_patio(piece: Piece, design: Design, patio: [Ring]) -> Bool {
 
 // Whether two parts of one slot met at this spot before either was cut back.
 fn is_where_tips_met(design: Design, spot: Point) -> Bool {
-  near = Plan(Design { ..design, cut_back: :off }).field.pieces
-    .filter(piece => distance_to(piece.ring(), spot) < 1.001)
+  near = uncured(design).field.pieces.filter(piece => distance_to(piece.ring(), spot) < 1.001)
   near is [first, second] and first.pose == second.pose
 }
 
@@ -237,9 +235,9 @@ fn with_a_hidden_hollow() -> Design {
     (-209, 1741), (41, 1438), (826, 838), (1874, 776), (3324, -334), (4894, -298), (5025, 884),
     (4608, 1562), (4219, 1968), (3622, 2417), (2404, 3213), (1945, 2637), (806, 2644), (50, 3247),
     (-1614, 1858),
-  ].map(((x, y)) => Spot { x, y })
+  ]
   format = Format { length: 209, width: 66 }
-  outline = Outline(handles) catch _ { panic("it can't be paved") }
+  outline = outline_through(handles) catch _ { panic("it can't be paved") }
   Design { outline, format, course: :stretcher, wall: 2438 }
 }
 
@@ -258,7 +256,7 @@ fn strip_at(design: Design, spot: Point, length: F64) -> Piece {
 
 // The wall leaves the circle's last 10 mm, which end 173 mm to each side of its middle.
 test "a border piece that's 36 mm from the patio, and spans no hollow, is a stray" {
-  design = Design { outline: Shape.circle.outline(), course: :stretcher, wall: 2990 }
+  design = Design { ..circle(), course: :stretcher, wall: 2990 }
   patio = Plan(design).patio
   stray = strip_at(design, point(1609, 2993), 100.0)
   expect reach_from(patio, stray).round() == 36.0
@@ -274,12 +272,11 @@ test "a border piece that's 36 mm from the patio, and spans no hollow, is a stra
 
 // None of these strips is from a paver that lies across a hollow, though some are beside one.
 test "all along the wall, a stray is whatever's 30 mm from the patio that the wall leaves" {
-  peanut = Design { outline: Shape.peanut.outline(), course: :stretcher }
   design = each(
     with_a_hidden_hollow(),
-    Design { ..peanut, wall: 2355 },
-    Design { ..peanut, wall: 2680 },
-    Design { outline: Shape.circle.outline(), course: :stretcher, wall: 2990 },
+    Design { ..peanut(), course: :stretcher, wall: 2355 },
+    Design { ..peanut(), course: :stretcher, wall: 2680 },
+    Design { ..circle(), course: :stretcher, wall: 2990 },
   )
 
   level = design.wall else panic("there's no wall")
@@ -328,15 +325,15 @@ test "on a shared paver, the pieces are a saw cut apart all along their edges" (
 }
 
 test "the smallest patio takes any border of any paver" (pattern: Pattern, course: Course) {
-  handles = [(-405, 0), (0, -405), (405, 0), (0, 405)].map(((x, y)) => Spot { x, y })
+  handles = [(-405, 0), (0, -405), (405, 0), (0, 405)]
   Pattern { bond, format, shift } = pattern
-  expect_a_tidy_fit(Design { outline: Outline(handles), bond, format, shift, course })
+  expect_a_tidy_fit(Design { outline: outline_through(handles), bond, format, shift, course })
 }
 
 test "a wall may just graze the top or the bottom of the patio" (course: Course, angle: Angle) {
   set_time_limit(4m)
   walls: List<Wall> = [-3, 0, 2996, 2997, 2999, 3000]
   for wall in walls {
-    expect_a_tidy_fit(Design { outline: Shape.circle.outline(), course, angle, wall })
+    expect_a_tidy_fit(Design { ..circle(), course, angle, wall })
   }
 }

@@ -1,9 +1,6 @@
 import ./drawn { Choices, distance_to_edge }
-import ./outline { Outline, Spot }
-import ./shapes { Shape }
+import ./patios { circle, outline_through }
 import ./spline
-
-fn circle() -> Design { Design { outline: Shape.circle.outline() } }
 
 test "a circle is pegged evenly, starting at its first handle" {
   found = pegs(circle())
@@ -25,8 +22,8 @@ test "a hose through the pegs finds a small bay in a large patio" {
   handles = [
     (937, 4440), (3718, 844), (10_405, 424), (10_459, 947), (10_260, 1475), (10_505, 2177),
     (8554, 5148), (1903, 5187), (1295, 4840),
-  ].map(((x, y)) => Spot { x, y })
-  design = Design { outline: Outline(handles) }
+  ]
+  design = Design { outline: outline_through(handles) }
   hose = spline.curve(pegs(design))
   for place in design.outline.curve() { expect distance_to_edge(hose, place) < 35.0 }
 }

@@ -1,9 +1,9 @@
 import ./cut_back { Cure }
 import ./drawn { Choices }
 import ./geometry { point }
+import ./patios { circle, kidney }
 import ./pattern { Bond }
 import ./plan { Plan }
-import ./shapes { Shape }
 import ./suggestion { Suggestion }
 
 fn finished(design: Design) -> Survey {
@@ -17,7 +17,7 @@ fn suggest(design: Design) -> Suggestion? {
 }
 
 test "a survey counts the slivers that each position's full plan has" {
-  design = Design { outline: Shape.circle.outline(), course: :stretcher, wall: 85 }
+  design = Design { ..circle(), course: :stretcher, wall: 85 }
   survey = finished(design)
   expect survey.trials.size == 180 and survey.tally().sum() == 180
   expect Set.of(survey.trials.map(trial => trial.shift)).size == 180
@@ -28,7 +28,7 @@ test "a survey counts the slivers that each position's full plan has" {
 
 test "the suggestion is the best position, and after it there's nothing to suggest" {
   for bond in Bond.all {
-    var design = Design { outline: Shape.kidney.outline(), bond, shift: Shift { along: 900 } }
+    var design = Design { ..kidney(), bond, shift: Shift { along: 900 } }
     offer = suggest(design) else panic("nothing was suggested")
     expect offer.after.slivers == finished(design).tally().find_where(count => count > 0)
     expect offer.slide().length() < 170.0
@@ -39,13 +39,13 @@ test "the suggestion is the best position, and after it there's nothing to sugge
 }
 
 test "a row of slivers along a wall is slid away" {
-  design = Design { outline: Shape.circle.outline(), wall: 1520, bond: :brick, angle: 0 }
+  design = Design { ..circle(), wall: 1520, bond: :brick, angle: 0 }
   offer = suggest(design) else panic("nothing was suggested")
   expect offer.before.slivers - offer.after.slivers >= 12
 }
 
 test "a suggestion for an earlier design does nothing" {
-  design = Design { outline: Shape.kidney.outline() }
+  design = kidney()
   offer = suggest(design) else panic("nothing was suggested")
   var later = Design { ..design, angle: 90 }
   offer.apply(edit later)
@@ -53,13 +53,13 @@ test "a suggestion for an earlier design does nothing" {
 }
 
 test "a survey outlasts a shift, and no other change" {
-  design = Design { outline: Shape.circle.outline() }
+  design = circle()
   expect Survey(design).is_of(Design { ..design, shift: Shift { along: 7 } })
   expect not Survey(design).is_of(Design { ..design, sliver_limit: 31 })
 }
 
 test "a slide is described as it looks on the plan, whichever way the rows run" {
-  design = Design { outline: Shape.circle.outline(), wall: 1520, bond: :brick, angle: 180 }
+  design = Design { ..circle(), wall: 1520, bond: :brick, angle: 180 }
   worst = finished(design).trials.max_by(trial => trial.score.slivers) else panic("no trials")
   shift = Shift { along: worst.shift.along + 10, across: worst.shift.across + 40 }
   offer = Suggestion.of(Design { ..design, shift: worst.shift }, shift)
@@ -78,7 +78,7 @@ test "on a drawn patio, a survey's counts are those of the full plans" (choices:
 }
 
 test "a shift that leaves as many slivers, or more, isn't offered" {
-  design = Design { outline: Shape.circle.outline() }
+  design = circle()
   worst = finished(design).trials.max_by(trial => trial.score.slivers) else panic("no trials")
   expect worst.score.slivers > Plan(design).slivers()
   expect Suggestion.of(design, worst.shift) is none and Suggestion.of(design, design.shift) is none
@@ -87,7 +87,7 @@ test "a shift that leaves as many slivers, or more, isn't offered" {
 test "with cut-backs, the best position is that of the full plans, and nothing beats it" {
   set_time_limit(2m)
   cut_back = each(Cure.slivers, Cure.small_pieces)
-  var design = Design { outline: Shape.circle.outline(), wall: 1500, cut_back }
+  var design = Design { ..circle(), wall: 1500, cut_back }
   figures = finished(design).trials.map(trial => {
     plan = Plan(Design { ..design, shift: trial.shift })
     expect trial.score == plan.score()
@@ -103,7 +103,7 @@ test "with cut-backs, the best position is that of the full plans, and nothing b
 
 test "a shift that saves cut-backs or small pieces isn't offered if it leaves more slivers" {
   shift = Shift { along: 1, across: -53 }
-  design = Design { outline: Shape.kidney.outline(), shift, cut_back: :small_pieces }
+  design = Design { ..kidney(), shift, cut_back: :small_pieces }
   now = Plan(design).score()
   tempting = finished(design).trials.filter(trial => {
     trial.score.slivers > now.slivers and trial.score.small_pieces < now.small_pieces
