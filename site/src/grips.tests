@@ -187,7 +187,7 @@ test "the last three points can't be removed" {
   expect tab.is_visible("An edge needs at least 3 points.")
 }
 
-test "the wall and the pattern move by the keys too" {
+test "the keys move the wall and the pattern" {
   tab = open_design(Design { ..circle(), wall: 500, angle: 0 })
   tab.press_in("Move the wall", "down")
   tab.press_in("Slide the pattern", "left")

@@ -93,3 +93,11 @@ test "the keys reach every cut piece in order, and go round both ways" {
   tab.press_in("Previous cut piece", "enter")
   expect tab.texts(css(".inspector h2")) == ["Piece B91"]
 }
+
+test "a picked piece shows its own paver, though that shares a picture on the list" {
+  tab = open_design(circle())
+  tab.click("Previous cut piece")
+  expect tab.texts(css(".inspector :is(.measure, .name)")) == ["63", "74", "B92"]
+  for _ in 0..91 { tab.click("Previous cut piece") }
+  expect tab.texts(css(".inspector :is(.measure, .name)")) == ["87", "B1"]
+}

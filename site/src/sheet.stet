@@ -5,7 +5,8 @@ import ./order_table { OrderTable }
 import ./rules/order
 import ./rules/piece { joint, thinnest_piece }
 import ./session
-import ./sheet_cuts { CutBackList, CuttingList, PieceMaps }
+import ./sheet_cuts { CutBackList, CuttingList }
+import ./sheet_maps { PieceMaps }
 import ./sheet_setting_out { Overview, SettingOut }
 import ./summary { Figures }
 

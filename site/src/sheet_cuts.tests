@@ -1,12 +1,13 @@
 import test_tabs { BrowserTab, css, open_tab }
 import ./helpers {
-  figures, listed_pavers, listed_slivers, open_design, open_sheet, ring_in, saved_design,
+  figures, listed_pavers, listed_slivers, open_design, open_sheet, point_in, ring_in, saved_design,
+  whole_pavers_drawn,
 }
 import ./rules/border { Course }
 import ./rules/cutting { cutting_list }
 import ./rules/design { Design }
 import ./rules/drawn { shapes_on }
-import ./rules/geometry { around, point }
+import ./rules/geometry { Bounds, around, point }
 import ./rules/patios { circle, half_circle, kidney, outline_through, peanut }
 import ./rules/pattern { Shift }
 import ./rules/piece { Format }
@@ -41,18 +42,6 @@ test "the circle's border has two pictures, and its pattern one for each paver" 
   expect read(tab, "B91", ".measure") == ["64", "74"]
   expect tab.count(css(".cutting-list li")) == 41 + 2
   expect tab.count(css(".cutting-list .border-cut")) == 2
-}
-
-test "the circle's figures and maps are as they were, and a picked piece shows its own paver" {
-  tab = open_sheet(circle())
-  expect figures(tab)[1..3] == ["351", "164"]
-  expect tab.texts(css(".piece-map .name")).filter(name => name.starts_with("B"))
-    == List.filled_by(92, i => "B{i + 1}")
-  tab.click("Design")
-  tab.click("Previous cut piece")
-  expect tab.texts(css(".inspector :is(.measure, .name)")) == ["63", "74", "B92"]
-  for _ in 0..91 { tab.click("Previous cut piece") }
-  expect tab.texts(css(".inspector :is(.measure, .name)")) == ["87", "B1"]
 }
 
 test "the kidney's tapers share a picture only where every two are alike" {
@@ -122,7 +111,7 @@ test "a straight cut along the kidney's wall shares a picture, though a spot on 
   expect (figures(tab)[1], figures(tab)[3]) == ("406", "29")
 }
 
-test "so do those along the circle's wall" {
+test "straight cuts along the circle's wall share pictures, however they're rounded" {
   tab = open_sheet(Design { ..half_circle(), course: :bare })
   expect headings(tab) == ["Cutting list for the pattern: 38 pavers in 26 pictures"]
   expect captions(tab).has("× 5: 50 + 42, 45 + 65, 68 + 47, 57 + 53, 63 + 60")
@@ -160,7 +149,7 @@ test "a piece with a tail of no width shares the picture of those without one" {
   expect captions(tab).any(it => it.starts_with("× 15: 13, 18, 21, 22"))
 }
 
-test "strips along a wall share a picture, and both are still marked as slivers" {
+test "strips along a wall share a picture, and both of its pieces are marked as slivers" {
   tab = open_sheet(bricks(0, Shift { across: 84 }))
   expect headings(tab) == ["Cutting list for the pattern: 31 pavers in 26 pictures"]
   expect captions(tab) == ["× 6: 44 + 43, 46 + 45, 48 + 47, 50 + 49, 52 + 51, 54 + 53"]
@@ -214,4 +203,63 @@ test "lists of numbers wrap, and stay with their pictures, on a phone and on pap
     list = tab.bounding_box(css("{card(numbers)} .numbers"))
     expect whole.height < 1032.0 and list.y + list.height <= whole.y + whole.height
   }
+}
+
+test "every cut piece is on a map and on the cutting list, which has the counted pavers" {
+  tab = open_sheet(Design { ..kidney(), wall: 400 })
+  pavers = listed_pavers(tab)
+  listed = pavers.flat_map(names => names)
+  expect "{listed.size}" == figures(tab)[2] and Set.of(listed).size == listed.size
+  mapped = Set.of(tab.texts(css(".piece-map .name")))
+  expect mapped.size == listed.size and listed.all(name => mapped.has(name))
+  expect "{whole_pavers_drawn(tab) + pavers.size}" == figures(tab)[1]
+  expect "{listed_slivers(tab)}" == figures(tab)[3]
+  expect 2 * pavers.count(names => names.size == 2) == tab.count(css(".overview .shared"))
+  expect tab.count(css(".piece-map")) == 2
+}
+
+// The circle has 164 cut pieces. Its border has 92 of them, and 31 pairs of the other 72 share.
+test "the lists count their pavers, and a patio with no border has one list" {
+  tab = open_sheet(circle())
+  expect tab.texts(css(".cutting-list h3")) == [
+    "Cutting list for the pattern: 41 pavers",
+    "Cutting list for the border: 92 pavers in 2 pictures",
+  ]
+  expect open_sheet(Design { ..circle(), course: :bare }).count(css(".cutting-list")) == 1
+}
+
+// Along the wall, the corners that most pavers have would leave too little room in several
+// pictures.
+test "each shared paver is drawn with a piece on each side of the saw, and clear of it" {
+  design = each(
+    Design { ..circle(), course: :bare, kerf: 8 },
+    Design { ..circle(), course: :bare, bond: :brick, wall: 1467 },
+  )
+
+  tab = open_sheet(design)
+  clear = F64(design.kerf) / 2.0 - 0.001
+  expect tab.count(css(".saw")) > 20
+  expect tab.count(css(".saw[stroke-width='{design.kerf}']")) == tab.count(css(".saw"))
+  for card in 1..=tab.count(css(".cutting-list li")) {
+    paver = ".cutting-list li:nth-of-type({card})"
+    if tab.count(css("{paver} .saw")) == 0 { continue }
+    from = point_in(tab, "{paver} .saw", "x1", "y1")
+    way = (point_in(tab, "{paver} .saw", "x2", "y2") - from).normalize_or_zero()
+    expect ring_in(tab, "{paver} path:nth-of-type(1)")
+      .all(corner => way.cross(corner - from) > clear)
+    expect ring_in(tab, "{paver} path:nth-of-type(2)")
+      .all(corner => way.cross(corner - from) < -clear)
+  }
+}
+
+// The wall cuts across both of these soldiers. B19 keeps up to 178 mm of its length, and B23 100.
+test "two tapers that the wall cuts to different lengths don't have the same figures" {
+  tab = open_sheet(Design { ..circle(), wall: 100 })
+  [long, short] = ["B19", "B23"].map(name => {
+    card = css(".cutting-list li:has([aria-label='How to cut {name}'])")
+    tab.texts(card)[0].replace(name, "")
+  }) else panic("there are two names")
+
+  expect long != short
+  expect long.ends_with("○ 22 across, 99 down ○ 52 across, 2 down")
 }

@@ -1,4 +1,3 @@
-// The maps' numbers, as a browser really draws them.
 import test_tabs { BrowserTab, css }
 import ./helpers { figures, open_sheet, point_in }
 import ./rules/cutting { cutting_list }
@@ -72,7 +71,7 @@ test "each number is whole and clear of the others, on a screen, a phone and pap
   }
 }
 
-test "a number that's off its piece has a line to it, and none is made smaller" {
+test "a number that's off its piece has a line to it, and all are one size" {
   set_time_limit(2m)
   design = paved_in(peanut(), 200, 50)
   tab = open_sheet(design)
@@ -107,4 +106,23 @@ test "the peanut in narrow pavers has just four of its pattern's numbers turned,
   }
 
   expect turned == Set.of([("128", "45"), ("137", "-45"), ("166", "-45"), ("167", "45")])
+}
+
+test "a map writes each name on its own piece" {
+  tab = open_sheet(circle())
+  cuts = cutting_list(Plan(circle())).flat_map(paver => paver.cuts())
+  for i, name in tab.texts(css(".piece-map .name")) {
+    cut = cuts.first_where(cut => cut.name == name) else panic("no piece has that name")
+    expect encloses(
+      cut.piece.ring(),
+      point_in(tab, ".piece-map text:nth-of-type({i + 1})", "x", "y"),
+    )
+  }
+}
+
+test "the circle's map numbers each of its border's pieces, though they share two pictures" {
+  tab = open_sheet(circle())
+  expect figures(tab)[1..3] == ["351", "164"]
+  expect tab.texts(css(".piece-map .name")).filter(name => name.starts_with("B"))
+    == List.filled_by(92, i => "B{i + 1}")
 }

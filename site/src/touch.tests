@@ -105,7 +105,7 @@ test "taps on slivers and on each +, and touches that slip, leave the patio as i
   expect tab.is_disabled("Undo")
 }
 
-test "a + still makes a point when it's dragged, or clicked with a mouse" {
+test "a + makes a point when it's dragged, or clicked with a mouse" {
   set_time_limit(2m)
   tab = open_phone(390, 800)
   adder = "Add a point after point 6"

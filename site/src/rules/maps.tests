@@ -47,7 +47,7 @@ test "every piece of a drawn patio has a number that can be read, on it or near 
 
 const smallest = Format { length: 150, width: 50 }
 
-test "so does every piece of the largest patio, in the smallest pavers" {
+test "every number can be read on the largest patio, in the smallest pavers" {
   set_time_limit(2m)
   handles = [(0, 6000), (6000, 0), (11900, 6000), (6000, 11900)]
   check(Design {
@@ -59,7 +59,7 @@ test "so does every piece of the largest patio, in the smallest pavers" {
 }
 
 // Its map has next to no room round the pieces.
-test "and of a patio that's all but hidden by the wall" {
+test "every number can be read on a patio that's all but hidden by the wall" {
   wall = 3000 - each(8, 30, 100, 170, 250)
   check(Design { ..circle(), format: smallest, course: each(Course.all), wall })
 }

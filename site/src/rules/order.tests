@@ -44,7 +44,7 @@ test "jointing sand fills the pattern's joints" {
 
 // There's room for 2 pi x 1350 / 53 = 160 soldiers, which cover 1.200 m2 of a band of 1.368 m2.
 // Joints are 7.51% of the 5.700 m2 inside that. So there's 0.597 m2 to fill, which is 60.9 kg.
-test "jointing sand also fills a border's joints, which fan out" {
+test "jointing sand fills a border's joints, which fan out" {
   design = Design { ..circle(), format: Format { length: 150, width: 50 } }
   expect bought(:jointing, design) == (61, 3)
 }

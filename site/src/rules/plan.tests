@@ -37,7 +37,7 @@ test "slivers are counted in the border as well as the field" {
 }
 
 // None of these has a thin waist. Each row is a shape with no border, soldiers and stretchers.
-test "the stock shapes keep their pavers, cut pieces and slivers" {
+test "each stock shape has these numbers of pavers, cut pieces and slivers" {
   counts = Shape.all.map(shape => Course.all.map(course => {
     plan = Plan(Design { outline: shape.outline(), course })
     (plan.paver_count(), plan.cut_count(), plan.slivers())

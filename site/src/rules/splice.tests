@@ -73,7 +73,7 @@ test "a brick that's half a millimetre off leaves a full joint" {
   expect boxes(wedge) == [[[0, -32, 98, 100], [101, 0, 200, 100]]]
 }
 
-test "such a brick's sharp tip stays inside the piece that it was" {
+test "the sharp tip of a brick that's half a millimetre off stays inside its old outline" {
   neighbour = laid_at(0, 0, [(0, 0), (19, 0), (33, 37), (33, 100), (0, 100)])
   wedge = laid_at(-101.5, -103, [(102, 55), (119, 100), (102, 100)])
   expect boxes(wedge, neighbour) == [[[0, -45, 33, 100]]]

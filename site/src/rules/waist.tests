@@ -65,7 +65,7 @@ fn tape_reading(shape: [Point], x: F64) -> F64 {
 const hair = 1e-9
 const misreading = 2e-6
 
-// The ticket's rule, done slowly. It's in whole millimetres, rounded down.
+// README.md's rule for a waist, done slowly. It's in whole millimetres, rounded down.
 fn taped_waist(piece: Piece) -> Int? {
   across = piece.marks.map(mark => mark.point())
   var waists = List<Int>()

@@ -35,7 +35,7 @@ test "a piece with a thin waist is counted and ringed, and says how thin it is t
     == ["It's a sliver, just 16 mm across at its waist."]
 }
 
-test "the bars, the offer and the laying plan count a thin waist too" {
+test "the bars, the offer and the laying plan count a thin waist as a sliver" {
   tab = open_design(waisted_kidney())
   wait(1s)
   expect tab.attribute(css(".is-now"), "data-tip")?.ends_with(" with 5 slivers") == true

@@ -35,7 +35,7 @@ test "Cut back is Off at first, and a choice can be undone, redone and reloaded"
   expect outcome(tab) == ["6 cut-backs leave 0 slivers and 19 small pieces."]
 }
 
-test "a job that was saved before there were cut-backs opens with them Off, and no notice" {
+test "a job that was saved with no choice of Cut back opens with it Off, and no notice" {
   setting = `,"cut_back":"off"`
   saved = json.encode(Job { design: kidney() })
   expect saved.contains(setting)
@@ -186,7 +186,7 @@ test "the tie is in the key on both screens, and goes with Show cuts or when it'
   }
 }
 
-test "both screens still fit a phone" {
+test "both screens fit a phone when pieces are cut back" {
   set_time_limit(2m)
   tab = open_design(Design { ..kidney(), cut_back: :small_pieces })
   tab.resize(360, 740)

@@ -1,4 +1,4 @@
-// Compares the pictures with a plain model of the ticket's words, which starts from the shapes that
+// Compares the pictures with a plain model of README.md's rules, which starts from the shapes that
 // each paver has when it's drawn alone.
 import ./cutting { SawnPaver, cutting_list }
 import ./drawn { Choices, shapes_on }
