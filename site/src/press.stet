@@ -123,8 +123,8 @@ action tap_beneath_the_adders(pointer: Int, pixel: Point) {
   }
 }
 
-// A browser gives a tap that just misses a button to that button, even from inside the garden, and
-// moves the click there too. So it's the press before the click that says where the finger was.
+// A browser gives a tap that just misses a button to that button, even from inside the garden. So a
+// button can't tell from its click alone where the finger was.
 var was_finger_in_garden = false
 
 // This goes round the whole page, to see where each press lands.
